@@ -1,0 +1,35 @@
+// Turns a count into a mark: used, variable, absent or unknown.
+import json { Json }
+
+// How often a speaker used a form, and how many chances they had.
+pub data Count is Json { uses: Int, chances: Int }
+  where 0 <= uses <= chances, "uses must be from 0 to the number of chances"
+
+pub data Cutoffs is Json { min_chances: Int = 5, absent_percent: Int = 10, used_percent: Int = 90 }
+  where min_chances >= 1, "a mark needs at least 1 chance",
+    0 <= absent_percent < used_percent <= 100,
+    "the percentages must be from 0 to 100, with absent below used"
+
+pub type Mark = used | variable | absent | unknown
+
+// `count` is none for a form that the speaker was never asked about.
+pub fn Cutoffs.mark(self, count: Count?) -> Mark {
+  // **Too few chances.** Such a form is unknown, and no other is.
+  claim (result == :unknown) == not (count is some(known) and known.chances >= @min_chances)
+
+  claim if count is some(known) and known.chances >= @min_chances {
+    (result == :absent) == (known.uses * 100 <= @absent_percent * known.chances)
+      and (result == :used) == (known.uses * 100 >= @used_percent * known.chances)
+  }
+
+  // Whatever the cutoffs, a form that was never heard isn't credited to the speaker, and one that
+  // was heard at every chance isn't called absent.
+  claim if count is some(known) and known.uses == 0 { result is :absent | :unknown }
+  claim if count is some(known) and known.uses == known.chances { result is :used | :unknown }
+
+  Count { uses, chances } = count else return :unknown
+  if chances < @min_chances { return :unknown }
+  if i128(uses) * 100 <= i128(chances) * @absent_percent { return :absent }
+  if i128(uses) * 100 >= i128(chances) * @used_percent { return :used }
+  :variable
+}

@@ -1,0 +1,59 @@
+// What the researcher has entered, and the order in which it's displayed.
+import ./marks { Count, Cutoffs, Mark }
+
+// A speaker's code, or the name of a form.
+pub type Name = Text where not it.is_blank(), "a name can't be blank"
+
+// One speaker's counts, by form.
+pub type Counts = Map<Name, Count>
+
+pub type Study {
+  pub cutoffs: Cutoffs = Cutoffs {},
+  // The rows from the top, and the columns from the left.
+  pub readonly speakers: List<Name> = [],
+  pub readonly forms: List<Name> = [],
+  // Counts are kept by name and not by position, so that they can't slip when the order changes.
+  pub readonly counts: Map<Name, Frozen<Counts>> = Map(),
+}
+  // No speaker or form appears twice.
+  claim @speakers.all_distinct(speaker => speaker) and @forms.all_distinct(form => form)
+
+pub data NameTaken { name: Text }
+
+NameTaken is Shown {
+  fn text(self) -> LogLine { "the name {@name} is taken" }
+}
+
+pub fn Study.new() -> Study { Study {} }
+
+pub fn Study.count(self, speaker: Name, form: Name) -> Count? {
+  counts = try @counts.get(speaker)
+  try counts.get(form)
+}
+
+pub fn Study.mark(self, speaker: Name, form: Name) -> Mark { @cutoffs.mark(@count(speaker, form)) }
+
+pub fn Study.add_speaker(edit self, speaker: Name) {
+  if @speakers.has(speaker) { fail NameTaken { name: speaker } }
+  @speakers.push(speaker)
+}
+
+pub fn Study.add_form(edit self, form: Name) {
+  if @forms.has(form) { fail NameTaken { name: form } }
+  @forms.push(form)
+}
+
+// Replaces one cell's count, or clears it if `count` is none.
+pub fn Study.set_count(edit self, speaker: Name, form: Name, count: Count?) {
+  require @speakers.has(speaker), @forms.has(form)
+
+  claim @count(speaker, form) == count
+  claim every other_speaker: Name, other_form: Name {
+    (other_speaker == speaker and other_form == form)
+      or @count(other_speaker, other_form) == (old self).count(other_speaker, other_form)
+  }
+
+  @counts.get_or_insert(speaker, Frozen.of(Counts())).edit_value(counts => {
+    if count is some(entered) { counts[form] = entered } else { _ = counts.swap_remove(form) }
+  })
+}
