@@ -1,5 +1,6 @@
 // Lets a test write marks as text: 1 is used, x is variable, 0 is absent and ? is unknown.
-import ./marks { Mark }
+import ./marks { Count, Mark }
+import ./study { Study }
 
 pub fn row_of(text: Str) -> List<Mark> {
   text.char_list().map(symbol => match symbol {
@@ -9,4 +10,34 @@ pub fn row_of(text: Str) -> List<Mark> {
     '?' => Mark.unknown
     else => panic("that isn't a mark")
   })
+}
+
+pub fn study_of(rows: [Str]) -> Study { study_with(rows.map(row => row_of(row))) }
+
+// The speakers are S1, S2 and so on, and the forms are a, b and so on. An unknown cell isn't asked.
+pub fn study_with(rows: [List<Mark>]) -> Study {
+  var study = Study.new()
+  width = rows.first()?.size else 0
+  for column in 0..width {
+    study.add_form("{Char(u8(97 + column))}") catch _ { panic("it's new") }
+  }
+
+  for index, row in rows {
+    speaker = "S{index + 1}"
+    study.add_speaker(speaker) catch _ { panic("it's new") }
+    for column, mark in row {
+      study.set_count(speaker, study.forms[column], count_for(mark))
+    }
+  }
+
+  study
+}
+
+fn count_for(mark: Mark) -> Count? {
+  match mark {
+    :used => Count { uses: 10, chances: 10 }
+    :variable => Count { uses: 5, chances: 10 }
+    :absent => Count { uses: 0, chances: 10 }
+    :unknown => none
+  }
 }

@@ -7,6 +7,7 @@ import io
 import screen_io { ScreenIo }
 import terminal
 import extra/term_ui as ui
+import ./ladder { Ladder }
 import ./study { Study }
 import ./study_file
 import ./view
@@ -25,9 +26,9 @@ fn load(path: Path) -> Study {
 }
 
 // Takes over the terminal, runs the view until it ends, and then puts the terminal back.
-fn run_on_screen(edit study: Study) -> ui.Ending {
+fn run_on_screen(edit ladder: Ladder) -> ui.Ending {
   (ending, received) = terminal.full_screen(time_to_stop, screen => with ScreenIo = screen.io() {
-    ui.run(edit study, (edit draft, edit provider) => with ui.View = edit provider {
+    ui.run(edit ladder, (edit draft, edit provider) => with ui.View = edit provider {
       view.show(draft)
     })
   })
@@ -39,11 +40,12 @@ fn run_on_screen(edit study: Study) -> ui.Ending {
 
 fn main() -> u8 {
   options = cli.read<Options>("whosays") catch e { return cli.report(e) }
-  var study = load(options.file.path()) catch e {
+  study = load(options.file.path()) catch e {
     return io.report(1, "whosays: can't open the study: {e}")
   }
 
-  ending = run_on_screen(edit study) catch e {
+  var ladder = Ladder.of(study)
+  ending = run_on_screen(edit ladder) catch e {
     return io.report(1, "whosays: can't use the terminal: {e}")
   }
 

@@ -1,0 +1,53 @@
+// A study with each speaker placed on a step, for the order that it's displayed in.
+import ./marks { Mark }
+import ./steps { Placement }
+import ./study { Study }
+
+pub data Row { marks: List<Mark>, placement: Placement }
+
+pub fn Row.expects(self, column: Size) -> Mark { @placement.step.expects(column) }
+
+pub fn Row.is_exception(self, column: Size) -> Bool {
+  steps.is_exception(@marks[column], @expects(column))
+}
+
+pub fn Row.known_cells(self) -> Int { @marks.count(mark => mark != :unknown) }
+
+// Nothing can change a Ladder, so its placements are never left over from another order.
+pub type Ladder { pub readonly study: Study, pub readonly rows: List<Row> }
+  // Each cell has the mark for its own speaker and form.
+  claim @rows.size == @study.speakers.size and every i in 0..@rows.size {
+    @rows[i].marks == @study.forms.map(form => @study.mark(@study.speakers[i], form))
+  }
+
+  // **Fewest exceptions.** Each speaker is on the best step for the displayed order.
+  claim every row in @rows { steps.is_best(row.marks, row.placement) }
+
+pub fn Ladder.of(take study: Study) -> Ladder {
+  claim identical(result.study, old study)
+
+  rows = study.speakers.map(speaker => {
+    marks = study.forms.map(form => study.mark(speaker, form))
+    Row { placement: steps.place(marks), marks }
+  })
+
+  Ladder { study, rows }
+}
+
+pub fn Ladder.exceptions(self) -> Int { @rows.sum(row => row.placement.exceptions) }
+
+pub fn Ladder.known_cells(self) -> Int { @rows.sum(row => row.known_cells()) }
+
+// A speaker's count of exceptions is the number of cells that are marked, and none is unknown.
+pub proof fn marks_match_the_count(ladder: Ladder, index: Size) {
+  require index < ladder.rows.size
+  claim range_list(0, ladder.rows[index].marks.size)
+      .count(column => ladder.rows[index].is_exception(column))
+    == ladder.rows[index].placement.exceptions
+  claim every column, mark in ladder.rows[index].marks {
+    if mark == :unknown { not ladder.rows[index].is_exception(column) }
+  }
+
+  row = ladder.rows[index]
+  steps.marked_cells_are_counted(row.marks, row.placement.step, row.marks.size)
+}

@@ -1,0 +1,28 @@
+import ./helpers { study_of }
+import ./marks { Count }
+import ./study { Study }
+
+fn drawn(study: Study, size: (Int, Int)) -> List<Text> {
+  var frame = Frame.new(size)
+  draw(edit frame, Ladder.of(study))
+  frame.text().lines().map(line => "{line.trim_end()}")
+}
+
+test "the table shows each step's edge, the exceptions, the ties and what's unknown" {
+  var study = study_of(["11x0", "1011", "1??0", "0000", "????"])
+  study.set_count("S3", "b", Count { uses: 0, chances: 4 })
+  expect drawn(study, (44, 7))[1..] == [
+    "Speaker  Step Exc.    a     b     c     d",
+    "S1         3          ●     ●     ◐  ┃  ○",
+    "S2         4    1     ●    [○]    ●     ●  ┃",
+    "S3         1~         ●  ┃  ?     ·     ○",
+    "S4         0       ┃  ○     ○     ○     ○",
+    "S5         ?          ·     ·     ·     ·",
+  ]
+}
+
+test "a long name takes two lines, and is then cut" {
+  expect heading_lines("innit", 7) == ["innit"]
+  expect heading_lines("glottal stop", 7) == ["glottal", "stop"]
+  expect heading_lines("man as a pronoun", 7) == ["man as", "a pron…"]
+}
