@@ -7,7 +7,7 @@ import io
 import screen_io { ScreenIo }
 import terminal
 import extra/term_ui as ui
-import ./ladder { Ladder }
+import ./app { App }
 import ./study { Study }
 import ./study_file
 import ./view
@@ -26,10 +26,10 @@ fn load(path: Path) -> Study {
 }
 
 // Takes over the terminal, runs the view until it ends, and then puts the terminal back.
-fn run_on_screen(edit ladder: Ladder) -> ui.Ending {
+fn run_on_screen(edit app: App) -> ui.Ending {
   (ending, received) = terminal.full_screen(time_to_stop, screen => with ScreenIo = screen.io() {
-    ui.run(edit ladder, (edit draft, edit provider) => with ui.View = edit provider {
-      view.show(draft)
+    ui.run(edit app, (edit draft, edit provider) => with ui.View = edit provider {
+      view.show(edit draft)
     })
   })
 
@@ -44,8 +44,8 @@ fn main() -> u8 {
     return io.report(1, "whosays: can't open the study: {e}")
   }
 
-  var ladder = Ladder.of(study)
-  ending = run_on_screen(edit ladder) catch e {
+  var app = App.new(study)
+  ending = run_on_screen(edit app) catch e {
     return io.report(1, "whosays: can't use the terminal: {e}")
   }
 

@@ -1,8 +1,10 @@
 // Draws the table of speakers against forms, with the staircase shaded and the exceptions marked.
 import extra/tui { Frame, Run, Style }
-import ./ladder { Ladder, Row }
+import ./app { App, Cell }
+import ./ladder { Row }
 import ./marks { Mark }
 import ./steps
+import ./study { Study }
 
 const header_rows = 2
 const max_code_width = 16
@@ -14,6 +16,7 @@ const placement_width = 12
 
 pub const exception_style = Style { color: :numbered(231), background: :numbered(160), bold: true }
 const heading_style = Style { bold: true }
+const cursor_heading_style = Style { bold: true, color: :cyan }
 
 pub table symbol(mark: Mark) -> Str {
   :used     => "●"
@@ -33,34 +36,78 @@ pub fn shade(expected: Mark) -> Style {
   }
 }
 
+// The rows or the columns that are on the screen, from `first` up to but not including `end`.
+data Window { first: Size, end: Size }
+
+// Keeps the cursor in the middle, as far as the table's edges allow.
+fn Window.around(cursor: Size, total: Size, room: Int) -> Window {
+  size = min(max(room, 1), total)
+  first = (cursor - size / 2).clamp(0, total - size)
+  Window { first, end: first + size }
+}
+
 // Where things go on the screen. Each cell is followed by one column for the staircase's edge.
-data Layout { code_width: Size, cell_width: Size }
+data Layout { code_width: Size, cell_width: Size, rows: Window, columns: Window }
 
-fn Layout.of(ladder: Ladder, width: Size) -> Layout {
-  widest_code = ladder.study.speakers.map(code => tui.display_width(code)).max() else 0
+fn Layout.of(app: App, width: Size, height: Size) -> Layout {
+  study = app.ladder.study
+  widest_code = study.speakers.map(code => tui.display_width(code)).max() else 0
   code_width = widest_code.clamp("Speaker".size, max_code_width)
-  room = width - code_width - placement_width - 1
-  share = room / max(ladder.study.forms.size, 1) - 1
-  Layout { code_width, cell_width: share.clamp(min_cell_width, max_cell_width) }
+
+  // One column is left on each side for an arrow, which shows that there are more forms.
+  room = width - code_width - placement_width - 2
+  share = room / max(study.forms.size, 1) - 1
+  needed = if app.shows_counts { widest_count(study) + "[]".size } else { 0 }
+  cell_width = max(share.clamp(min_cell_width, max_cell_width), needed)
+  Layout {
+    code_width,
+    cell_width,
+    rows: Window.around(app.cursor.row, study.speakers.size, height - header_rows),
+    columns: Window.around(app.cursor.column, study.forms.size, room / (cell_width + 1)),
+  }
 }
 
-fn Layout.left_of(self, column: Int) -> Int {
-  @code_width + placement_width + 1 + column * (@cell_width + 1)
+// The cells grow to fit this, since a count that was cut short would read as another count.
+fn widest_count(study: Study) -> Size {
+  var most_chances = 0
+  for _, counts in study.counts {
+    for _, count in counts.value { most_chances = max(most_chances, count.chances) }
+  }
+
+  "{most_chances}/{most_chances}".size
 }
 
-pub fn draw(edit frame: Frame, ladder: Ladder) {
-  layout = Layout.of(ladder, frame.columns)
-  draw_header(edit frame, ladder, layout)
-  for index in 0..ladder.rows.size { draw_row(edit frame, ladder, layout, index) }
+fn Layout.left_of(self, column: Size) -> Int {
+  @code_width + placement_width + 1 + (column - @columns.first) * (@cell_width + 1)
 }
 
-fn draw_header(edit frame: Frame, ladder: Ladder, layout: Layout) {
-  frame.put(0, header_rows - 1, "{"Speaker".pad_end(layout.code_width)}  Step Exc.", heading_style)
-  for column, form in ladder.study.forms {
-    lines = heading_lines(form, layout.cell_width)
+pub fn draw(edit frame: Frame, app: App) {
+  layout = Layout.of(app, frame.columns, frame.rows)
+  draw_header(edit frame, app, layout)
+  for index in layout.rows.first..layout.rows.end { draw_row(edit frame, app, layout, index) }
+}
+
+fn draw_header(edit frame: Frame, app: App, layout: Layout) {
+  study = app.ladder.study
+  bottom = header_rows - 1
+  frame.put(0, bottom, "{"Speaker".pad_end(layout.code_width)}  Step Exc.", heading_style)
+  if layout.rows.end - layout.rows.first < study.speakers.size {
+    shown = "{layout.rows.first + 1}–{layout.rows.end} of {study.speakers.size}"
+    frame.put(0, 0, shown, Style { dim: true })
+  }
+
+  Window { first, end } = layout.columns
+  if first > 0 {
+    frame.put(layout.left_of(first) - 1, bottom, "‹", heading_style)
+  }
+
+  if end < study.forms.size { frame.put(layout.left_of(end), bottom, "›", heading_style) }
+  for column in first..end {
+    style = if column == app.cursor.column { cursor_heading_style } else { heading_style }
+    lines = heading_lines(study.forms[column], layout.cell_width)
     for offset, line in lines {
       y = header_rows - lines.size + offset
-      frame.put(layout.left_of(column), y, centered(line, layout.cell_width), heading_style)
+      frame.put(layout.left_of(column), y, centered(line, layout.cell_width), style)
     }
   }
 }
@@ -72,19 +119,28 @@ fn heading_lines(form: Str, width: Size) -> List<Text> {
   [tui.truncate(lines[0].trim(), width), tui.truncate(lines[1..].join("").trim(), width)]
 }
 
-fn draw_row(edit frame: Frame, ladder: Ladder, layout: Layout, index: Size) {
-  y = header_rows + index
-  row = ladder.rows[index]
-  frame.put(0, y, tui.truncate(ladder.study.speakers[index], layout.code_width), Style {})
+fn draw_row(edit frame: Frame, app: App, layout: Layout, index: Size) {
+  y = header_rows + index - layout.rows.first
+  row = app.ladder.rows[index]
+  code_style = if index == app.cursor.row { cursor_heading_style } else { Style {} }
+  frame.put(0, y, tui.truncate(app.ladder.study.speakers[index], layout.code_width), code_style)
   frame.put(layout.code_width, y, placement_text(row), Style {})
 
   reached = row.placement.step.reached
-  if reached == 0 and row.known_cells() > 0 { frame.put(layout.left_of(0) - 1, y, "┃", Style {}) }
-  for column in 0..row.marks.size {
+  if reached == layout.columns.first and row.known_cells() > 0 {
+    frame.put(layout.left_of(reached) - 1, y, "┃", Style {})
+  }
+
+  for column in layout.columns.first..layout.columns.end {
+    cell = Cell { row: index, column }
     zone = shade(row.expects(column))
-    style = if row.is_exception(column) { exception_style } else { zone }
+    style = Style {
+      ..(if row.is_exception(column) { exception_style } else { zone }),
+      reverse: cell == app.cursor,
+    }
+
     x = layout.left_of(column)
-    frame.put(x, y, centered(cell_text(ladder, index, column), layout.cell_width), style)
+    frame.put(x, y, centered(cell_text(app, cell), layout.cell_width), style)
     frame.put(x + layout.cell_width, y, if column + 1 == reached { "┃" } else { " " }, zone)
   }
 }
@@ -99,11 +155,18 @@ fn placement_text(row: Row) -> Text {
   "{step.pad_start(5)}{tie}{exceptions.pad_start(4)}"
 }
 
-fn cell_text(ladder: Ladder, index: Size, column: Size) -> Text {
-  row = ladder.rows[index]
-  count = ladder.study.count(ladder.study.speakers[index], ladder.study.forms[column])
-  text = if count is none { unasked_symbol } else { symbol(row.marks[column]) }
-  if row.is_exception(column) { "[{text}]" } else { text }
+fn cell_text(app: App, cell: Cell) -> Text {
+  study = app.ladder.study
+  count = study.count(study.speakers[cell.row], study.forms[cell.column]) else return unasked_symbol
+  row = app.ladder.rows[cell.row]
+  mark = row.marks[cell.column]
+  text: Text = match mark {
+    _ if not app.shows_counts => symbol(mark)
+    :unknown => "{count.uses}/{count.chances}{symbol(mark)}"
+    else => "{count.uses}/{count.chances}"
+  }
+
+  if row.is_exception(cell.column) { "[{text}]" } else { text }
 }
 
 fn centered(text: Str, width: Size) -> Text {

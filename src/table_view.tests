@@ -1,17 +1,16 @@
 import ./helpers { study_of }
 import ./marks { Count }
-import ./study { Study }
 
 fn drawn(study: Study, size: (Int, Int)) -> List<Text> {
   var frame = Frame.new(size)
-  draw(edit frame, Ladder.of(study))
+  draw(edit frame, App.new(study))
   frame.text().lines().map(line => "{line.trim_end()}")
 }
 
 test "the table shows each step's edge, the exceptions, the ties and what's unknown" {
   var study = study_of(["11x0", "1011", "1??0", "0000", "????"])
   study.set_count("S3", "b", Count { uses: 0, chances: 4 })
-  expect drawn(study, (44, 7))[1..] == [
+  expect drawn(study, (45, 7))[1..] == [
     "Speaker  Step Exc.    a     b     c     d",
     "S1         3          ●     ●     ◐  ┃  ○",
     "S2         4    1     ●    [○]    ●     ●  ┃",

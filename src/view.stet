@@ -1,20 +1,46 @@
 // What the screen shows, and what each key does.
 import extra/term_ui as ui
 import extra/tui { Run, Style }
+import ./app { App }
+import ./details
 import ./ladder { Ladder }
 import ./marks { Cutoffs }
 import ./table_view { shade, symbol }
 import ./wording
 
-pub fn show(ladder: Ladder) {
+// Page Up and Page Down move this many speakers.
+const page_rows = 10
+
+// This runs again after every key or timer, so it changes the state only inside a handler.
+pub fn show(edit app: App) {
   ui.label("Who Says It Which Way", style: Style { bold: true })
-  ui.label(summary(ladder))
-  ui.separator()
-  ui.canvas((edit frame) => table_view.draw(edit frame, ladder))
-  ui.separator()
-  ui.styled_text(legend(ladder.study.cutoffs))
+  ui.label(summary(app.ladder.value))
+  table_page(app)
+  cursor_keys(edit app)
+  if ui.is_pressed(:char('v'), help: "counts") { app.shows_counts = not app.shows_counts }
   if ui.is_pressed(:char('q'), help: "quit") { ui.quit() }
   ui.key_help()
+}
+
+fn table_page(app: App) {
+  ui.canvas((edit frame) => table_view.draw(edit frame, app))
+  ui.separator()
+  ui.styled_text(legend(app.ladder.study.cutoffs))
+  if app.speaker() is not none and app.form() is not none {
+    ui.label(details.of_cell(app.ladder.value, app.cursor))
+    ui.label(details.of_step(app.ladder.rows[app.cursor.row]))
+  }
+}
+
+fn cursor_keys(edit app: App) {
+  if ui.is_pressed(:up) or ui.is_pressed(:char('k')) { app.move_cursor(-1, 0) }
+  if ui.is_pressed(:down) or ui.is_pressed(:char('j')) { app.move_cursor(1, 0) }
+  if ui.is_pressed(:left) or ui.is_pressed(:char('h')) { app.move_cursor(0, -1) }
+  if ui.is_pressed(:right) or ui.is_pressed(:char('l')) { app.move_cursor(0, 1) }
+  if ui.is_pressed(:page_up) { app.move_cursor(-page_rows, 0) }
+  if ui.is_pressed(:page_down) { app.move_cursor(page_rows, 0) }
+  if ui.is_pressed(:home) { app.move_cursor(0, -app.cursor.column) }
+  if ui.is_pressed(:end) { app.move_cursor(0, app.ladder.study.forms.size) }
 }
 
 fn summary(ladder: Ladder) -> Text {
