@@ -1,23 +1,31 @@
 // The state of the interface, and what the researcher can do to it. There are no ports here.
 import ./ladder { Ladder }
-import ./study { Study }
+import ./study { Name, Study }
+import ./typed
 
 // A position in the displayed table.
 pub data Cell { row: Size = 0, column: Size = 0 }
+
+// What the line at the bottom of the screen is asking for.
+pub type Prompt = new_speaker | new_form | count(speaker: Name, form: Name)
 
 pub type App {
   // The whole App is copied at each key, so what's large is Frozen.
   pub readonly ladder: Frozen<Ladder>,
   pub readonly cursor: Cell = Cell {},
+  pub readonly prompt: Prompt? = none,
+  pub input: Text = "",
+  // What came of the last key, such as why an answer was refused.
+  pub notice: Text = "",
   pub shows_counts: Bool = false,
 }
 
 pub fn App.new(take study: Study) -> App { App { ladder: Frozen.of(Ladder.of(study)) } }
 
 // Returns the code of the speaker that the cursor is on, or none if there are no speakers.
-pub fn App.speaker(self) -> Text? { try @ladder.study.speakers.get(@cursor.row) }
+pub fn App.speaker(self) -> Name? { try @ladder.study.speakers.get(@cursor.row) }
 
-pub fn App.form(self) -> Text? { try @ladder.study.forms.get(@cursor.column) }
+pub fn App.form(self) -> Name? { try @ladder.study.forms.get(@cursor.column) }
 
 // The cursor stops at the table's edges.
 pub fn App.move_cursor(edit self, rows: Int, columns: Int) {
@@ -28,3 +36,86 @@ pub fn App.move_cursor(edit self, rows: Int, columns: Int) {
 }
 
 fn nearest_index(wanted: Int, size: Size) -> Size { wanted.clamp(0, max(size - 1, 0)) }
+
+pub fn App.ask(edit self, take prompt: Prompt, take input: Text = "") {
+  (@prompt, @input) = (prompt, input)
+}
+
+pub fn App.close_prompt(edit self) { (@prompt, @input) = (none, "") }
+
+// Asks for the count under the cursor. A digit starts a new one, and otherwise the old one is
+// edited.
+pub fn App.ask_for_count(edit self, first_digit: Char?) {
+  speaker = @speaker() else return
+  form = @form() else return
+  input: Text = match (first_digit, @ladder.study.count(speaker, form)) {
+    (some(digit), _) => "{digit}"
+    (none, some(count)) => "{count.uses}/{count.chances}"
+    (none, none) => ""
+  }
+
+  @ask(:count(speaker, form), input)
+}
+
+// Speakers are anonymous, so one who isn't given a code gets this one.
+pub fn App.next_code(self) -> Name {
+  var number = @ladder.study.speakers.size + 1
+  while @ladder.study.speakers.has("S{number}") { number += 1 }
+  "S{number}"
+}
+
+// Acts on the answer to the prompt. One that's refused stays open, to be corrected.
+pub fn App.submit(edit self) {
+  prompt = @prompt else return
+  @answer(prompt) catch e {
+    @notice = match e {
+      typed.Mistake(mistake) => mistake.message
+      study.NameTaken(taken) => "“{taken.name}” is already in the table."
+    }
+
+    return
+  }
+
+  @close_prompt()
+}
+
+fn App.answer(edit self, prompt: Prompt) {
+  match prompt {
+    :new_speaker => {
+      speaker = if @input.is_blank() { @next_code() } else { typed.name(@input) }
+      @change(study => study.add_speaker(speaker))
+      @cursor = Cell { row: @ladder.rows.size - 1, column: 0 }
+    }
+    :new_form => {
+      form = typed.name(@input)
+      @change(study => study.add_form(form))
+      @cursor.column = @ladder.study.forms.size - 1
+    }
+    :count(speaker, form) => {
+      count = typed.count(@input)
+      @change(study => study.set_count(speaker, form, count))
+      @move_to_next_cell()
+    }
+  }
+}
+
+pub fn App.clear_count(edit self) {
+  speaker = @speaker() else return
+  form = @form() else return
+  @change(study => study.set_count(speaker, form, none))
+}
+
+fn App.move_to_next_cell(edit self) {
+  if @cursor.column + 1 < @ladder.study.forms.size {
+    @cursor.column += 1
+  } else if @cursor.row + 1 < @ladder.rows.size {
+    @cursor = Cell { row: @cursor.row + 1, column: 0 }
+  }
+}
+
+// Every change to the study comes through here. One that fails changes nothing.
+fn App.change<E>(edit self, apply: fn(edit Study) fails E) {
+  var changed = copy @ladder.study
+  apply(edit changed)
+  @ladder = Frozen.of(Ladder.of(changed))
+}

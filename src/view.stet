@@ -1,22 +1,34 @@
 // What the screen shows, and what each key does.
 import extra/term_ui as ui
 import extra/tui { Run, Style }
-import ./app { App }
+import ./app { App, Prompt }
 import ./details
 import ./ladder { Ladder }
 import ./marks { Cutoffs }
 import ./table_view { shade, symbol }
 import ./wording
 
+const notice_style = Style { color: :yellow, bold: true }
+
 // Page Up and Page Down move this many speakers.
 const page_rows = 10
 
 // This runs again after every key or timer, so it changes the state only inside a handler.
 pub fn show(edit app: App) {
+  // A notice stays until the next key, which then goes on as usual.
+  ui.intercept_keys(_ => {
+    app.notice.clear()
+    false
+  })
+
   ui.label("Who Says It Which Way", style: Style { bold: true })
   ui.label(summary(app.ladder.value))
   table_page(app)
+  ui.label(app.notice, style: notice_style)
+  if app.prompt is some(prompt) { return prompt_line(edit app, prompt) }
+
   cursor_keys(edit app)
+  entry_keys(edit app)
   if ui.is_pressed(:char('v'), help: "counts") { app.shows_counts = not app.shows_counts }
   if ui.is_pressed(:char('q'), help: "quit") { ui.quit() }
   ui.key_help()
@@ -26,10 +38,41 @@ fn table_page(app: App) {
   ui.canvas((edit frame) => table_view.draw(edit frame, app))
   ui.separator()
   ui.styled_text(legend(app.ladder.study.cutoffs))
-  if app.speaker() is not none and app.form() is not none {
+  if app.form() is none {
+    ui.label("Press f to add a speech form.")
+  } else if app.speaker() is none {
+    ui.label("Press n to add a speaker.")
+  } else {
     ui.label(details.of_cell(app.ladder.value, app.cursor))
     ui.label(details.of_step(app.ladder.rows[app.cursor.row]))
   }
+}
+
+fn prompt_line(edit app: App, prompt: Prompt) {
+  (title, placeholder): (Text, Text) = match prompt {
+    :new_speaker => ("New speaker's code:", "{app.next_code()} (use a code, not a name)")
+    :new_form => ("New form:", "")
+    :count(_, _) => ("Uses/chances:", "as in 3/10")
+  }
+
+  ui.row(gap: 1, () => {
+    ui.label(title, style: Style { bold: true })
+    if ui.text_input("answer", edit app.input, placeholder: placeholder) { app.submit() }
+    ui.label("Esc cancels", style: Style { dim: true })
+  })
+
+  if ui.is_pressed(:escape) { app.close_prompt() }
+}
+
+fn entry_keys(edit app: App) {
+  if ui.is_pressed(:enter, help: "count") { app.ask_for_count(none) }
+  for digit in "0123456789".chars {
+    if ui.is_pressed(:char(digit)) { app.ask_for_count(digit) }
+  }
+
+  if ui.is_pressed(:delete) or ui.is_pressed(:backspace) { app.clear_count() }
+  if ui.is_pressed(:char('n'), help: "speaker") { app.ask(:new_speaker) }
+  if ui.is_pressed(:char('f'), help: "form") { app.ask(:new_form) }
 }
 
 fn cursor_keys(edit app: App) {

@@ -1,6 +1,7 @@
 // A Session runs the view with no terminal.
 import ./helpers { study_of }
 import ./marks { Count }
+import ./study { Study }
 
 // Types the keys, and returns the text on a screen of 80 by 24.
 fn press(edit app: App, keys: Str) -> Text {
@@ -52,4 +53,40 @@ test "a large table scrolls to the cursor" {
 test "a screen of any size can be drawn" (columns: u8, rows: u8) {
   var app = app_of(["1x0?", "0101"]), session = ui.Session.new((Int(columns), Int(rows)))
   _ = render(edit session, edit app)
+}
+
+test "a study is entered from nothing, and each count moves on to the next cell" {
+  var app = App.new(Study.new())
+  expect press(edit app, "\r1\x7f").contains("Press f to add a speech form.")
+  expect press(edit app, "finnit\rfbe like\r").contains("Press n to add a speaker.")
+  _ = press(edit app, "n\rnF40\rk9/10\r3 10\r0/2\r")
+  study = app.ladder.study
+  expect study.speakers == ["S1", "F40"] and study.forms == ["innit", "be like"]
+  expect study.count("S1", "be like") == Count { uses: 3, chances: 10 }
+  expect app.ladder.rows.map(row => row.marks) == [[:used, :variable], [:unknown, :unknown]]
+}
+
+test "an answer that's refused changes nothing, and stays to be corrected" {
+  var app = app_of(["10"])
+  expect press(edit app, "12/1\r").contains("There can't be more uses than chances.")
+  expect app.ladder.study == study_of(["10"])
+  expect not press(edit app, "5\r").contains("There can't be")
+  expect app.ladder.study.count("S1", "a") == Count { uses: 12, chances: 15 }
+  expect press(edit app, "fa\r").contains("“a” is already in the table.")
+  expect press(edit app, "\x1bnS1\r").contains("“S1” is already in the table.")
+}
+
+test "Enter edits a count, Esc leaves it alone and Delete clears it" {
+  var app = app_of(["10"])
+  expect press(edit app, "\r").contains("Uses/chances: 10/10")
+  _ = press(edit app, "0\x1b")
+  expect app.prompt is none and app.ladder.study == study_of(["10"])
+  _ = press(edit app, "\x1b[3~")
+  expect app.ladder.study == study_of(["?0"])
+}
+
+test "a code that's already used isn't suggested" {
+  var app = app_of(["1"])
+  _ = press(edit app, "nS3\rn\r")
+  expect app.ladder.study.speakers == ["S1", "S3", "S4"]
 }
