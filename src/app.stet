@@ -12,6 +12,8 @@ pub type Prompt = new_speaker | new_form | count(speaker: Name, form: Name)
 pub type App {
   // The whole App is copied at each key, so what's large is Frozen.
   pub readonly ladder: Frozen<Ladder>,
+  // Goes up with each change to the study, so that it's plain when there's something to save.
+  pub readonly revision: Int = 0,
   pub readonly cursor: Cell = Cell {},
   pub readonly prompt: Prompt? = none,
   pub input: Text = "",
@@ -60,8 +62,8 @@ pub fn App.ask_for_count(edit self, first_digit: Char?) {
 // Speakers are anonymous, so one who isn't given a code gets this one.
 pub fn App.next_code(self) -> Name {
   var number = @ladder.study.speakers.size + 1
-  while @ladder.study.speakers.has("S{number}") { number += 1 }
-  "S{number}"
+  while @ladder.study.speakers.has(Name("S{number}")) { number += 1 }
+  Name("S{number}")
 }
 
 // Acts on the answer to the prompt. One that's refused stays open, to be corrected.
@@ -118,4 +120,5 @@ fn App.change<E>(edit self, apply: fn(edit Study) fails E) {
   var changed = copy @ladder.study
   apply(edit changed)
   @ladder = Frozen.of(Ladder.of(changed))
+  @revision += 1
 }

@@ -3,16 +3,18 @@
 // Shows speakers against speech forms, and looks for a ladder in which using one form implies using
 // the ones before it.
 import cli
+import file_changes
 import io
 import screen_io { ScreenIo }
 import terminal
 import extra/term_ui as ui
+import extra/tui { Style }
 import ./app { App }
-import ./study { Study }
-import ./study_file
+import ./study_file { StudyFile }
 import ./view
 
-// Looks for the order in which speakers adopt speech forms. FILE holds the study.
+// Looks for the order in which speakers adopt speech forms. The study is kept in FILE, which is
+// created if it's missing.
 data Options { file: cli.File }
 
 Options is cli.Cli { file as "FILE" }
@@ -20,16 +22,39 @@ Options is cli.Cli { file as "FILE" }
 // How long the program has to finish after a signal such as SIGTERM.
 const time_to_stop = 5s
 
-fn load(path: Path) -> Study {
-  bytes = io.read(path) catch io.Error { reason: :missing, .. } { return Study.new() }
-  study_file.decode(bytes)
+const save_interval = 250ms
+
+// The only way that this program writes a file is one that checks for other people's changes.
+claim never uses files except [file_changes.snapshot, file_changes.Snapshot.replace_if_unchanged]
+
+type State { app: App, file: StudyFile, saved_revision: Int = 0, save_failure: Text? = none }
+
+fn State.is_saved(self) -> Bool { @saved_revision == @app.revision }
+
+fn State.save(edit self, path: Path) {
+  @file.save(path, @app.ladder.study)
+  (@saved_revision, @save_failure) = (@app.revision, none)
+}
+
+// An interview can't be repeated, so work goes on after a failure, and the save is tried again.
+fn autosave(edit state: State, path: Path) {
+  if not state.is_saved() and ui.every("save", save_interval) {
+    state.save(path) catch e { state.save_failure = "{e}" }
+  }
+
+  if state.save_failure is some(reason) {
+    warning = "Not saved: {reason}. If that lasts, the study is printed when you quit."
+    ui.text(warning, style: Style { color: :red, bold: true })
+  }
 }
 
 // Takes over the terminal, runs the view until it ends, and then puts the terminal back.
-fn run_on_screen(edit app: App) -> ui.Ending {
+fn run_on_screen(edit state: State, path: Path) -> ui.Ending {
+  options = ui.Options { uses_mouse: false, uses_alt: false }
   (ending, received) = terminal.full_screen(time_to_stop, screen => with ScreenIo = screen.io() {
-    ui.run(edit app, (edit draft, edit provider) => with ui.View = edit provider {
-      view.show(edit draft)
+    ui.run(edit state, options, (edit draft, edit provider) => with ui.View = edit provider {
+      view.show(edit draft.app)
+      autosave(edit draft, path)
     })
   })
 
@@ -40,17 +65,24 @@ fn run_on_screen(edit app: App) -> ui.Ending {
 
 fn main() -> u8 {
   options = cli.read<Options>("whosays") catch e { return cli.report(e) }
-  study = load(options.file.path()) catch e {
+  path = options.file.path()
+  (file, study) = study_file.open(path) catch e {
     return io.report(1, "whosays: can't open the study: {e}")
   }
 
-  var app = App.new(study)
-  ending = run_on_screen(edit app) catch e {
-    return io.report(1, "whosays: can't use the terminal: {e}")
-  }
-
-  match ending {
+  var state = State { app: App.new(study), file }
+  exit_code: u8 = match run_on_screen(edit state, path) {
     :quit => 0
     :interrupted => 130  // as a shell reports Ctrl-C
+  } catch e {
+    io.report(1, "whosays: can't use the terminal: {e}")
   }
+
+  if state.is_saved() { return exit_code }
+  state.save(path) catch e {
+    Console.print(study_file.encode(state.app.ladder.study).trim_end())
+    return io.report(1, "whosays: can't save the study, so it's printed above: {e}")
+  }
+
+  exit_code
 }

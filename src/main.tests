@@ -49,3 +49,32 @@ test "a file that isn't a study is left alone" {
   expect main() == 1 and Fs.files["study.json"] == "shopping list"
   expect Log.lines.any(line => line.contains("can't open the study"))
 }
+
+fn saved_forms() -> List<Text> {
+  (_, study) = study_file.open("study.json")
+  study.forms.map(form => "{form}")
+}
+
+test "looking at a study doesn't create its file" {
+  run_as_written()
+  Stdin.after(1s, "vjq")
+  expect main() == 0 and not Fs.files.has("study.json")
+}
+
+test "the last change is saved, however the program is ended" {
+  run_as_written()
+  Stdin.after(1s, "finnit\r")
+  Stdin.after(2s, "fbe like\r" + each("q", "\x03", ""))
+  Signals.after(2100ms, :term)
+  _ = main()
+  expect saved_forms() == ["innit", "be like"]
+}
+
+test "a study that can't be saved says so, and is printed at the end" {
+  run_as_written()
+  Fs.free_bytes = 0
+  Stdin.after(1s, "finnit\r")
+  Stdin.after(2s, "q")
+  expect main() == 1
+  expect Stdout.out.contains("Not saved") and Stdout.out.contains(`"innit"`)
+}

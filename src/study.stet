@@ -36,6 +36,7 @@ pub fn Study.mark(self, speaker: Name, form: Name) -> Mark { @cutoffs.mark(@coun
 pub fn Study.add_speaker(edit self, speaker: Name) {
   if @speakers.has(speaker) { fail NameTaken { name: speaker } }
   @speakers.push(speaker)
+  @counts[speaker] = Frozen.of(Counts())
 }
 
 pub fn Study.add_form(edit self, form: Name) {

@@ -1,4 +1,5 @@
-// The JSON that a study is saved as.
+// Keeps a study in a JSON file.
+import file_changes { Snapshot }
 import json { Json }
 import ./marks { Cutoffs }
 import ./study { Counts, Name, Study }
@@ -12,6 +13,47 @@ pub data UnlistedForm { form: Text }
 
 UnlistedForm is Shown {
   fn text(self) -> LogLine { "{@form} has counts, but isn't in forms" }
+}
+
+pub type StudyFile {
+  // What the file held when this program last read or wrote it.
+  contents: Frozen<Snapshot>,
+  // What the last save tried to write, if it failed. It may have replaced the file all the same.
+  unconfirmed: Frozen<Snapshot>? = none,
+}
+
+// A missing file is an empty study. It isn't created until there's something to save.
+pub fn open(path: Path) -> (StudyFile, Study) {
+  contents = file_changes.snapshot(path)
+  study = if contents.bytes is some(bytes) { decode(bytes) } else { Study.new() }
+  (StudyFile { contents: Frozen.of(contents) }, study)
+}
+
+// Fails with `changed` if someone else has written the file, and leaves their work there.
+pub fn StudyFile.save(edit self, path: Path, study: Study) {
+  if @unconfirmed is some(tried) and file_changes.snapshot(path).bytes == tried.bytes {
+    @contents = tried
+  }
+
+  bytes = encode(study).into_bytes()
+  written = Frozen.of(Snapshot { bytes })
+  @unconfirmed = written
+  @contents.value.replace_if_unchanged(path, bytes)
+  (@contents, @unconfirmed) = (written, none)
+}
+
+pub fn encode(study: Study) -> Text {
+  speakers = study.speakers.map(code => {
+    var counts = Counts()
+    for form in study.forms {
+      if study.count(code, form) is some(count) { counts[form] = count }
+    }
+
+    SavedSpeaker { code, counts }
+  })
+
+  json.pretty(json.encode(SavedStudy { cutoffs: study.cutoffs, forms: study.forms, speakers }))
+    + "\n"
 }
 
 // A file may have been written by hand, so what it holds is entered as if it were typed.

@@ -1,3 +1,5 @@
+import system { FakeDisk }
+import ./helpers { study_of }
 import ./marks { Count }
 
 // Returns the reason why a file with these forms and speakers is refused.
@@ -31,4 +33,35 @@ test "a file is refused if saving it again would drop something" {
   expect refusal("", `{"code": "S1", "counts": {}, "age": 40}`).contains("isn't known")
   twice = `"a": {"uses": 1, "chances": 3}, "a": {"uses": 2, "chances": 3}`
   expect refusal(`"a"`, "\{\"code\": \"S1\", \"counts\": \{{twice}}}") != "accepted"
+}
+
+test "a study reads back as it was written" (cutoffs: Cutoffs, cells: List<(Name, Name, Count?)>) {
+  var study = Study.new()
+  study.cutoffs = cutoffs
+  for (speaker, form, count) in cells {
+    if not study.speakers.has(speaker) { study.add_speaker(speaker) }
+    if not study.forms.has(form) { study.add_form(form) }
+    study.set_count(speaker, form, count)
+  }
+
+  expect decode(encode(study)) == study
+}
+
+test "whatever the disk does, the file is whole, and the next save works"
+    with Fs, Disk, FileInfo, FileControl = FakeDisk.new() {
+  path: Path = "study.json"
+  versions = [study_of(["1"]), study_of(["10"]), study_of(["10x"]), study_of(["10x", "???"])]
+  var (file, _) = open(path)
+  file.save(path, versions[0])
+  var last_saved = 0
+  simulate(() => {
+    for version in 1..=2 {
+      file.save(path, versions[version]) catch _ { continue }
+      last_saved = version
+    }
+  })
+
+  expect versions[last_saved..].has(open(path).1)
+  file.save(path, versions[3])
+  expect open(path).1 == versions[3]
 }

@@ -2,6 +2,7 @@
 //
 // Keep this to starting, a key or two and quitting. Test whole screens with a ui.Session.
 import exec
+import io
 import net
 import settings
 import tasks
@@ -28,10 +29,13 @@ fn main() {
   :started(child) = exec.start("{program} study.json", options) else panic("it didn't start")
   terminal = Exec.stream(child, :input) else panic("it has no terminal")
   var screen = tui.Pane.new(80, 24, 0)
-  wait_for(terminal, edit screen, "quit")
+  wait_for(terminal, edit screen, "Press f")
+  terminal.add("finnit\rn\r7/10\r".bytes)
+  wait_for(terminal, edit screen, "7 of 10 (70.0%), variable")
   terminal.add("q".bytes)
 
   // Read to the end, since it can't end while the terminal's buffer is full.
   while tasks.limit_waits(10s, () => terminal.next()) is not none {}
   if not exec.wait_for_end(child) is :exited(0) { panic("it didn't end cleanly") }
+  if not io.read_text("study.json").contains(`"uses": 7`) { panic("the count wasn't saved") }
 }
