@@ -7,7 +7,14 @@ import ./typed
 pub data Cell { row: Size = 0, column: Size = 0 }
 
 // What the line at the bottom of the screen is asking for.
-pub type Prompt = new_speaker | new_form | count(speaker: Name, form: Name)
+pub type Prompt =
+  | new_speaker
+  | new_form
+  | count(speaker: Name, form: Name)
+  | rename_speaker(row: Size)
+  | rename_form(column: Size)
+  | remove_speaker(row: Size)
+  | remove_form(column: Size)
 
 pub type App {
   // The whole App is copied at each key, so what's large is Frozen.
@@ -98,6 +105,16 @@ fn App.answer(edit self, prompt: Prompt) {
       @change(study => study.set_count(speaker, form, count))
       @move_to_next_cell()
     }
+    :rename_speaker(row) => {
+      speaker = typed.name(@input)
+      @change(study => study.rename_speaker(row, speaker))
+    }
+    :rename_form(column) => {
+      form = typed.name(@input)
+      @change(study => study.rename_form(column, form))
+    }
+    :remove_speaker(row) => @change(study => study.remove_speaker(row))
+    :remove_form(column) => @change(study => study.remove_form(column))
   }
 }
 
@@ -121,4 +138,5 @@ fn App.change<E>(edit self, apply: fn(edit Study) fails E) {
   apply(edit changed)
   @ladder = Frozen.of(Ladder.of(changed))
   @revision += 1
+  @move_cursor(0, 0)  // The table may have shrunk.
 }

@@ -58,3 +58,39 @@ pub fn Study.set_count(edit self, speaker: Name, form: Name, count: Count?) {
     if count is some(entered) { counts[form] = entered } else { _ = counts.swap_remove(form) }
   })
 }
+
+// Removes the speaker in that row, with their counts.
+pub fn Study.remove_speaker(edit self, row: Size) {
+  require row < @speakers.size
+
+  @counts.swap_remove(@speakers.remove(row))
+}
+
+pub fn Study.remove_form(edit self, column: Size) {
+  require column < @forms.size
+
+  form = @forms.remove(column)
+  for _, edit shared in @counts { shared.edit_value(counts => _ = counts.swap_remove(form)) }
+}
+
+pub fn Study.rename_speaker(edit self, row: Size, speaker: Name) {
+  require row < @speakers.size
+
+  if @speakers[row] == speaker { return }
+  if @speakers.has(speaker) { fail NameTaken { name: speaker } }
+  if @counts.swap_remove(@speakers[row]) is some(counts) { @counts[speaker] = counts }
+  @speakers[row] = speaker
+}
+
+pub fn Study.rename_form(edit self, column: Size, form: Name) {
+  require column < @forms.size
+
+  if @forms[column] == form { return }
+  if @forms.has(form) { fail NameTaken { name: form } }
+  old_form = replace(edit @forms[column], form)
+  for _, edit shared in @counts {
+    shared.edit_value(counts => if counts.swap_remove(old_form) is some(count) {
+      counts[form] = count
+    })
+  }
+}

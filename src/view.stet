@@ -53,6 +53,10 @@ fn prompt_line(edit app: App, prompt: Prompt) {
     :new_speaker => ("New speaker's code:", "{app.next_code()} (use a code, not a name)")
     :new_form => ("New form:", "")
     :count(_, _) => ("Uses/chances:", "as in 3/10")
+    :rename_speaker(_) => ("Speaker's code:", "")
+    :rename_form(_) => ("Form's name:", "")
+    :remove_speaker(row) => return confirm_removal(edit app, app.ladder.study.speakers[row])
+    :remove_form(column) => return confirm_removal(edit app, app.ladder.study.forms[column])
   }
 
   ui.row(gap: 1, () => {
@@ -64,6 +68,15 @@ fn prompt_line(edit app: App, prompt: Prompt) {
   if ui.is_pressed(:escape) { app.close_prompt() }
 }
 
+fn confirm_removal(edit app: App, name: Str) {
+  ui.label(
+    "Remove “{tui.truncate(name, 30)}” and its counts? y removes, Esc keeps",
+    style: notice_style,
+  )
+  if ui.is_pressed(:char('y')) { app.submit() }
+  if ui.is_pressed(:escape) or ui.is_pressed(:char('n')) { app.close_prompt() }
+}
+
 fn entry_keys(edit app: App) {
   if ui.is_pressed(:enter, help: "count") { app.ask_for_count(none) }
   for digit in "0123456789".chars {
@@ -73,6 +86,15 @@ fn entry_keys(edit app: App) {
   if ui.is_pressed(:delete) or ui.is_pressed(:backspace) { app.clear_count() }
   if ui.is_pressed(:char('n'), help: "speaker") { app.ask(:new_speaker) }
   if ui.is_pressed(:char('f'), help: "form") { app.ask(:new_form) }
+  if app.speaker() is some(speaker) {
+    if ui.is_pressed(:char('N')) { app.ask(:rename_speaker(app.cursor.row), speaker) }
+    if ui.is_pressed(:char('d')) { app.ask(:remove_speaker(app.cursor.row)) }
+  }
+
+  if app.form() is some(form) {
+    if ui.is_pressed(:char('F')) { app.ask(:rename_form(app.cursor.column), form) }
+    if ui.is_pressed(:char('D')) { app.ask(:remove_form(app.cursor.column)) }
+  }
 }
 
 fn cursor_keys(edit app: App) {

@@ -90,3 +90,17 @@ test "a code that's already used isn't suggested" {
   _ = press(edit app, "nS3\rn\r")
   expect app.ladder.study.speakers == ["S1", "S3", "S4"]
 }
+
+test "a speaker or a form is renamed, and keeps its counts" {
+  var app = app_of(["10", "x?"])
+  expect press(edit app, "jN0\rFh\r").contains("S20, “ah”: 5 of 10")
+  expect press(edit app, "F\x15b\r").contains("“b” is already in the table.")
+}
+
+test "a removal has to be confirmed, and leaves the cursor in the table" {
+  var app = app_of(["10", "x?"])
+  expect press(edit app, "jld").contains("Remove “S2” and its counts?")
+  expect press(edit app, "\r\x1bDn").contains("2 speakers, 2 forms")
+  expect press(edit app, "dyDy").contains("S1, “a”") and app.ladder.study == study_of(["1"])
+  expect press(edit app, "dyDydyDy").contains("0 speakers, 0 forms")
+}
