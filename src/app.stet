@@ -3,6 +3,8 @@ import ./ladder { Ladder }
 import ./study { Name, Study }
 import ./typed
 
+const max_undo_steps = 1000
+
 // A position in the displayed table.
 pub data Cell { row: Size = 0, column: Size = 0 }
 
@@ -15,6 +17,9 @@ pub type Prompt =
   | rename_form(column: Size)
   | remove_speaker(row: Size)
   | remove_form(column: Size)
+  | cutoffs
+
+data Version { study: Frozen<Study>, cursor: Cell }
 
 pub type App {
   // The whole App is copied at each key, so what's large is Frozen.
@@ -27,6 +32,8 @@ pub type App {
   // What came of the last key, such as why an answer was refused.
   pub notice: Text = "",
   pub shows_counts: Bool = false,
+  // How things stood before each change, the oldest first.
+  history: List<Version> = [],
 }
 
 pub fn App.new(take study: Study) -> App { App { ladder: Frozen.of(Ladder.of(study)) } }
@@ -64,6 +71,11 @@ pub fn App.ask_for_count(edit self, first_digit: Char?) {
   }
 
   @ask(:count(speaker, form), input)
+}
+
+pub fn App.ask_for_cutoffs(edit self) {
+  cutoffs = @ladder.study.cutoffs
+  @ask(:cutoffs, "{cutoffs.min_chances} {cutoffs.absent_percent} {cutoffs.used_percent}")
 }
 
 // Speakers are anonymous, so one who isn't given a code gets this one.
@@ -115,6 +127,10 @@ fn App.answer(edit self, prompt: Prompt) {
     }
     :remove_speaker(row) => @change(study => study.remove_speaker(row))
     :remove_form(column) => @change(study => study.remove_form(column))
+    :cutoffs => {
+      cutoffs = typed.cutoffs(@input)
+      @change(study => study.cutoffs = cutoffs)
+    }
   }
 }
 
@@ -136,7 +152,21 @@ fn App.move_to_next_cell(edit self) {
 fn App.change<E>(edit self, apply: fn(edit Study) fails E) {
   var changed = copy @ladder.study
   apply(edit changed)
-  @ladder = Frozen.of(Ladder.of(changed))
+  if changed == @ladder.study { return }
+
+  if @history.size == max_undo_steps { @history.remove(0) }
+  @history.push(Version { study: Frozen.of(@ladder.study), cursor: @cursor })
+  @show(changed)
+}
+
+pub fn App.undo(edit self) {
+  version = @history.pop() else return @notice.add("There's nothing to undo.")
+  @cursor = version.cursor
+  @show(version.study.value)
+}
+
+fn App.show(edit self, take study: Study) {
+  @ladder = Frozen.of(Ladder.of(study))
   @revision += 1
   @move_cursor(0, 0)  // The table may have shrunk.
 }

@@ -55,6 +55,7 @@ fn prompt_line(edit app: App, prompt: Prompt) {
     :count(_, _) => ("Uses/chances:", "as in 3/10")
     :rename_speaker(_) => ("Speaker's code:", "")
     :rename_form(_) => ("Form's name:", "")
+    :cutoffs => ("Fewest chances, absent up to %, used from %:", "")
     :remove_speaker(row) => return confirm_removal(edit app, app.ladder.study.speakers[row])
     :remove_form(column) => return confirm_removal(edit app, app.ladder.study.forms[column])
   }
@@ -86,6 +87,8 @@ fn entry_keys(edit app: App) {
   if ui.is_pressed(:delete) or ui.is_pressed(:backspace) { app.clear_count() }
   if ui.is_pressed(:char('n'), help: "speaker") { app.ask(:new_speaker) }
   if ui.is_pressed(:char('f'), help: "form") { app.ask(:new_form) }
+  if ui.is_pressed(:char('t')) { app.ask_for_cutoffs() }
+  if ui.is_pressed(:char('u')) { app.undo() }
   if app.speaker() is some(speaker) {
     if ui.is_pressed(:char('N')) { app.ask(:rename_speaker(app.cursor.row), speaker) }
     if ui.is_pressed(:char('d')) { app.ask(:remove_speaker(app.cursor.row)) }

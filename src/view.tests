@@ -104,3 +104,20 @@ test "a removal has to be confirmed, and leaves the cursor in the table" {
   expect press(edit app, "dyDy").contains("S1, “a”") and app.ladder.study == study_of(["1"])
   expect press(edit app, "dyDydyDy").contains("0 speakers, 0 forms")
 }
+
+test "new cutoffs change the marks, and not the counts" {
+  var app = app_of(["1x0"])
+  expect press(edit app, "t").contains("used from %: 5 10 90")
+  expect press(edit app, "\x155 0 50\r").contains("used, 50% or more")
+  expect app.ladder.rows[0].marks == [:used, :used, :absent]
+  expect press(edit app, "t\x1511 0 50\r").contains("Nothing is known yet.")
+  expect app.ladder.study.counts == study_of(["1x0"]).counts
+}
+
+test "u takes back one change at a time, and returns to its cell" {
+  var app = app_of(["10", "x?"])
+  _ = press(edit app, "0/9\r\r\rdy")  // The second count is entered as it was, which is no change.
+  expect press(edit app, "u").contains("S2, “a”") and app.ladder.rows.size == 2
+  expect press(edit app, "u").contains("S1, “a”") and app.ladder.study == study_of(["10", "x?"])
+  expect press(edit app, "u").contains("There's nothing to undo.")
+}
