@@ -1,6 +1,6 @@
 // The state of the interface, and what the researcher can do to it. There are no ports here.
 import ./ladder { Ladder }
-import ./study { Name, Study }
+import ./study { Name, Study, is_rearranged }
 import ./typed
 
 const max_undo_steps = 1000
@@ -138,6 +138,47 @@ pub fn App.clear_count(edit self) {
   speaker = @speaker() else return
   form = @form() else return
   @change(study => study.set_count(speaker, form, none))
+}
+
+// Swaps the form under the cursor with its neighbor, which is at an offset of -1 or 1.
+pub fn App.move_form(edit self, offset: Int) {
+  claim is_rearranged(old @ladder.study, @ladder.study)
+
+  from = @cursor.column
+  to = Size.of(from + offset) else return
+  if max(from, to) >= @ladder.study.forms.size { return }
+
+  var moved = copy @ladder.study
+  moved.swap_forms(from, to)
+  @rearrange_to(moved)
+}
+
+pub fn App.sort_speakers(edit self) {
+  claim is_rearranged(old @ladder.study, @ladder.study)
+
+  @rearrange_to(@ladder.value.with_speakers_sorted())
+}
+
+// The cursor stays on the same speaker and form, wherever they go.
+fn App.rearrange_to(edit self, take rearranged: Study) {
+  proved require is_rearranged(@ladder.study, rearranged)
+  claim is_rearranged(old @ladder.study, @ladder.study)
+
+  cursor = Cell {
+    row: new_index(@speaker(), rearranged.speakers),
+    column: new_index(@form(), rearranged.forms),
+  }
+
+  before = @ladder.value.exceptions()
+  @change(study => study = copy rearranged)
+  @cursor = cursor
+
+  after = @ladder.value.exceptions()
+  if after != before { @notice = "Exceptions went from {before} to {after}." }
+}
+
+fn new_index(name: Name?, names: [Name]) -> Size {
+  names.find(name else return 0) else panic("rearranging keeps every name")
 }
 
 fn App.move_to_next_cell(edit self) {

@@ -38,6 +38,21 @@ pub fn Ladder.exceptions(self) -> Int { @rows.sum(row => row.placement.exception
 
 pub fn Ladder.known_cells(self) -> Int { @rows.sum(row => row.known_cells()) }
 
+// Returns the study with the speakers on the highest steps at the top. Those who can't be placed
+// go last, and speakers who tie stay in the order that they're in.
+pub fn Ladder.with_speakers_sorted(self) -> Study {
+  claim study.is_rearranged(@study, result) and result.forms == @study.forms
+
+  order = List.filled_by(@rows.size, index => Size(index)).sorted_by(index => {
+    Placement { step, exceptions } = @rows[index].placement
+    (@rows[index].known_cells() == 0, -step.reached, -step.settled, exceptions)
+  })
+
+  var sorted = copy @study
+  sorted.order_speakers(order)
+  sorted
+}
+
 // A speaker's count of exceptions is the number of cells that are marked, and none is unknown.
 pub proof fn marks_match_the_count(ladder: Ladder, index: Size) {
   require index < ladder.rows.size

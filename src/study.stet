@@ -94,3 +94,40 @@ pub fn Study.rename_form(edit self, column: Size, form: Name) {
     })
   }
 }
+
+// **Rearranging.** Two studies differ at most in the order of their speakers and of their forms.
+pub spec fn is_rearranged(before: Study, after: Study) -> Bool {
+  identical(before.counts, after.counts)
+    and before.cutoffs == after.cutoffs
+    and is_permutation(before.speakers, after.speakers)
+    and is_permutation(before.forms, after.forms)
+}
+
+pub proof fn rearranging_keeps_every_count(before: Study, after: Study, speaker: Name, form: Name) {
+  require is_rearranged(before, after)
+  claim before.count(speaker, form) == after.count(speaker, form)
+  claim before.mark(speaker, form) == after.mark(speaker, form)
+}
+
+pub fn Study.swap_forms(edit self, first: Size, second: Size) {
+  require first < @forms.size, second < @forms.size
+  claim is_rearranged(old self, self)
+
+  @forms.swap(first, second)
+}
+
+// `order` lists the present rows in their new order.
+pub fn Study.order_speakers(edit self, order: [Size]) {
+  claim is_rearranged(old self, self) and @forms == old @forms
+
+  @speakers = reordered(@speakers, order)
+}
+
+// This sorts the names, so that not even a faulty `order` could drop or repeat one.
+fn reordered(names: [Name], order: [Size]) -> List<Name> {
+  claim is_permutation(names, result)
+
+  var positions = Map<Name, Int>()
+  for position, index in order { positions[names[index]] = position }
+  names.sorted_by(name => positions.get(name) else panic("the order lists every name"))
+}

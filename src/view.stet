@@ -29,6 +29,7 @@ pub fn show(edit app: App) {
 
   cursor_keys(edit app)
   entry_keys(edit app)
+  ordering_keys(edit app)
   if ui.is_pressed(:char('v'), help: "counts") { app.shows_counts = not app.shows_counts }
   if ui.is_pressed(:char('q'), help: "quit") { ui.quit() }
   ui.key_help()
@@ -98,6 +99,12 @@ fn entry_keys(edit app: App) {
     if ui.is_pressed(:char('F')) { app.ask(:rename_form(app.cursor.column), form) }
     if ui.is_pressed(:char('D')) { app.ask(:remove_form(app.cursor.column)) }
   }
+}
+
+fn ordering_keys(edit app: App) {
+  if ui.is_pressed(:char('<')) { app.move_form(-1) }
+  if ui.is_pressed(:char('>')) { app.move_form(1) }
+  if ui.is_pressed(:char('s')) { app.sort_speakers() }
 }
 
 fn cursor_keys(edit app: App) {

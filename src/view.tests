@@ -121,3 +121,18 @@ test "u takes back one change at a time, and returns to its cell" {
   expect press(edit app, "u").contains("S1, “a”") and app.ladder.study == study_of(["10", "x?"])
   expect press(edit app, "u").contains("There's nothing to undo.")
 }
+
+test "moving a form takes its counts and the cursor along, and places the speakers again" {
+  var app = app_of(["01", "0x"])
+  screen = press(edit app, "<>")
+  expect screen.contains("Exceptions went from 2 to 0.") and screen.contains("S1, “a”: 0 of 10")
+  expect app.ladder.rows.map(row => row.placement.step.reached) == [1, 1]
+  _ = press(edit app, ">")
+  expect app.ladder.study.forms == ["b", "a"] and app.cursor.column == 1
+}
+
+test "s puts the highest steps first, and speakers who can't be placed last" {
+  var app = app_of(["???", "000", "1x0", "111", "110", "000"])
+  expect press(edit app, "js").contains("S2, “a”")
+  expect app.ladder.study.speakers == ["S4", "S5", "S3", "S2", "S6", "S1"]
+}
