@@ -159,6 +159,15 @@ pub fn App.sort_speakers(edit self) {
   @rearrange_to(@ladder.value.with_speakers_sorted())
 }
 
+// Orders both the forms and the speakers toward a staircase.
+pub fn App.rearrange(edit self) {
+  claim is_rearranged(old @ladder.study, @ladder.study)
+
+  // This stands unless the exceptions change.
+  @notice = "The search found no better order of forms."
+  @rearrange_to(@ladder.value.with_forms_ordered().with_speakers_sorted())
+}
+
 // The cursor stays on the same speaker and form, wherever they go.
 fn App.rearrange_to(edit self, take rearranged: Study) {
   proved require is_rearranged(@ladder.study, rearranged)

@@ -1,4 +1,5 @@
 // Lets a test write marks as text: 1 is used, x is variable, 0 is absent and ? is unknown.
+import random
 import ./marks { Count, Mark }
 import ./study { Study }
 
@@ -40,4 +41,29 @@ fn count_for(mark: Mark) -> Count? {
     :absent => Count { uses: 0, chances: 10 }
     :unknown => none
   }
+}
+
+pub fn grid_of(rows: [[Mark; 5]]) -> List<List<Mark>> { rows.map(row => row.map(mark => mark)) }
+
+// Puts speakers on random steps of a ladder whose forms are in a random order. `noise` is the share
+// of cells that get a random mark instead, and `unknown` is the share that are hidden.
+pub fn ladder_grid(
+  edit rng: random.Rng,
+  speakers: Size,
+  forms: Size,
+  noise: F64,
+  unknown: F64,
+) -> List<List<Mark>> {
+  known_marks: [Mark; 3] = [:used, :variable, :absent]
+  var ranks = List.filled_by(forms, rank => rank)
+  rng.shuffle(edit ranks)
+  List.filled_by(speakers, _ => {
+    reached = rng.below(forms + 1)
+    settled = reached - rng.below(3)
+    ranks.map(rank => {
+      if rng.chance(unknown) { return Mark.unknown }
+      if rng.chance(noise) { return known_marks[rng.below(3)] }
+      if rank < settled { Mark.used } else if rank < reached { Mark.variable } else { Mark.absent }
+    })
+  })
 }

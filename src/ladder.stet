@@ -1,5 +1,6 @@
 // A study with each speaker placed on a step, for the order that it's displayed in.
 import ./marks { Mark }
+import ./ordering
 import ./steps { Placement }
 import ./study { Study }
 
@@ -37,6 +38,26 @@ pub fn Ladder.of(take study: Study) -> Ladder {
 pub fn Ladder.exceptions(self) -> Int { @rows.sum(row => row.placement.exceptions) }
 
 pub fn Ladder.known_cells(self) -> Int { @rows.sum(row => row.known_cells()) }
+
+pub fn Ladder.grid(self) -> List<List<Mark>> { @rows.map(row => row.marks) }
+
+// Returns the ladder with the best order of forms that the search finds. The displayed order may be
+// the researcher's own idea, so it's kept unless another is strictly better.
+pub fn Ladder.with_forms_ordered(self) -> Ladder {
+  claim study.is_rearranged(@study, result.study)
+  claim result.exceptions() <= @exceptions()
+
+  grid = @grid()
+  var best = copy self
+  for order in [ordering.improve(grid, ordering.as_given(grid)), ordering.search(grid)] {
+    var reordered = copy @study
+    reordered.order_forms(order)
+    candidate = Ladder.of(reordered)
+    if candidate.exceptions() < best.exceptions() { best = candidate }
+  }
+
+  best
+}
 
 // Returns the study with the speakers on the highest steps at the top. Those who can't be placed
 // go last, and speakers who tie stay in the order that they're in.

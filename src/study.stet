@@ -123,6 +123,13 @@ pub fn Study.order_speakers(edit self, order: [Size]) {
   @speakers = reordered(@speakers, order)
 }
 
+// `order` lists the present columns in their new order.
+pub fn Study.order_forms(edit self, order: [Size]) {
+  claim is_rearranged(old self, self)
+
+  @forms = reordered(@forms, order)
+}
+
 // This sorts the names, so that not even a faulty `order` could drop or repeat one.
 fn reordered(names: [Name], order: [Size]) -> List<Name> {
   claim is_permutation(names, result)

@@ -102,6 +102,7 @@ fn entry_keys(edit app: App) {
 }
 
 fn ordering_keys(edit app: App) {
+  if ui.is_pressed(:char('r'), help: "rearrange") { app.rearrange() }
   if ui.is_pressed(:char('<')) { app.move_form(-1) }
   if ui.is_pressed(:char('>')) { app.move_form(1) }
   if ui.is_pressed(:char('s')) { app.sort_speakers() }

@@ -1,6 +1,7 @@
 // A Session runs the view with no terminal.
-import ./helpers { study_of }
-import ./marks { Count }
+import ./helpers { grid_of, study_of, study_with }
+import ./marks { Count, Mark }
+import ./ordering
 import ./study { Study }
 
 // Types the keys, and returns the text on a screen of 80 by 24.
@@ -135,4 +136,30 @@ test "s puts the highest steps first, and speakers who can't be placed last" {
   var app = app_of(["???", "000", "1x0", "111", "110", "000"])
   expect press(edit app, "js").contains("S2, “a”")
   expect app.ladder.study.speakers == ["S4", "S5", "S3", "S2", "S6", "S1"]
+}
+
+test "r finds the staircase, and u puts the table back" {
+  rows: List<Str> = ["001", "111", "000", "x01"]
+  var app = app_of(rows)
+  expect press(edit app, "r").contains("Exceptions went from 2 to 0.")
+  expect app.ladder.study.forms == ["c", "a", "b"]
+  expect app.ladder.study.speakers == ["S2", "S4", "S1", "S3"]
+  expect press(edit app, "r").contains("no better order")
+  _ = press(edit app, "u")
+  expect app.ladder.study == study_of(rows)
+}
+
+test "r keeps the researcher's order when no other is better" {
+  var app = app_of(["11", "?1", "0?"])
+  _ = press(edit app, "r")
+  expect app.ladder.study.forms == ["a", "b"]
+}
+
+test "r never adds exceptions, and leaves no move that would remove one" (rows: List<[Mark; 5]>) {
+  var app = App.new(study_with(grid_of(rows)))
+  before = app.ladder.value.exceptions()
+  _ = press(edit app, "r")
+  expect app.ladder.value.exceptions() <= before
+  grid = app.ladder.value.grid()
+  expect ordering.improve(grid, ordering.as_given(grid)) == ordering.as_given(grid)
 }
