@@ -1,0 +1,69 @@
+// Asks how well the table would fit if the forms had nothing to do with each other.
+import random
+import ./marks { Mark }
+import ./ordering
+import ./study { Study }
+
+pub const shuffle_count = 999
+
+// The same study always gets the same shuffles, so a result can be repeated and can't be fished
+// for.
+const seed = 1
+
+pub type Comparison {
+  grid: Frozen<List<List<Mark>>>,
+  rng: random.Rng,
+  // The exceptions that the search leaves in the real table, and in each shuffled one so far.
+  pub readonly real: Int,
+  pub readonly shuffled: List<Int> = [],
+}
+
+// The table is taken in order of names, so that rearranging it doesn't change the shuffles.
+pub fn Comparison.new(study: Study) -> Comparison {
+  forms = study.forms.sorted()
+  grid = study.speakers.sorted().map(speaker => forms.map(form => study.mark(speaker, form)))
+  Comparison { real: searched_exceptions(grid), grid: Frozen.of(grid), rng: random.new(seed) }
+}
+
+fn searched_exceptions(grid: [List<Mark>]) -> Int {
+  ordering.exceptions(grid, ordering.search(grid))
+}
+
+pub fn Comparison.is_finished(self) -> Bool { @shuffled.size >= shuffle_count }
+
+// Adds about as many shuffles as take a fiftieth of a second, and at least one.
+pub fn Comparison.advance(edit self) {
+  forms = @grid.value.first()?.size else 0
+  work = 1 + @grid.value.size * forms * forms
+  for _ in 0..min(max(300_000 / work, 1), shuffle_count - @shuffled.size) {
+    @shuffled.push(searched_exceptions(shuffle(@grid.value, edit @rng)))
+  }
+}
+
+// Deals each form's known marks out again among the same speakers. Each form stays as common as it
+// was, and unknown cells stay where they are.
+fn shuffle(grid: [List<Mark>], edit rng: random.Rng) -> List<List<Mark>> {
+  var shuffled = copy grid
+  for column in ordering.as_given(grid) {
+    var known = grid.map(row => row[column]).filter(mark => mark != :unknown)
+    rng.shuffle(edit known)
+    for edit row in shuffled {
+      if row[column] != :unknown { row[column] = known.pop() else panic("each has a mark") }
+    }
+  }
+
+  shuffled
+}
+
+// The number that the shuffles are held against. An order that was tuned by hand can beat the
+// search, but the shuffled tables had no such help, so it gets no credit for that.
+pub fn Comparison.score(self, displayed_exceptions: Int) -> Int { max(displayed_exceptions, @real) }
+
+pub fn Comparison.fit_as_well(self, displayed_exceptions: Int) -> Int {
+  @shuffled.count(exceptions => exceptions <= @score(displayed_exceptions))
+}
+
+// The real table counts as one more that fits as well, so this is never 0.
+pub fn Comparison.p_value(self, displayed_exceptions: Int) -> F64 {
+  F64(@fit_as_well(displayed_exceptions) + 1) / F64(@shuffled.size + 1)
+}

@@ -1,0 +1,58 @@
+import ./helpers { grid_of, ladder_grid, study_of, study_with }
+
+fn finished(study: Study) -> Comparison {
+  var comparison = Comparison.new(study)
+  while not comparison.is_finished() { comparison.advance() }
+  comparison
+}
+
+test "a shuffle keeps each form's marks, and where the unknown cells are" (
+  rows: List<[Mark; 5]>,
+  draw: u32,
+) {
+  var rng = random.new(draw)
+  grid = grid_of(rows)
+  shuffled = shuffle(grid, edit rng)
+  for column in 0..5 {
+    (before, after) = (grid.map(row => row[column]), shuffled.map(row => row[column]))
+    expect before.map(mark => mark == :unknown) == after.map(mark => mark == :unknown)
+    expect before.map(mark => Int(mark)).sorted() == after.map(mark => Int(mark)).sorted()
+  }
+}
+
+test "a noisy ladder beats every shuffle" {
+  var rng = random.new(2)
+  comparison = finished(study_with(ladder_grid(edit rng, 25, 6, noise: 0.05, unknown: 0.1)))
+  expect comparison.shuffled.size == 999 and comparison.p_value(comparison.real) == 0.001
+}
+
+test "a perfect fit that any shuffle would have too is no evidence" {
+  expect finished(study_of(["10", "10", "11"])).p_value(0) == 1.0
+  expect finished(study_of([])).p_value(0) == 1.0
+}
+
+// Two of four speakers use each form. One deal in six gives both forms to the same two.
+test "the p-value is close to one that's worked out by hand" {
+  expect (finished(study_of(["11", "11", "00", "00"])).p_value(0) - 1.0 / 6.0).abs() < 0.03
+}
+
+test "pure noise passes for a ladder at most about one time in twenty" {
+  set_time_limit(120s)
+  var rng = random.new(3)
+  p_values = List.filled_by(60, _ => {
+    comparison = finished(study_with(ladder_grid(edit rng, 10, 4, noise: 1.0, unknown: 0.1)))
+    comparison.p_value(comparison.real)
+  })
+
+  expect p_values.count(p => p <= 0.05) <= 4
+}
+
+test "the displayed order doesn't change the shuffles, and gets no credit for beating the search" {
+  var study = study_of(["110", "x01", "1?0", "000", "111"])
+  comparison = finished(study)
+  study.swap_forms(0, 2)
+  study.order_speakers([4, 2, 0, 1, 3])
+  expect finished(study).shuffled == comparison.shuffled
+  expect comparison.p_value(comparison.real - 1) == comparison.p_value(comparison.real)
+  expect comparison.p_value(comparison.real + 1) > comparison.p_value(comparison.real)
+}
