@@ -1,5 +1,6 @@
 // The state of the interface, and what the researcher can do to it. There are no ports here.
 import ./ladder { Ladder }
+import ./shuffles { Comparison }
 import ./study { Name, Study, is_rearranged }
 import ./typed
 
@@ -7,6 +8,11 @@ const max_undo_steps = 1000
 
 // A position in the displayed table.
 pub data Cell { row: Size = 0, column: Size = 0 }
+
+pub table Page | title: Str {
+  ladder       | "Table"
+  shuffles     | "Shuffles"
+}
 
 // What the line at the bottom of the screen is asking for.
 pub type Prompt =
@@ -26,6 +32,9 @@ pub type App {
   pub readonly ladder: Frozen<Ladder>,
   // Goes up with each change to the study, so that it's plain when there's something to save.
   pub readonly revision: Int = 0,
+  pub readonly page: Page = :ladder,
+  // This is only worked out while its page is open.
+  pub readonly comparison: Comparison? = none,
   pub readonly cursor: Cell = Cell {},
   pub readonly prompt: Prompt? = none,
   pub input: Text = "",
@@ -52,6 +61,18 @@ pub fn App.move_cursor(edit self, rows: Int, columns: Int) {
 }
 
 fn nearest_index(wanted: Int, size: Size) -> Size { wanted.clamp(0, max(size - 1, 0)) }
+
+pub fn App.open(edit self, page: Page) { @page = page }
+
+pub fn App.open_next_page(edit self) { @open(Page.all[(Int(@page) + 1) % Page.all.size]) }
+
+pub fn App.has_shuffles_left(self) -> Bool { not (@comparison?.is_finished() else false) }
+
+// Does a little of the comparison at a time, so that keys still work meanwhile.
+pub fn App.shuffle_more(edit self) {
+  if @comparison is none { @comparison = Comparison.new(@ladder.study) }
+  if edit @comparison is some(comparison) { comparison.advance() }
+}
 
 pub fn App.ask(edit self, take prompt: Prompt, take input: Text = "") {
   (@prompt, @input) = (prompt, input)
@@ -218,5 +239,6 @@ pub fn App.undo(edit self) {
 fn App.show(edit self, take study: Study) {
   @ladder = Frozen.of(Ladder.of(study))
   @revision += 1
+  @comparison = none
   @move_cursor(0, 0)  // The table may have shrunk.
 }

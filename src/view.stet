@@ -1,14 +1,17 @@
 // What the screen shows, and what each key does.
 import extra/term_ui as ui
 import extra/tui { Run, Style }
-import ./app { App, Prompt }
+import ./app { App, Page, Prompt }
 import ./details
 import ./ladder { Ladder }
 import ./marks { Cutoffs }
+import ./shuffles_view
 import ./table_view { shade, symbol }
 import ./wording
 
 const notice_style = Style { color: :yellow, bold: true }
+
+const shuffle_interval = 10ms
 
 // Page Up and Page Down move this many speakers.
 const page_rows = 10
@@ -21,18 +24,43 @@ pub fn show(edit app: App) {
     false
   })
 
-  ui.label("Who Says It Which Way", style: Style { bold: true })
+  title_line(app.page)
   ui.label(summary(app.ladder.value))
-  table_page(app)
+  match app.page {
+    :ladder => table_page(app)
+    :shuffles => shuffles_page(edit app)
+  }
+
   ui.label(app.notice, style: notice_style)
   if app.prompt is some(prompt) { return prompt_line(edit app, prompt) }
 
-  cursor_keys(edit app)
-  entry_keys(edit app)
-  ordering_keys(edit app)
-  if ui.is_pressed(:char('v'), help: "counts") { app.shows_counts = not app.shows_counts }
-  if ui.is_pressed(:char('q'), help: "quit") { ui.quit() }
+  if app.page == :ladder {
+    cursor_keys(edit app)
+    entry_keys(edit app)
+    ordering_keys(edit app)
+  } else if ui.is_pressed(:escape, help: "table") {
+    app.open(:ladder)
+  }
+
+  common_keys(edit app)
   ui.key_help()
+}
+
+fn title_line(current: Page) {
+  ui.row(gap: 1, () => {
+    ui.label("Who Says It Which Way", style: Style { bold: true })
+    ui.spacer()
+    for page in Page.all {
+      ui.label(" {page.title} ", style: Style { reverse: page == current })
+    }
+  })
+}
+
+fn shuffles_page(edit app: App) {
+  if app.has_shuffles_left() and ui.every("shuffle", shuffle_interval) { app.shuffle_more() }
+  ui.separator()
+  comparison = app.comparison else return ui.spacer()
+  shuffles_view.show(comparison, app.ladder.value.exceptions())
 }
 
 fn table_page(app: App) {
@@ -89,7 +117,6 @@ fn entry_keys(edit app: App) {
   if ui.is_pressed(:char('n'), help: "speaker") { app.ask(:new_speaker) }
   if ui.is_pressed(:char('f'), help: "form") { app.ask(:new_form) }
   if ui.is_pressed(:char('t')) { app.ask_for_cutoffs() }
-  if ui.is_pressed(:char('u')) { app.undo() }
   if app.speaker() is some(speaker) {
     if ui.is_pressed(:char('N')) { app.ask(:rename_speaker(app.cursor.row), speaker) }
     if ui.is_pressed(:char('d')) { app.ask(:remove_speaker(app.cursor.row)) }
@@ -101,14 +128,21 @@ fn entry_keys(edit app: App) {
   }
 }
 
-fn ordering_keys(edit app: App) {
+fn common_keys(edit app: App) {
   if ui.is_pressed(:char('r'), help: "rearrange") { app.rearrange() }
+  if ui.is_pressed(:char('u')) { app.undo() }
+  if ui.is_pressed(:tab, help: "page") { app.open_next_page() }
+  if ui.is_pressed(:char('q'), help: "quit") { ui.quit() }
+}
+
+fn ordering_keys(edit app: App) {
   if ui.is_pressed(:char('<')) { app.move_form(-1) }
   if ui.is_pressed(:char('>')) { app.move_form(1) }
   if ui.is_pressed(:char('s')) { app.sort_speakers() }
 }
 
 fn cursor_keys(edit app: App) {
+  if ui.is_pressed(:char('v')) { app.shows_counts = not app.shows_counts }
   if ui.is_pressed(:up) or ui.is_pressed(:char('k')) { app.move_cursor(-1, 0) }
   if ui.is_pressed(:down) or ui.is_pressed(:char('j')) { app.move_cursor(1, 0) }
   if ui.is_pressed(:left) or ui.is_pressed(:char('h')) { app.move_cursor(0, -1) }

@@ -163,3 +163,33 @@ test "r never adds exceptions, and leaves no move that would remove one" (rows: 
   grid = app.ladder.value.grid()
   expect ordering.improve(grid, ordering.as_given(grid)) == ordering.as_given(grid)
 }
+
+// Returns the screen once the shuffles have finished.
+fn wait_for_shuffles(edit app: App) -> Text {
+  var session = ui.Session.new((80, 24))
+  loop {
+    screen = render(edit session, edit app).text()
+    session.advance(session.next_timeout() else return screen)
+  }
+}
+
+test "the shuffles judge the displayed order, and say when there's a better one" {
+  var app = app_of(["1111", "0111", "0011", "0001", "0000"].flat_map(row => [row, row, row]))
+  _ = press(edit app, "\t")
+  backward = wait_for_shuffles(edit app)
+  expect backward.contains("This order has 12 exceptions.") and backward.contains("could well")
+  expect backward.contains("The search finds an order with 0.")
+
+  _ = press(edit app, "r")
+  forward = wait_for_shuffles(edit app)
+  expect forward.contains("0 of 999 fit as well or better: p = 0.001.")
+  expect forward.contains("would seldom") and not forward.contains("The search finds")
+}
+
+test "the shuffles start again when a count changes" {
+  var app = app_of(["11", "11", "00", "00"])
+  _ = press(edit app, "\t")
+  expect not wait_for_shuffles(edit app).contains("p = 1.000")
+  _ = press(edit app, "\x1b0/9\r0/9\r0/9\r0/9\r\t")
+  expect wait_for_shuffles(edit app).contains("p = 1.000")
+}

@@ -1,0 +1,105 @@
+// The page that compares the fit with shuffled tables.
+import extra/term_ui as ui
+import extra/tui { Frame, Style }
+import ./shuffles { Comparison, shuffle_count }
+import ./wording
+
+const significance = 0.05
+const max_bar_width = 4
+const axis_rows = 3
+const eighths: [Str; 9] = [" ", "▁", "▂", "▃", "▄", "▅", "▆", "▇", "█"]
+const own_style = Style { color: :yellow, bold: true }
+
+// `displayed` is the number of exceptions in the displayed order.
+pub fn show(comparison: Comparison, displayed: Int) {
+  ui.column(height: :fill, gap: 1, () => {
+    ui.text(
+      "Each shuffle deals every form's known marks out again among the same speakers, and then "
+        + "gets its own search for the best order.",
+      style: Style { dim: true },
+    )
+    ui.canvas(
+      (edit frame) => draw_histogram(edit frame, comparison.shuffled, comparison.score(displayed))
+    )
+    if comparison.is_finished() {
+      verdict(comparison, displayed)
+    } else {
+      ui.label("Shuffled {comparison.shuffled.size} of {shuffle_count} times…")
+    }
+  })
+}
+
+fn verdict(comparison: Comparison, displayed: Int) {
+  mean = F64(comparison.shuffled.sum()) / F64(shuffle_count)
+  p_value = comparison.p_value(displayed)
+  ui.column(() => {
+    ui.text(
+      "This order has {wording.exceptions(displayed)}. Shuffled tables have {mean.to_fixed(1)} on average."
+    )
+    if comparison.real < displayed {
+      ui.text("The search finds an order with {comparison.real}. Press r to rearrange.")
+    } else if comparison.real > displayed {
+      ui.text(
+        "It's counted as {comparison.real}, which is what the shuffles' search finds in your table."
+      )
+    }
+
+    ui.text(
+      "{comparison.fit_as_well(displayed)} of {shuffle_count} fit as well or better: p = {p_value.to_fixed(3)}."
+    )
+    conclusion = if p_value <= significance {
+      "Chance alone would seldom make a ladder this good."
+    } else {
+      "Chance alone could well make a ladder this good."
+    }
+
+    ui.text(conclusion, style: Style { bold: true })
+  })
+}
+
+// Draws how many shuffles had each number of exceptions, and points to `own` on the axis.
+fn draw_histogram(edit frame: Frame, shuffled: [Int], own: Int) {
+  height = frame.rows - axis_rows
+  if shuffled.is_empty() or height < 1 or frame.columns < 1 { return }
+
+  span = max(own, shuffled.max() else own) + 1
+  per_bar = span.ceil_div(frame.columns)
+  var bars = List.filled(span.ceil_div(per_bar), 0)
+  for exceptions in shuffled { bars[exceptions / per_bar] += 1 }
+
+  bar_width = min(frame.columns / bars.size, max_bar_width)
+  tallest = bars.max() else panic("there's a bar for no exceptions")
+  for index, count in bars {
+    // This rounds up, so that even one shuffle shows.
+    size = (count * height * 8).ceil_div(tallest)
+    for level in 0..height {
+      block = eighths[(size - level * 8).clamp(0, 8)].repeat(max(bar_width - 1, 1))
+      frame.put(index * bar_width, height - 1 - level, block, Style { color: :cyan })
+    }
+  }
+
+  width = bars.size * bar_width
+  frame.put(0, height, "─".repeat(width), Style { dim: true })
+  frame.put(0, height + 1, "0", Style {})
+  end_label = wording.exceptions(bars.size * per_bar - 1)
+  if span > 1 {
+    frame.put(max(width - end_label.size, 2), height + 1, end_label, Style {})
+  }
+
+  own_x = own / per_bar * bar_width + (bar_width - 1) / 2
+  own_label = "your table: {own}"
+  frame.put(own_x, height, "▲", own_style)
+  frame.put(min(own_x, frame.columns - own_label.size), height + 2, own_label, own_style)
+}
+
+test "the histogram has a bar for each number of exceptions" {
+  var frame = Frame.new((20, 5))
+  draw_histogram(edit frame, [2, 3, 3, 3, 3, 4, 4], 1)
+  expect frame.text().lines().map(line => "{line.trim_end()}") == [
+    "            ███",
+    "        ▄▄▄ ███ ███",
+    "─────▲──────────────",
+    "0       4 exceptions",
+    "     your table: 1",
+  ]
+}
