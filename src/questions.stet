@@ -1,0 +1,93 @@
+// Ranks the unknown cells by how well asking about them would test the displayed order.
+//
+// An order is tested by an answer that could count against it and for a rival, which is the same
+// order with that form moved. The closer the rival is to winning already, the better the test.
+import ./ladder { Ladder }
+import ./marks { Mark }
+import ./ordering { Gaps }
+
+const answers: [Mark; 3] = [:used, :variable, :absent]
+
+pub data Rival {
+  // The answer that would be an exception in the displayed order, and not in this one.
+  answer: Mark,
+  // The column that the form has in this order.
+  column: Size,
+  // How many more exceptions it has than the displayed order. That's below 0 if it's better.
+  margin: Int,
+}
+
+pub data Question {
+  row: Size,
+  column: Size,
+  chances_needed: Int,
+  // The answers that would add no exception.
+  fitting: List<Mark>,
+  // The closest rival that an answer could favor. There's none if every answer fits.
+  rival: Rival?,
+}
+
+// Returns a question for each unknown cell, with the best tests first.
+pub fn ranked(ladder: Ladder) -> List<Question> {
+  // **Only what's unknown** is asked.
+  claim every question in result { is_unknown(ladder, question) }
+
+  grid = ladder.grid()
+  order = ordering.as_given(grid)
+  var questions = List<Question>()
+  for column in 0..order.size {
+    margins = ordering.move_costs(grid, order, column)
+    var gaps = Gaps.without(order, column)
+    for row, placed in ladder.rows {
+      if placed.marks[column] != :unknown { continue }
+      gaps.measure(placed.marks)
+      questions.push(Question {
+        row,
+        column,
+        chances_needed: chances_needed(ladder, row, column),
+        fitting: answers.filter(answer => fits(gaps, column, answer)),
+        rival: closest_rival(gaps, column, margins),
+      })
+    }
+  }
+
+  // Between equally close rivals, prefer the sharper prediction, and then the cheaper question.
+  questions.sorted_by(
+    question => (
+      question.rival is none,
+      question.rival?.margin else 0,
+      question.fitting.size,
+      question.chances_needed,
+    )
+  )
+}
+
+spec fn is_unknown(ladder: Ladder, question: Question) -> Bool {
+  question.row < ladder.rows.size
+    and question.column < ladder.rows[question.row].marks.size
+    and ladder.rows[question.row].marks[question.column] == :unknown
+}
+
+fn chances_needed(ladder: Ladder, row: Size, column: Size) -> Int {
+  study = ladder.study
+  study.cutoffs.min_chances
+    - (study.count(study.speakers[row], study.forms[column])?.chances else 0)
+}
+
+// The speaker may move to another step to fit the answer.
+fn fits(gaps: Gaps, column: Size, answer: Mark) -> Bool {
+  gaps.exceptions(column, answer) == gaps.exceptions(column, :unknown)
+}
+
+// Of rivals with the same margin, this picks the smallest move.
+fn closest_rival(gaps: Gaps, column: Size, margins: [Int]) -> Rival? {
+  var rivals = List<Rival>()
+  for answer in answers {
+    if fits(gaps, column, answer) { continue }
+    for other, margin in margins {
+      if fits(gaps, other, answer) { rivals.push(Rival { answer, column: other, margin }) }
+    }
+  }
+
+  rivals.min_by(rival => (rival.margin, (rival.column - column).abs()))
+}

@@ -1,0 +1,62 @@
+import ./helpers { grid_of, study_of, study_with }
+import ./marks { Count }
+
+fn cells(questions: [Question]) -> List<(Int, Int)> {
+  questions.map(question => (Int(question.row), Int(question.column)))
+}
+
+test "a table with nothing unknown has no questions" {
+  expect ranked(Ladder.of(study_of(["1x0", "011"]))).is_empty()
+  expect ranked(Ladder.of(study_of([]))).is_empty()
+}
+
+// Three speakers put a before b, and only one puts b before c.
+test "the link with the least evidence is tested first, and a cell where anything fits last" {
+  questions = ranked(Ladder.of(study_of(["1?0", "?10", "10?", "100", "100", "110"])))
+  expect cells(questions) == [(2, 2), (1, 0), (0, 1)]
+  expect questions[0].fitting == [:absent]
+  expect questions[0].rival == Rival { answer: :used, column: 1, margin: 2 }
+  expect questions[2].fitting.size == 3 and questions[2].rival is none
+}
+
+test "of two equal tests, the one that needs fewer chances comes first" {
+  var study = study_of(["0?", "0?"])
+  study.set_count("S2", "b", Count { uses: 0, chances: 3 })
+  questions = ranked(Ladder.of(study))
+  expect cells(questions) == [(1, 1), (0, 1)]
+  expect questions.map(question => question.chances_needed) == [2, 5]
+}
+
+// The exceptions in a table of five forms, once one of them has been moved.
+fn after_move(grid: [List<Mark>], from: Size, to: Size) -> Int {
+  var order: List<Size> = [0, 1, 2, 3, 4]
+  order.insert(to, order.remove(from))
+  ordering.exceptions(grid, order)
+}
+
+test "each question matches filling in every answer and trying every move" (rows: List<[Mark; 5]>) {
+  grid = grid_of(rows.first_items(8))
+  questions = ranked(Ladder.of(study_with(grid)))
+  expect Set.of(cells(questions)).size == questions.size
+  expect questions.size == grid.sum(row => row.count(mark => mark == :unknown))
+  expect questions.map(question => question.rival?.margin else Int.max_value()).is_sorted()
+
+  for Question { row, column, fitting, rival, .. } in questions {
+    displayed = after_move(grid, column, column)
+    var rivals = List<Rival>()
+    for answer in answers {
+      var answered = copy grid
+      answered[row][column] = answer
+      expect fitting.has(answer) == (after_move(answered, column, column) == displayed)
+      for to in 0..5 {
+        margin = after_move(grid, column, to) - displayed
+        if after_move(answered, column, to) - after_move(answered, column, column) < margin {
+          rivals.push(Rival { answer, column: to, margin })
+        }
+      }
+    }
+
+    expect rival?.margin == rivals.map(each => each.margin).min()
+    if rival is some(closest) { expect rivals.has(closest) }
+  }
+}
