@@ -1,5 +1,6 @@
 // The state of the interface, and what the researcher can do to it. There are no ports here.
 import ./ladder { Ladder }
+import ./questions { Question }
 import ./shuffles { Comparison }
 import ./study { Name, Study, is_rearranged }
 import ./typed
@@ -12,6 +13,7 @@ pub data Cell { row: Size = 0, column: Size = 0 }
 pub table Page | title: Str {
   ladder       | "Table"
   shuffles     | "Shuffles"
+  questions    | "Questions"
 }
 
 // What the line at the bottom of the screen is asking for.
@@ -33,8 +35,10 @@ pub type App {
   // Goes up with each change to the study, so that it's plain when there's something to save.
   pub readonly revision: Int = 0,
   pub readonly page: Page = :ladder,
-  // This is only worked out while its page is open.
+  // These two are only worked out while their pages are open.
   pub readonly comparison: Comparison? = none,
+  pub readonly questions: Frozen<List<Question>> = Frozen.of([]),
+  pub selected_question: Size = 0,
   pub readonly cursor: Cell = Cell {},
   pub readonly prompt: Prompt? = none,
   pub input: Text = "",
@@ -62,7 +66,22 @@ pub fn App.move_cursor(edit self, rows: Int, columns: Int) {
 
 fn nearest_index(wanted: Int, size: Size) -> Size { wanted.clamp(0, max(size - 1, 0)) }
 
-pub fn App.open(edit self, page: Page) { @page = page }
+pub fn App.open(edit self, page: Page) {
+  @page = page
+  @rank_questions()
+}
+
+fn App.rank_questions(edit self) {
+  @questions = Frozen.of(if @page == :questions { questions.ranked(@ladder.value) } else { [] })
+  @selected_question = 0
+}
+
+// Asks for the selected question's count, and leaves the table's cursor on its cell.
+pub fn App.answer_question(edit self) {
+  question = @questions.value.get(@selected_question) else return
+  @cursor = Cell { row: question.row, column: question.column }
+  @ask_for_count(none)
+}
 
 pub fn App.open_next_page(edit self) { @open(Page.all[(Int(@page) + 1) % Page.all.size]) }
 
@@ -136,7 +155,7 @@ fn App.answer(edit self, prompt: Prompt) {
     :count(speaker, form) => {
       count = typed.count(@input)
       @change(study => study.set_count(speaker, form, count))
-      @move_to_next_cell()
+      if @page == :ladder { @move_to_next_cell() }
     }
     :rename_speaker(row) => {
       speaker = typed.name(@input)
@@ -240,5 +259,6 @@ fn App.show(edit self, take study: Study) {
   @ladder = Frozen.of(Ladder.of(study))
   @revision += 1
   @comparison = none
+  @rank_questions()
   @move_cursor(0, 0)  // The table may have shrunk.
 }

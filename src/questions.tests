@@ -10,7 +10,7 @@ test "a table with nothing unknown has no questions" {
   expect ranked(Ladder.of(study_of([]))).is_empty()
 }
 
-// Three speakers put a before b, and only one puts b before c.
+// Three speakers put a before b, and only two put b before c.
 test "the link with the least evidence is tested first, and a cell where anything fits last" {
   questions = ranked(Ladder.of(study_of(["1?0", "?10", "10?", "100", "100", "110"])))
   expect cells(questions) == [(2, 2), (1, 0), (0, 1)]

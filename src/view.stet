@@ -5,6 +5,7 @@ import ./app { App, Page, Prompt }
 import ./details
 import ./ladder { Ladder }
 import ./marks { Cutoffs }
+import ./questions_view
 import ./shuffles_view
 import ./table_view { shade, symbol }
 import ./wording
@@ -29,6 +30,7 @@ pub fn show(edit app: App) {
   match app.page {
     :ladder => table_page(app)
     :shuffles => shuffles_page(edit app)
+    :questions => questions_page(edit app)
   }
 
   ui.label(app.notice, style: notice_style)
@@ -63,6 +65,13 @@ fn shuffles_page(edit app: App) {
   shuffles_view.show(comparison, app.ladder.value.exceptions())
 }
 
+fn questions_page(edit app: App) {
+  ui.separator()
+  app.selected_question =
+    questions_view.show(app.ladder.study, app.questions.value, app.selected_question)
+  if app.prompt is none and ui.is_pressed(:enter, help: "answer") { app.answer_question() }
+}
+
 fn table_page(app: App) {
   ui.canvas((edit frame) => table_view.draw(edit frame, app))
   ui.separator()
@@ -81,7 +90,8 @@ fn prompt_line(edit app: App, prompt: Prompt) {
   (title, placeholder): (Text, Text) = match prompt {
     :new_speaker => ("New speaker's code:", "{app.next_code()} (use a code, not a name)")
     :new_form => ("New form:", "")
-    :count(_, _) => ("Uses/chances:", "as in 3/10")
+    :count(speaker, form) =>
+      ("{tui.truncate("{speaker}, {form}", 28)}, uses/chances:", "as in 3/10")
     :rename_speaker(_) => ("Speaker's code:", "")
     :rename_form(_) => ("Form's name:", "")
     :cutoffs => ("Fewest chances, absent up to %, used from %:", "")

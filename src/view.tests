@@ -79,7 +79,7 @@ test "an answer that's refused changes nothing, and stays to be corrected" {
 
 test "Enter edits a count, Esc leaves it alone and Delete clears it" {
   var app = app_of(["10"])
-  expect press(edit app, "\r").contains("Uses/chances: 10/10")
+  expect press(edit app, "\r").contains("S1, a, uses/chances: 10/10")
   _ = press(edit app, "0\x1b")
   expect app.prompt is none and app.ladder.study == study_of(["10"])
   _ = press(edit app, "\x1b[3~")
@@ -192,4 +192,19 @@ test "the shuffles start again when a count changes" {
   expect not wait_for_shuffles(edit app).contains("p = 1.000")
   _ = press(edit app, "\x1b0/9\r0/9\r0/9\r0/9\r\t")
   expect wait_for_shuffles(edit app).contains("p = 1.000")
+}
+
+test "a question is explained, and leaves the list once it's answered" {
+  var app = app_of(["1?0", "?10", "10?", "100", "100", "110"])
+  screen = press(edit app, "\t\t").words().list().join(" ")
+  expect screen.contains("S3 c 5 chances absent 2 S2 a 5 chances used 3 S1 b 5 chances nothing")
+  expect screen.contains(
+    "evidence for moving it before “b”. That order has 2 more exceptions so far."
+  )
+
+  expect press(edit app, "\x1b[B\r").contains("S2, a, uses/chances:")
+  expect press(edit app, "1/2\r").contains("3 chances") and app.questions.value.size == 3
+  expect press(edit app, "\r0/5\r\r\x159/9\r").contains("Any answer from S1 on “b” would fit")
+  expect press(edit app, "\r4/9\r\r").contains("nothing left to ask") and app.prompt is none
+  expect app.ladder.study.count("S2", "a") == Count { uses: 9, chances: 9 }
 }
