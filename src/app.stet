@@ -14,6 +14,7 @@ pub table Page | title: Str {
   ladder       | "Table"
   shuffles     | "Shuffles"
   questions    | "Questions"
+  help         | "Help"
 }
 
 // What the line at the bottom of the screen is asking for.

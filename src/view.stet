@@ -3,6 +3,7 @@ import extra/term_ui as ui
 import extra/tui { Run, Style }
 import ./app { App, Page, Prompt }
 import ./details
+import ./help_view
 import ./ladder { Ladder }
 import ./marks { Cutoffs }
 import ./questions_view
@@ -31,6 +32,7 @@ pub fn show(edit app: App) {
     :ladder => table_page(app)
     :shuffles => shuffles_page(edit app)
     :questions => questions_page(edit app)
+    :help => help_view.show()
   }
 
   ui.label(app.notice, style: notice_style)
@@ -142,6 +144,7 @@ fn common_keys(edit app: App) {
   if ui.is_pressed(:char('r'), help: "rearrange") { app.rearrange() }
   if ui.is_pressed(:char('u')) { app.undo() }
   if ui.is_pressed(:tab, help: "page") { app.open_next_page() }
+  if ui.is_pressed(:char('?'), help: "help") { app.open(:help) }
   if ui.is_pressed(:char('q'), help: "quit") { ui.quit() }
 }
 

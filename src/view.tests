@@ -208,3 +208,57 @@ test "a question is explained, and leaves the list once it's answered" {
   expect press(edit app, "\r4/9\r\r").contains("nothing left to ask") and app.prompt is none
   expect app.ladder.study.count("S2", "a") == Count { uses: 9, chances: 9 }
 }
+
+test "? shows the keys, and Esc goes back" {
+  var app = app_of(["1"])
+  expect press(edit app, "?").contains("rename the speaker")
+  expect press(edit app, "\x1b").contains("S1, “a”")
+}
+
+// Whole commands, so that a short list of them gets past the prompts.
+const commands: [Str] = [
+  "j", "k", "h", "l", "\x1b[B", "\r", "\x1b", "\t", "?", "v", "r", "s", "<", ">", "u", "n\r",
+  "fz\r", "N2\r", "F2\r", "dy", "Dy", "0/9\r", "4/9\r", "9/9\r", "0/1\r", "\x1b[3~",
+  "t\x151 0 50\r",
+]
+
+test "no keys break the screen or take the cursor off the table" (
+  choices: List<u8>,
+  columns: u8,
+  rows: u8,
+) {
+  var app = app_of(["1x0?", "0101", "??10"])
+  var session = ui.Session.new((Int(columns) % 100, Int(rows) % 40))
+  for choice in choices.first_items(30) {
+    session.send_keys(commands[Int(choice) % commands.size], uses_alt: false)
+    session.advance(shuffle_interval)
+    _ = render(edit session, edit app)
+    expect (app.speaker() is none) == app.ladder.study.speakers.is_empty()
+    expect (app.form() is none) == app.ladder.study.forms.is_empty()
+  }
+}
+
+test "however the table is rearranged, each cell shows its own count" (choices: List<u8>) {
+  var study = study_of(["000", "000", "000"])
+  for row, speaker in copy study.speakers {
+    for column, form in copy study.forms {
+      study.set_count(speaker, form, Count { uses: (row * 3 + column) * 4 % 9, chances: 8 })
+    }
+  }
+
+  var app = App.new(study)
+  keys = choices.first_items(20).map(choice => "{Char("hjkl<>rsu"[Int(choice) % 9])}").join("")
+  lines = press(edit app, "v{keys}").lines().map(line => "{line}")
+  forms = (lines.first_where(line => line.starts_with("Speaker")) else "").words()
+    .list()[3..]
+    .map(form => "{form}")
+  expect forms.sorted() == ["a", "b", "c"]
+  for speaker in study.speakers {
+    line = lines.first_where(line => line.starts_with("{speaker} ")) else ""
+    shown = line.replace("┃", " ")
+      .words()
+      .filter(word => word.has('/'))
+      .map(word => "{word.trim_chars(ascii_set("[]"))}")
+    expect shown == forms.map(form => "{study.count(speaker, form)?.uses else -1}/8")
+  }
+}

@@ -1,0 +1,40 @@
+// The page that lists the keys, and says how to read the table.
+import extra/term_ui as ui
+import extra/tui { Style }
+
+const keys: [(Str, Str)] = [
+  ("arrows, h j k l", "move; so do Home, End, Page Up and Page Down"),
+  ("n  f", "add a speaker, or a form"),
+  ("Enter, a digit", "enter uses and chances, as in 3/10; Delete clears them"),
+  ("N  F", "rename the speaker, or the form"),
+  ("d  D", "remove the speaker, or the form"),
+  ("v", "switch between marks and counts"),
+  ("t", "set the cutoffs for unknown, absent and used"),
+  ("r", "rearrange the forms and the speakers toward a staircase"),
+  ("<  >", "move the form, to try an order of your own"),
+  ("s", "sort the speakers by step, and leave the forms"),
+  ("u", "undo"),
+  ("Tab", "go on to the shuffles, and then the questions"),
+  ("q", "quit; every change is saved as you go"),
+]
+
+const key_width = 17
+
+pub fn show() {
+  ui.separator()
+  ui.scroll("help", takes_focus: false, () => {
+    for (key, meaning) in keys {
+      ui.row(() => {
+        ui.label(key, style: Style { bold: true }, width: :fixed(key_width))
+        ui.label(meaning)
+      })
+    }
+
+    ui.label("")
+    ui.text(
+      "A speaker on step 3 has taken up the first three forms and none of the rest. The newest of "
+        + "the three may still be variable, so a row should read used, then variable, then absent. "
+        + "A known cell that doesn't is an exception. The fit is the share of known cells that do."
+    )
+  })
+}
