@@ -178,7 +178,9 @@ fn App.answer(edit self, prompt: Prompt) {
 pub fn App.clear_count(edit self) {
   speaker = @speaker() else return
   form = @form() else return
+  count = @ladder.study.count(speaker, form) else return
   @change(study => study.set_count(speaker, form, none))
+  @notice = "Cleared {count.uses}/{count.chances}. Press u to undo."
 }
 
 // Swaps the form under the cursor with its neighbor, which is at an offset of -1 or 1.
@@ -207,6 +209,7 @@ pub fn App.rearrange(edit self) {
   // This stands unless the exceptions change.
   @notice = "The search found no better order of forms."
   @rearrange_to(@ladder.value.with_forms_ordered().with_speakers_sorted())
+  @cursor = Cell {}  // This brings the top of the staircase into view.
 }
 
 // The cursor stays on the same speaker and form, wherever they go.

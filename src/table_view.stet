@@ -112,11 +112,15 @@ fn draw_header(edit frame: Frame, app: App, layout: Layout) {
   }
 }
 
-// Breaks a form's name into one or two lines, and cuts what's left over.
+// Breaks a form's name into one or two lines, after a space or a hyphen if it has one.
 fn heading_lines(form: Str, width: Size) -> List<Text> {
-  lines = tui.wrap([Run { text: form }], width).map(runs => runs.map(run => run.text).join(""))
-  if lines.size <= 1 { return [tui.truncate(form, width)] }
-  [tui.truncate(lines[0].trim(), width), tui.truncate(lines[1..].join("").trim(), width)]
+  if tui.display_width(form) <= width { return [form] }
+
+  breaks = List.filled_by(form.size, at => at).filter(at => at > 0 and form[at - 1] is ' ' | '-')
+  end = breaks.last_where(at => tui.display_width(form[..at].trim()) <= width)
+    else breaks.first()
+    else tui.wrap([Run { text: form }], width)[0].sum(run => run.text.size)
+  [tui.truncate(form[..end].trim(), width), tui.truncate(form[end..].trim(), width)]
 }
 
 fn draw_row(edit frame: Frame, app: App, layout: Layout, index: Size) {

@@ -24,4 +24,14 @@ test "a long name takes two lines, and is then cut" {
   expect heading_lines("innit", 7) == ["innit"]
   expect heading_lines("glottal stop", 7) == ["glottal", "stop"]
   expect heading_lines("man as a pronoun", 7) == ["man as", "a pron…"]
+  expect heading_lines("was levelling", 7) == ["was", "levell…"]
+  expect heading_lines("th-fronting", 8) == ["th-", "fronting"]
+  expect heading_lines("monophthong", 7) == ["monopht", "hong"]
+  expect heading_lines("ら抜き言葉", 5) == ["ら抜", "き言…"]
+}
+
+test "any name fits its column" (form: Text, extra_width: u8) {
+  width = min_cell_width + extra_width % 8
+  lines = heading_lines(form, width)
+  expect lines.size <= header_rows and lines.all(line => tui.display_width(line) <= width)
 }

@@ -83,7 +83,7 @@ fn table_page(app: App) {
   } else if app.speaker() is none {
     ui.label("Press n to add a speaker.")
   } else {
-    ui.label(details.of_cell(app.ladder.value, app.cursor))
+    ui.text(details.of_cell(app.ladder.value, app.cursor))
     ui.label(details.of_step(app.ladder.rows[app.cursor.row]))
   }
 }

@@ -82,7 +82,7 @@ test "Enter edits a count, Esc leaves it alone and Delete clears it" {
   expect press(edit app, "\r").contains("S1, a, uses/chances: 10/10")
   _ = press(edit app, "0\x1b")
   expect app.prompt is none and app.ladder.study == study_of(["10"])
-  _ = press(edit app, "\x1b[3~")
+  expect press(edit app, "\x1b[3~").contains("Cleared 10/10.")
   expect app.ladder.study == study_of(["?0"])
 }
 
@@ -143,7 +143,7 @@ test "r finds the staircase, and u puts the table back" {
   var app = app_of(rows)
   expect press(edit app, "r").contains("Exceptions went from 2 to 0.")
   expect app.ladder.study.forms == ["c", "a", "b"]
-  expect app.ladder.study.speakers == ["S2", "S4", "S1", "S3"]
+  expect app.ladder.study.speakers == ["S2", "S4", "S1", "S3"] and app.speaker() == "S2"
   expect press(edit app, "r").contains("no better order")
   _ = press(edit app, "u")
   expect app.ladder.study == study_of(rows)
