@@ -14,9 +14,11 @@ pub fn exceptions(grid: [List<Mark>], order: [Size]) -> Int {
   grid.sum(row => steps.place(order.map(column => row[column])).exceptions)
 }
 
-// Starts from the most widely used forms.
-pub fn search(grid: [List<Mark>]) -> List<Size> {
-  improve(grid, as_given(grid).sorted_by(column => -spread(grid, column)))
+pub fn search(grid: [List<Mark>]) -> List<Size> { search_from(grid, as_given(grid)) }
+
+// Starts with the most widely used forms first. `tie_order` ranks those that are equally so.
+pub fn search_from(grid: [List<Mark>], tie_order: [Size]) -> List<Size> {
+  improve(grid, tie_order.sorted_by(column => -spread(grid, column)))
 }
 
 // How far a form has spread among the speakers for whom it's known, from 0 to 1.

@@ -1,7 +1,9 @@
 // A Session runs the view with no terminal.
-import ./helpers { grid_of, study_of, study_with }
+import random
+import ./helpers { grid_of, ladder_grid, study_of, study_with }
 import ./marks { Count, Mark }
 import ./ordering
+import ./shuffles { Comparison }
 import ./study { Study }
 
 // Types the keys, and returns the text on a screen of 80 by 24.
@@ -260,5 +262,16 @@ test "however the table is rearranged, each cell shows its own count" (choices: 
       .filter(word => word.has('/'))
       .map(word => "{word.trim_chars(ascii_set("[]"))}")
     expect shown == forms.map(form => "{study.count(speaker, form)?.uses else -1}/8")
+  }
+}
+
+test "r does as well as the shuffles page says it will, from any order" {
+  var rng = random.new(4)
+  for _ in 0..300 {
+    var study = study_with(ladder_grid(edit rng, 8, 7, noise: 1.0, unknown: 0.2))
+    study.order_forms([6, 2, 4, 0, 5, 1, 3])
+    var app = App.new(study)
+    app.rearrange()
+    expect app.ladder.value.exceptions() <= Comparison.new(study).real
   }
 }
