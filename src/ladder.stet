@@ -93,3 +93,12 @@ pub proof fn marks_match_the_count(ladder: Ladder, index: Size) {
   row = ladder.rows[index]
   steps.marked_cells_are_counted(row.marks, row.placement.step, row.marks.size)
 }
+
+// **Too few chances,** all the way from the count to the table.
+pub proof fn few_chances_stay_unknown(ladder: Ladder, row: Size, column: Size) {
+  require row < ladder.study.speakers.size, column < ladder.study.forms.size
+
+  spec count = ladder.study.count(ladder.study.speakers[row], ladder.study.forms[column])
+  claim (ladder.rows[row].marks[column] == :unknown)
+    == ((count?.chances else 0) < ladder.study.cutoffs.min_chances)
+}
