@@ -13,3 +13,16 @@
 5. The shuffled tables get as good a search as mine, so noise doesn't pass for a ladder.
 6. I'm only told to ask about what's still unknown.
 7. What I entered is saved, or I'm told that it isn't. A file that can't be read, or that someone else has changed, is never overwritten.
+
+## Other rules
+- A speaker with no known cell has no step, and is sorted last. The others are sorted by step, then by how many forms their step expects to be used, and then by fewest exceptions.
+- Rows and columns only move when asked to, so the table holds still while counts are entered.
+- `r` keeps the displayed order of forms unless it finds one with strictly fewer exceptions.
+- A new count replaces the old one, and isn't added to it. 0/0 is allowed, and is unknown.
+- A speaker who's given no code gets a free one, such as S7. Codes and names are compared exactly, apart from the spaces around what's typed.
+- Undo goes back up to 1,000 changes, in this run only.
+- The same study always gets the same shuffles, however it's arranged. The verdict turns at p = 0.05.
+- The shuffles judge the displayed order. If that beats what the search finds, it's counted as the search's, since the shuffled tables had no help by hand.
+- Among questions with the same lead, those that fewer answers would fit come first, and then those that need fewer chances. Those that any answer would fit come last.
+- A change is saved within about a quarter of a second, and when the program ends. If saving fails, a warning stays up and it's tried again. If it still fails at the end, the study is printed, and the exit code is 1.
+- A file with a field that the program doesn't know is refused, since saving would drop it.
