@@ -91,6 +91,8 @@ pub proof fn marks_match_the_count(ladder: Ladder, index: Size) {
   }
 
   row = ladder.rows[index]
+
+  // `is_best` ties the count to `exceptions_at`, and this ties that to the cells.
   steps.marked_cells_are_counted(row.marks, row.placement.step, row.marks.size)
 }
 

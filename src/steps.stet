@@ -78,7 +78,6 @@ fn best_for_each_reach(row: [Mark]) -> List<Placement> {
   var placements: List<Placement> = [
     Placement { step: Step { settled: 0, reached: 0 }, exceptions: as_absent },
   ]
-  proof splits_at_edge(row, row.size, 0, 0)
   for column, mark in row {
     invariant placements.size == column + 1 and settled <= column
     invariant as_used == misses(row, column, :used)
