@@ -27,7 +27,7 @@ pub fn show(edit app: App) {
   })
 
   title_line(app.page)
-  ui.label(summary(app.ladder.value))
+  ui.text(summary(app.ladder.value))
   match app.page {
     :ladder => table_page(app)
     :shuffles => shuffles_page(edit app)
