@@ -4,6 +4,7 @@
 - **Where do used, variable and absent begin?** The spec gives no numbers. Each study has its own cutoffs, which start as: known from 5 chances, absent up to 10%, and used from 90%.
 - **Where does a variable form belong on a step?** Between the used forms and the absent ones, as is usual for such scales. A step takes up the first few forms, and any number of the last of those may still be variable. So a variable form to the left of a used one is an exception.
 - **Which step, when several tie?** The lowest, and the screen says that it's tied. Unknown cells often cause such a tie.
+- **Which cell is the exception, when one step can be read in two ways?** The reading that expects the fewest forms to be used wins. So variable, used, variable is on step 3 with its second cell marked, though marking the first would do as well. The step is the same either way, so it isn't shown as tied.
 
 ## Rules that must always hold
 1. A form with too few chances to occur stays unknown. It never counts as absent, or as an exception.

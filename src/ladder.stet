@@ -23,6 +23,7 @@ pub type Ladder { pub readonly study: Study, pub readonly rows: List<Row> }
 
   // **Fewest exceptions.** Each speaker is on the best step for the displayed order.
   claim every row in @rows { steps.is_best(row.marks, row.placement) }
+  claim every row in @rows { steps.wins_ties(row.marks, row.placement) }
 
 pub fn Ladder.of(take study: Study) -> Ladder {
   claim identical(result.study, old study)

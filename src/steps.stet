@@ -48,11 +48,24 @@ pub spec fn is_best(row: [Mark], placement: Placement) -> Bool {
     }
 }
 
+// Every step that reaches fewer forms has more exceptions, and so does every one that reaches as
+// many and settles fewer. With `is_best`, this leaves one step, and so one set of marked cells.
+pub spec fn wins_ties(row: [Mark], placement: Placement) -> Bool {
+  every reached in 0..=placement.step.reached {
+    every settled in 0..=reached {
+      if reached < placement.step.reached or settled < placement.step.settled {
+        placement.exceptions < exceptions_at(row, settled, reached)
+      }
+    }
+  }
+}
+
 // Returns the step with the fewest exceptions. A tie goes to the step that reaches the fewest
-// forms.
+// forms, and then to the one that settles the fewest.
 pub fn place(row: [Mark]) -> Placement {
   // **Fewest exceptions.** No step has fewer.
   claim is_best(row, result)
+  claim wins_ties(row, result)
 
   best_for_each_reach(row).min_by(placement => placement.exceptions)
     else panic("every ladder has a step 0")
@@ -60,10 +73,22 @@ pub fn place(row: [Mark]) -> Placement {
 
 // Returns each number of forms that a step with the fewest exceptions may reach, from the lowest.
 pub fn tied_reaches(row: [Mark]) -> List<Size> {
+  claim every reached in 0..=row.size {
+    result.has(reached) == can_reach(row, reached, place(row).exceptions)
+  }
+
+  claim every reached in result { reached <= row.size }
+  claim every index in 1..result.size { result[index - 1] < result[index] }
+
   fewest = place(row).exceptions
   best_for_each_reach(row)
     .filter(placement => placement.exceptions == fewest)
     .map(placement => placement.step.reached)
+}
+
+// Some step that reaches this many forms has no more exceptions than these.
+pub spec fn can_reach(row: [Mark], reached: Int, exceptions: Int) -> Bool {
+  any settled in 0..=reached { exceptions_at(row, settled, reached) <= exceptions }
 }
 
 // Item n is the best placement among the steps that reach exactly n forms.
@@ -84,6 +109,7 @@ fn best_for_each_reach(row: [Mark]) -> List<Placement> {
     invariant as_absent == misses(row, row.size, :absent) - misses(row, column, :absent)
     invariant best == left_of_edge(row, settled, column)
     invariant every other in 0..=column { best <= left_of_edge(row, other, column) }
+    invariant every other in 0..settled { best < left_of_edge(row, other, column) }
     invariant every reached, placement in placements { is_best_for_reach(row, reached, placement) }
 
     as_used += Int(is_exception(mark, :used))
@@ -108,6 +134,9 @@ spec fn is_best_for_reach(row: [Mark], reached: Int, placement: Placement) -> Bo
     and placement.exceptions == exceptions_at(row, placement.step.settled, reached)
     and every settled in 0..=reached {
       placement.exceptions <= exceptions_at(row, settled, reached)
+    }
+    and every settled in 0..placement.step.settled {
+      placement.exceptions < exceptions_at(row, settled, reached)
     }
 }
 

@@ -30,6 +30,24 @@ test "a tie goes to the lowest step, and the others are listed" {
   expect tied_reaches(row_of("1x0")) == [2]
 }
 
+fn marked_columns(text: Str) -> List<Int> {
+  row = row_of(text)
+  step = place(row).step
+  List
+    .filled_by(row.size, column => column)
+    .filter(column => is_exception(row[column], step.expects(column)))
+}
+
+test "on one step, a tie over which cell to mark goes to the reading with the fewest used forms" {
+  expect placed("x1x") == (0, 3, 1) and marked_columns("x1x") == [1]
+  expect placed("1x1x0") == (1, 4, 1) and marked_columns("1x1x0") == [2]
+  expect tied_reaches(row_of("x1x")) == [3]
+
+  // This isn't a tie: marking the variable form takes one exception, and the used ones would take
+  // two.
+  expect marked_columns("x11x") == [0]
+}
+
 fn count_exceptions(row: [Mark], step: Step) -> Int {
   var total = 0
   for column, mark in row { total += Int(is_exception(mark, step.expects(column))) }
