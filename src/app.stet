@@ -198,6 +198,7 @@ pub fn App.move_form(edit self, offset: Int) {
 
 pub fn App.sort_speakers(edit self) {
   claim is_rearranged(old @ladder.study, @ladder.study)
+  claim @ladder.study.forms == old @ladder.study.forms
 
   @rearrange_to(@ladder.value.with_speakers_sorted())
 }
@@ -206,9 +207,19 @@ pub fn App.sort_speakers(edit self) {
 pub fn App.rearrange(edit self) {
   claim is_rearranged(old @ladder.study, @ladder.study)
 
+  // **Never more exceptions,** and the forms only move if that leaves fewer.
+  claim @ladder.value.exceptions() <= (old @ladder.value).exceptions()
+  claim @ladder.value.exceptions() < (old @ladder.value).exceptions()
+    or @ladder.study.forms == old @ladder.study.forms
+
+  // What the search found isn't lost on its way to the table.
+  claim @ladder.value.exceptions() == (old @ladder.value).with_forms_ordered().exceptions()
+
   // This stands unless the exceptions change.
   @notice = "The search found no better order of forms."
-  @rearrange_to(@ladder.value.with_forms_ordered().with_speakers_sorted())
+  ordered = @ladder.value.with_forms_ordered()
+  @rearrange_to(ordered.with_speakers_sorted())
+  proof ladder.same_forms_have_same_exceptions(ordered, @ladder.value)
   @cursor = Cell {}  // This brings the top of the staircase into view.
 }
 
@@ -216,6 +227,8 @@ pub fn App.rearrange(edit self) {
 fn App.rearrange_to(edit self, take rearranged: Study) {
   proved require is_rearranged(@ladder.study, rearranged)
   claim is_rearranged(old @ladder.study, @ladder.study)
+  claim @ladder.study.forms == (old rearranged).forms
+  claim @ladder.study.speakers == (old rearranged).speakers
 
   cursor = Cell {
     row: new_index(@speaker(), rearranged.speakers),

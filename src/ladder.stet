@@ -2,7 +2,7 @@
 import ./marks { Mark }
 import ./ordering
 import ./steps { Placement }
-import ./study { Study }
+import ./study { Name, Study }
 
 pub data Row { marks: List<Mark>, placement: Placement }
 
@@ -38,6 +38,9 @@ pub fn Ladder.of(take study: Study) -> Ladder {
 
 pub fn Ladder.exceptions(self) -> Int { @rows.sum(row => row.placement.exceptions) }
 
+// The same sum for lemmas, which can't suppose that `exceptions` returns.
+pub spec fn Ladder.total_exceptions(self) -> Int { @rows.sum(row => row.placement.exceptions) }
+
 pub fn Ladder.known_cells(self) -> Int { @rows.sum(row => row.known_cells()) }
 
 pub fn Ladder.grid(self) -> List<List<Mark>> { @rows.map(row => row.marks) }
@@ -46,7 +49,7 @@ pub fn Ladder.grid(self) -> List<List<Mark>> { @rows.map(row => row.marks) }
 // the researcher's own idea, so it's kept unless another is strictly better.
 pub fn Ladder.with_forms_ordered(self) -> Ladder {
   claim study.is_rearranged(@study, result.study)
-  claim result.exceptions() <= @exceptions()
+  claim result.exceptions() < @exceptions() or identical(result, self)
 
   grid = @grid()
 
@@ -79,6 +82,43 @@ pub fn Ladder.with_speakers_sorted(self) -> Study {
   var sorted = copy @study
   sorted.order_speakers(order)
   sorted
+}
+
+// The order of the speakers has no bearing on the exceptions.
+pub proof fn same_forms_have_same_exceptions(before: Ladder, after: Ladder) {
+  require study.is_rearranged(before.study, after.study), before.study.forms == after.study.forms
+  claim after.total_exceptions() == before.total_exceptions()
+
+  exceptions_by_speaker(before)
+  exceptions_by_speaker(after)
+  permutation_sum(
+    before.study.speakers,
+    after.study.speakers,
+    speaker => fewest_for(before.study, speaker),
+  )
+  sum_same(
+    after.study.speakers,
+    speaker => fewest_for(before.study, speaker),
+    speaker => fewest_for(after.study, speaker),
+  )
+}
+
+proof fn exceptions_by_speaker(ladder: Ladder) {
+  claim ladder.total_exceptions()
+    == ladder.study.speakers.sum(speaker => fewest_for(ladder.study, speaker))
+
+  prove every index, row in ladder.rows {
+    row.placement.exceptions == fewest_for(ladder.study, ladder.study.speakers[index])
+  } by {
+    steps.best_has_fewest(row.marks, row.placement)
+  }
+
+  prove ladder.rows.map(row => row.placement.exceptions)
+    == ladder.study.speakers.map(speaker => fewest_for(ladder.study, speaker))
+}
+
+spec fn fewest_for(study: Study, speaker: Name) -> Int {
+  steps.fewest_exceptions(study.forms.map(form => study.mark(speaker, form)))
 }
 
 // A speaker's count of exceptions is the number of cells that are marked, and none is unknown.

@@ -159,3 +159,42 @@ proof fn splits_at_edge(row: [Mark], end: Int, settled: Int, reached: Int) {
 
   if end > 0 { splits_at_edge(row, end - 1, settled, reached) }
 }
+
+// The fewest exceptions that any step has.
+pub spec fn fewest_exceptions(row: [Mark]) -> Int { fewest_up_to(row, row.size, row.size) }
+
+// Tries the steps that reach fewer forms than this one, or reach as many and settle no more.
+spec fn fewest_up_to(row: [Mark], settled: Int, reached: Int) -> Int {
+  decreases (reached, settled)
+
+  here = exceptions_at(row, settled, reached)
+  if reached <= 0 { return here }
+  if settled <= 0 {
+    return min(here, fewest_up_to(row, reached - 1, reached - 1))
+  }
+
+  min(here, fewest_up_to(row, settled - 1, reached))
+}
+
+pub proof fn best_has_fewest(row: [Mark], placement: Placement) {
+  require is_best(row, placement)
+  claim placement.exceptions == fewest_exceptions(row)
+
+  best_bounds_fewest(row, placement, row.size, row.size)
+}
+
+proof fn best_bounds_fewest(row: [Mark], placement: Placement, settled: Int, reached: Int) {
+  require is_best(row, placement), 0 <= settled <= reached <= row.size
+  decreases (reached, settled)
+  claim placement.exceptions <= fewest_up_to(row, settled, reached)
+  claim if placement.step.reached < reached
+      or (placement.step.reached == reached and placement.step.settled <= settled) {
+    placement.exceptions == fewest_up_to(row, settled, reached)
+  }
+
+  if settled > 0 {
+    best_bounds_fewest(row, placement, settled - 1, reached)
+  } else if reached > 0 {
+    best_bounds_fewest(row, placement, reached - 1, reached - 1)
+  }
+}
