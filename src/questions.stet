@@ -5,6 +5,7 @@
 import ./ladder { Ladder }
 import ./marks { Mark }
 import ./ordering { Gaps }
+import ./study { Study }
 
 const answers: [Mark; 3] = [:used, :variable, :absent]
 
@@ -32,13 +33,54 @@ pub fn ranked(ladder: Ladder) -> List<Question> {
   // **Only what's unknown** is asked.
   claim every question in result { is_unknown(ladder, question) }
 
+  // Every unknown cell is asked about, and none twice.
+  claim every row, placed in ladder.rows {
+    every column, mark in placed.marks { mark != :unknown or asks_about(result, row, column) }
+  }
+
+  claim result.all_distinct(question => (question.row, question.column))
+
+  // Nobody is sent to get chances that they already have, or too few to settle the cell.
+  claim every question in result { needs_the_rest(ladder.study, question) }
+
   grid = ladder.grid()
   order = ordering.as_given(grid)
   var questions = List<Question>()
   for column in 0..order.size {
+    invariant every question in questions { question.column < column }
+    invariant every question in questions {
+      is_unknown(ladder, question) and needs_the_rest(ladder.study, question)
+    }
+
+    invariant questions.all_distinct(question => (question.row, question.column))
+    invariant every row, placed in ladder.rows {
+      every done in 0..column {
+        placed.marks[done] != :unknown or asks_about(questions, row, done)
+      }
+    }
+
     margins = ordering.move_costs(grid, order, column)
     var gaps = Gaps.without(order, column)
     for row, placed in ladder.rows {
+      invariant every question in questions {
+        question.column < column or (question.column == column and question.row < row)
+      }
+
+      invariant every question in questions {
+        is_unknown(ladder, question) and needs_the_rest(ladder.study, question)
+      }
+
+      invariant questions.all_distinct(question => (question.row, question.column))
+      invariant every other, earlier in ladder.rows {
+        every done in 0..column {
+          earlier.marks[done] != :unknown or asks_about(questions, other, done)
+        }
+      }
+
+      invariant every done in 0..row {
+        ladder.rows[done].marks[column] != :unknown or asks_about(questions, done, column)
+      }
+
       if placed.marks[column] != :unknown { continue }
       gaps.measure(placed.marks)
       questions.push(Question {
@@ -62,7 +104,20 @@ pub fn ranked(ladder: Ladder) -> List<Question> {
   )
 }
 
-spec fn is_unknown(ladder: Ladder, question: Question) -> Bool {
+pub spec fn asks_about(questions: [Question], row: Int, column: Int) -> Bool {
+  any question in questions { question.row == row and question.column == column }
+}
+
+spec fn needs_the_rest(study: Study, question: Question) -> Bool {
+  question.row < study.speakers.size
+    and question.column < study.forms.size
+    and question.chances_needed >= 1
+    and question.chances_needed
+        + (study.count(study.speakers[question.row], study.forms[question.column])?.chances else 0)
+      == study.cutoffs.min_chances
+}
+
+pub spec fn is_unknown(ladder: Ladder, question: Question) -> Bool {
   question.row < ladder.rows.size
     and question.column < ladder.rows[question.row].marks.size
     and ladder.rows[question.row].marks[question.column] == :unknown

@@ -1,4 +1,5 @@
-import ./helpers { grid_of, study_of, study_with }
+import random
+import ./helpers { grid_of, ladder_grid, study_of, study_with }
 import ./marks { Count }
 
 fn cells(questions: [Question]) -> List<(Int, Int)> {
@@ -25,6 +26,33 @@ test "of two equal tests, the one that needs fewer chances comes first" {
   questions = ranked(Ladder.of(study))
   expect cells(questions) == [(1, 1), (0, 1)]
   expect questions.map(question => question.chances_needed) == [2, 5]
+}
+
+// What NOTES.md says about two questions that follow each other.
+fn may_precede(first: Question, second: Question) -> Bool {
+  if first.rival?.margin != second.rival?.margin {
+    return first.rival is some(rival) and rival.margin < (second.rival?.margin else Int.max_value())
+  }
+
+  if first.fitting.size != second.fitting.size { return first.fitting.size < second.fitting.size }
+  first.chances_needed <= second.chances_needed
+}
+
+test "questions go by lead, then by how few answers fit, and then by the chances needed" (
+  seed: u32,
+) {
+  var rng = random.new(seed)
+  var study = study_with(ladder_grid(edit rng, 8, 5, noise: 0.2, unknown: 0.4))
+  for speaker in copy study.speakers {
+    for form in copy study.forms {
+      if study.count(speaker, form) is none {
+        study.set_count(speaker, form, Count { uses: 0, chances: rng.below(5) })
+      }
+    }
+  }
+
+  questions = ranked(Ladder.of(study))
+  for index in 1..questions.size { expect may_precede(questions[index - 1], questions[index]) }
 }
 
 // The exceptions in a table of five forms, once one of them has been moved.
