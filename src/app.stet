@@ -49,6 +49,12 @@ pub type App {
   // How things stood before each change, the oldest first.
   history: List<Version> = [],
 }
+  // **The questions on show** are those for the present study, in the displayed order.
+  claim if @page == :questions { @questions.value == questions.ranked(@ladder.value) }
+  claim if @page == :questions { questions.lists_the_unknown(@ladder.value, @questions.value) }
+
+  // Shuffles are never left over from other counts or cutoffs.
+  claim if @comparison is some(comparison) { comparison.is_for(@ladder.study) }
 
 pub fn App.new(take study: Study) -> App { App { ladder: Frozen.of(Ladder.of(study)) } }
 
@@ -69,12 +75,11 @@ fn nearest_index(wanted: Int, size: Size) -> Size { wanted.clamp(0, max(size - 1
 
 pub fn App.open(edit self, page: Page) {
   @page = page
-  @rank_questions()
+  (@questions, @selected_question) = (questions_for(page, @ladder.value), 0)
 }
 
-fn App.rank_questions(edit self) {
-  @questions = Frozen.of(if @page == :questions { questions.ranked(@ladder.value) } else { [] })
-  @selected_question = 0
+fn questions_for(page: Page, ladder: Ladder) -> Frozen<List<Question>> {
+  Frozen.of(if page == :questions { questions.ranked(ladder) } else { [] })
 }
 
 // Asks for the selected question's count, and leaves the table's cursor on its cell.
@@ -276,6 +281,17 @@ fn App.show(edit self, take study: Study) {
   @ladder = Frozen.of(Ladder.of(study))
   @revision += 1
   @comparison = none
-  @rank_questions()
+  (@questions, @selected_question) = (questions_for(@page, @ladder.value), 0)
   @move_cursor(0, 0)  // The table may have shrunk.
+}
+
+// On the questions page, **a cell is listed exactly when it has too few chances now.**
+pub proof fn questions_are_up_to_date(app: App, row: Size, column: Size) {
+  require app.page == :questions
+  require row < app.ladder.study.speakers.size, column < app.ladder.study.forms.size
+
+  spec study = app.ladder.study
+  spec count = study.count(study.speakers[row], study.forms[column])
+  claim questions.asks_about(app.questions.value, row, column)
+    == ((count?.chances else 0) < study.cutoffs.min_chances)
 }

@@ -30,14 +30,8 @@ pub data Question {
 
 // Returns a question for each unknown cell, with the best tests first.
 pub fn ranked(ladder: Ladder) -> List<Question> {
-  // **Only what's unknown** is asked.
-  claim every question in result { is_unknown(ladder, question) }
-
-  // Every unknown cell is asked about, and none twice.
-  claim every row, placed in ladder.rows {
-    every column, mark in placed.marks { mark != :unknown or asks_about(result, row, column) }
-  }
-
+  // **Only what's unknown** is asked, and all of it, once.
+  claim lists_the_unknown(ladder, result)
   claim result.all_distinct(question => (question.row, question.column))
 
   // Nobody is sent to get chances that they already have, or too few to settle the cell.
@@ -104,6 +98,13 @@ pub fn ranked(ladder: Ladder) -> List<Question> {
   )
 }
 
+pub spec fn lists_the_unknown(ladder: Ladder, questions: [Question]) -> Bool {
+  (every question in questions { is_unknown(ladder, question) })
+    and every row, placed in ladder.rows {
+      every column, mark in placed.marks { mark != :unknown or asks_about(questions, row, column) }
+    }
+}
+
 pub spec fn asks_about(questions: [Question], row: Int, column: Int) -> Bool {
   any question in questions { question.row == row and question.column == column }
 }
@@ -117,7 +118,7 @@ spec fn needs_the_rest(study: Study, question: Question) -> Bool {
       == study.cutoffs.min_chances
 }
 
-pub spec fn is_unknown(ladder: Ladder, question: Question) -> Bool {
+spec fn is_unknown(ladder: Ladder, question: Question) -> Bool {
   question.row < ladder.rows.size
     and question.column < ladder.rows[question.row].marks.size
     and ladder.rows[question.row].marks[question.column] == :unknown

@@ -17,12 +17,21 @@ pub type Comparison {
   pub readonly real: Int,
   pub readonly shuffled: List<Int> = [],
 }
+  claim @real == searched_exceptions(@grid.value)
+
+pub fn Comparison.new(study: Study) -> Comparison {
+  claim result.is_for(study)
+
+  grid = grid_by_name(study)
+  Comparison { real: searched_exceptions(grid), grid: Frozen.of(grid), rng: random.new(seed) }
+}
+
+pub spec fn Comparison.is_for(self, study: Study) -> Bool { @grid.value == grid_by_name(study) }
 
 // The table is taken in order of names, so that rearranging it doesn't change the shuffles.
-pub fn Comparison.new(study: Study) -> Comparison {
+fn grid_by_name(study: Study) -> List<List<Mark>> {
   forms = study.forms.sorted()
-  grid = study.speakers.sorted().map(speaker => forms.map(form => study.mark(speaker, form)))
-  Comparison { real: searched_exceptions(grid), grid: Frozen.of(grid), rng: random.new(seed) }
+  study.speakers.sorted().map(speaker => forms.map(form => study.mark(speaker, form)))
 }
 
 fn searched_exceptions(grid: [List<Mark>]) -> Int {

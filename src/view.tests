@@ -211,6 +211,24 @@ test "a question is explained, and leaves the list once it's answered" {
   expect app.ladder.study.count("S2", "a") == Count { uses: 9, chances: 9 }
 }
 
+// The rows of the list of questions, with single spaces.
+fn listed(screen: Str) -> List<Text> {
+  screen.lines().filter(line => line.contains(" chance")).map(line => line.words().list().join(" "))
+}
+
+test "the questions on show follow an answer, an undo and r" {
+  var app = app_of(["0?1", "01?", "001", "001", "011"])
+  before = listed(press(edit app, "\t\t"))
+  expect before == ["S1 b 5 chances used or absent -1", "S2 c 5 chances nothing"]
+  expect press(edit app, "").contains("That order already has 1 fewer exception.")
+  expect listed(press(edit app, "\r1/2\r")) == ["S1 b 3 chances used or absent -1", before[1]]
+  expect listed(press(edit app, "u")) == before
+  expect listed(press(edit app, "r")) == ["S2 c 5 chances used 2", "S1 b 5 chances nothing"]
+  expect listed(press(edit app, "\r9/9\r")) == ["S1 b 5 chances nothing"]
+  expect app.ladder.study.count("S2", "c") == Count { uses: 9, chances: 9 }
+  expect listed(press(edit app, "uu")) == before
+}
+
 test "? shows the keys, and Esc goes back" {
   var app = app_of(["1"])
   expect press(edit app, "?").contains("rename the speaker")
