@@ -69,9 +69,12 @@ fn shuffles_page(edit app: App) {
 
 fn questions_page(edit app: App) {
   ui.separator()
-  app.selected_question =
-    questions_view.show(app.ladder.study, app.questions.value, app.selected_question)
-  if app.prompt is none and ui.is_pressed(:enter, help: "answer") { app.answer_question() }
+  selected = questions_view.show(app.ladder.study, app.questions.value, app.selected_question)
+
+  // While a count is being typed, the selection stays on the question that it will answer.
+  if app.prompt is not none { return }
+  app.selected_question = selected
+  if ui.is_pressed(:enter, help: "answer") { app.answer_question() }
 }
 
 fn table_page(app: App) {

@@ -229,6 +229,15 @@ test "the questions on show follow an answer, an undo and r" {
   expect listed(press(edit app, "uu")) == before
 }
 
+test "the highlighted question stays the one that's being answered" {
+  var app = app_of(["1?0", "?10", "10?", "100", "100", "110"]), session = ui.Session.new((80, 24))
+  session.send_keys("\t\t\r" + each("\x1b[B", "\x1b[6~", "\x1b[F"), uses_alt: false)
+  frame = render(edit session, edit app)
+  expect frame.text().contains("S3, c, uses/chances:")
+  expect frame.text().contains("If “c” turns out to be used for S3")
+  expect app.selected_question == 0
+}
+
 test "? shows the keys, and Esc goes back" {
   var app = app_of(["1"])
   expect press(edit app, "?").contains("rename the speaker")
