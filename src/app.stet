@@ -56,6 +56,24 @@ pub type App {
   // Shuffles are never left over from other counts or cutoffs.
   claim if @comparison is some(comparison) { comparison.is_for(@ladder.study) }
 
+  claim @history.size <= max_undo_steps
+
+  // **Every change is flagged for saving and can be undone,** whichever method makes it.
+  claim every method except [undo, show] {
+    if @revision == old @revision {
+      identical(@ladder.study, old @ladder.study) and identical(@history, old @history)
+    } else {
+      @revision > old @revision and is_recorded(old @ladder.study, old @history, @history)
+    }
+  }
+
+// The study is now the newest version, and only the oldest of 1,000 can have made way for it.
+spec fn is_recorded(study: Study, before: [Version], after: [Version]) -> Bool {
+  after.size == min(before.size + 1, 1000)
+    and identical(after[after.size - 1].study.value, study)
+    and identical(after[..after.size - 1], before[before.size + 1 - after.size..])
+}
+
 pub fn App.new(take study: Study) -> App { App { ladder: Frozen.of(Ladder.of(study)) } }
 
 // Returns the code of the speaker that the cursor is on, or none if there are no speakers.
@@ -133,6 +151,12 @@ pub fn App.next_code(self) -> Name {
 
 // Acts on the answer to the prompt. One that's refused stays open, to be corrected.
 pub fn App.submit(edit self) {
+  claim if old @prompt is some(prompt) and @prompt is none {
+    is_answered(old self, prompt, @ladder.study)
+  } else {
+    identical(@ladder.study, old @ladder.study)
+  }
+
   prompt = @prompt else return
   @answer(prompt) catch e {
     @notice = match e {
@@ -146,7 +170,39 @@ pub fn App.submit(edit self) {
   @close_prompt()
 }
 
+// The study has had the one edit that the prompt asked about, with what was typed, and no other.
+spec fn is_answered(app: App, prompt: Prompt, after: Study) -> Bool {
+  before = app.ladder.study
+  match prompt {
+    :new_speaker => after.speakers.last() is some(added)
+      and (app.input.is_blank() or typed.name(app.input) returns code and code == added)
+      and study.is_speaker_added(before, after, added)
+    :new_form => typed.name(app.input) returns form and study.is_form_added(before, after, form)
+    :count(speaker, form) => typed.count(app.input) returns count
+      and study.is_count_set(before, after, speaker, form, count)
+    :rename_speaker(row) => typed.name(app.input) returns speaker
+      and study.is_speaker_renamed(before, after, row, speaker)
+    :rename_form(column) =>
+      typed.name(app.input) returns form and study.is_form_renamed(before, after, column, form)
+    :remove_speaker(row) => study.is_speaker_removed(before, after, row)
+    :remove_form(column) => study.is_form_removed(before, after, column)
+    :cutoffs => typed.cutoffs(app.input) returns cutoffs
+      and after.cutoffs == cutoffs
+      and after.speakers == before.speakers
+      and after.forms == before.forms
+      and study.has_same_counts(before, after)
+  }
+}
+
 fn App.answer(edit self, prompt: Prompt) {
+  claim if succeeds {
+    is_answered(old self, prompt, @ladder.study)
+  } else {
+    identical(@ladder.study, old @ladder.study)
+  }
+
+  claim @prompt == old @prompt
+
   match prompt {
     :new_speaker => {
       speaker = if @input.is_blank() { @next_code() } else { typed.name(@input) }
@@ -181,6 +237,12 @@ fn App.answer(edit self, prompt: Prompt) {
 }
 
 pub fn App.clear_count(edit self) {
+  claim if (old self).speaker() is some(speaker) and (old self).form() is some(form) {
+    study.is_count_set(old @ladder.study, @ladder.study, speaker, form, none)
+  } else {
+    identical(@ladder.study, old @ladder.study)
+  }
+
   speaker = @speaker() else return
   form = @form() else return
   count = @ladder.study.count(speaker, form) else return
@@ -272,6 +334,17 @@ fn App.change<E>(edit self, apply: fn(edit Study) fails E) {
 }
 
 pub fn App.undo(edit self) {
+  // **Undo** brings back the whole study as it stood before the last change.
+  claim if (old @history).last() is some(last) {
+    identical(@ladder.study, last.study.value)
+      and identical(@history[..], (old @history)[..(old @history).size - 1])
+      and @revision > old @revision
+  } else {
+    identical(@ladder.study, old @ladder.study)
+      and @history.is_empty()
+      and @revision == old @revision
+  }
+
   version = @history.pop() else return @notice.add("There's nothing to undo.")
   @cursor = version.cursor
   @show(version.study.value)

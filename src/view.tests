@@ -125,6 +125,22 @@ test "u takes back one change at a time, and returns to its cell" {
   expect press(edit app, "u").contains("There's nothing to undo.")
 }
 
+test "u goes back 1,000 changes, and no further" {
+  var app = app_of(["1"])
+  for chances in 1..=1002 {
+    app.ask(:count("S1", "a"), "0/{chances}")
+    app.submit()
+  }
+
+  for chances in reverse 2..1002 {
+    app.undo()
+    expect app.ladder.study.count("S1", "a") == Count { uses: 0, chances }
+  }
+
+  expect press(edit app, "u").contains("There's nothing to undo.")
+  expect app.ladder.study.count("S1", "a") == Count { uses: 0, chances: 2 }
+}
+
 test "moving a form takes its counts and the cursor along, and places the speakers again" {
   var app = app_of(["01", "0x"])
   screen = press(edit app, "<>")
