@@ -1,9 +1,9 @@
 // Draws the table of speakers against forms, with the staircase shaded and the exceptions marked.
 import extra/tui { Frame, Run, Style }
 import ./app { App, Cell }
-import ./ladder { Row }
+import ./ladder { Ladder, Row }
 import ./marks { Mark }
-import ./steps
+import ./steps { Step }
 import ./study { Study }
 
 const header_rows = 2
@@ -41,6 +41,9 @@ data Window { first: Size, end: Size }
 
 // Keeps the cursor in the middle, as far as the table's edges allow.
 fn Window.around(cursor: Size, total: Size, room: Int) -> Window {
+  claim result.first <= result.end <= total
+  claim if cursor < total { result.first <= cursor < result.end }
+
   size = min(max(room, 1), total)
   first = (cursor - size / 2).clamp(0, total - size)
   Window { first, end: first + size }
@@ -128,14 +131,12 @@ fn draw_row(edit frame: Frame, app: App, layout: Layout, index: Size) {
   row = app.ladder.rows[index]
   code_style = if index == app.cursor.row { cursor_heading_style } else { Style {} }
   frame.put(0, y, tui.truncate(app.ladder.study.speakers[index], layout.code_width), code_style)
-  frame.put(layout.code_width, y, placement_text(row), Style {})
+  placement = step_text(row).pad_start(6) + exceptions_text(row).pad_start(4)
+  frame.put(layout.code_width, y, placement, Style {})
 
-  reached = row.placement.step.reached
-  if reached == layout.columns.first and row.known_cells() > 0 {
-    frame.put(layout.left_of(reached) - 1, y, "┃", Style {})
-  }
-
-  for column in layout.columns.first..layout.columns.end {
+  Window { first, end } = layout.columns
+  frame.put(layout.left_of(first) - 1, y, edge_text(row, first), Style {})
+  for column in first..end {
     cell = Cell { row: index, column }
     zone = shade(row.expects(column))
     style = Style {
@@ -144,33 +145,114 @@ fn draw_row(edit frame: Frame, app: App, layout: Layout, index: Size) {
     }
 
     x = layout.left_of(column)
-    frame.put(x, y, centered(cell_text(app, cell), layout.cell_width), style)
-    frame.put(x + layout.cell_width, y, if column + 1 == reached { "┃" } else { " " }, zone)
+    text = cell_text(app.ladder.value, cell, app.shows_counts)
+    frame.put(x, y, centered(text, layout.cell_width), style)
+    frame.put(x + layout.cell_width, y, edge_text(row, column + 1), zone)
   }
 }
 
-// The Step and Exc. columns. A speaker with no known marks isn't shown as being on step 0, which
-// would say that every form is absent.
-fn placement_text(row: Row) -> Text {
-  if row.known_cells() == 0 { return "?".pad_start(5) }
-  tie = if steps.tied_reaches(row.marks).size > 1 { "~" } else { " " }
-  exceptions = if row.placement.exceptions == 0 { "" } else { "{row.placement.exceptions}" }
-  step = "{row.placement.step.reached}"
-  "{step.pad_start(5)}{tie}{exceptions.pad_start(4)}"
+// The Step column. A speaker with no known marks isn't shown as being on step 0, which would say
+// that every form is absent.
+fn step_text(row: Row) -> Text {
+  proved require steps.is_best(row.marks, row.placement)
+  claim if not has_known_cell(row) {
+    result == "? "
+  } else {
+    result == signed_decimal(row.placement.step.reached) + if is_tied(row) { "~" } else { " " }
+  }
+
+  if row.known_cells() == 0 { return "? " }
+  ties = steps.tied_reaches(row.marks)
+  prove ties.has(row.placement.step.reached)
+  prove if ties.size > 1 {
+    ties[0] != ties[1] and ties.has(ties[0]) and ties.has(ties[1])
+  }
+
+  prove (ties.size > 1) == is_tied(row)
+  "{row.placement.step.reached}{if ties.size > 1 { "~" } else { " " }}"
 }
 
-fn cell_text(app: App, cell: Cell) -> Text {
-  study = app.ladder.study
+spec fn has_known_cell(row: Row) -> Bool {
+  any mark in row.marks { mark != :unknown }
+}
+
+// A step that reaches another number of forms has as few exceptions.
+spec fn is_tied(row: Row) -> Bool {
+  any reached in 0..=row.marks.size {
+    reached != row.placement.step.reached
+      and steps.can_reach(row.marks, reached, row.placement.exceptions)
+  }
+}
+
+// The Exc. column.
+fn exceptions_text(row: Row) -> Text {
+  proved require steps.is_best(row.marks, row.placement)
+
+  // It's the number of this row's cells that are in brackets, on the screen or scrolled off it.
+  spec marked = range_list(0, row.marks.size)
+    .count(column => breaks_step(row.marks[column], column, row.placement.step))
+  claim if marked == 0 { result.is_empty() } else { result == signed_decimal(marked) }
+
+  proof steps.marked_cells_are_counted(row.marks, row.placement.step, row.marks.size)
+  if row.placement.exceptions == 0 { "" } else { "{row.placement.exceptions}" }
+}
+
+// What's drawn after the first `forms` columns of a row.
+fn edge_text(row: Row, forms: Size) -> Str {
+  claim result
+    == if has_known_cell(row) and forms == row.placement.step.reached { "┃" } else { " " }
+
+  if forms == row.placement.step.reached and row.known_cells() > 0 { "┃" } else { " " }
+}
+
+fn cell_text(ladder: Ladder, cell: Cell, shows_counts: Bool) -> Text {
+  require cell.row < ladder.rows.size, cell.column < ladder.study.forms.size
+
+  // **The brackets** are around the cells that break the speaker's step, and no others.
+  spec speaker = ladder.study.speakers[cell.row]
+  spec form = ladder.study.forms[cell.column]
+  spec own_mark = ladder.study.mark(speaker, form)
+  spec is_marked = breaks_step(own_mark, cell.column, ladder.rows[cell.row].placement.step)
+  claim result.starts_with("[") == is_marked and result.ends_with("]") == is_marked
+
+  // A cell shows its own mark or its own count.
+  claim match ladder.study.count(speaker, form) {
+    none => result == "·"
+    some(_) if not shows_counts => result == framed(symbol(own_mark), is_marked)
+    some(own) => result == framed(
+      signed_decimal(own.uses)
+        + "/"
+        + signed_decimal(own.chances)
+        + if own_mark == :unknown { "?" } else { "" },
+      is_marked,
+    )
+  }
+
+  study = ladder.study
   count = study.count(study.speakers[cell.row], study.forms[cell.column]) else return unasked_symbol
-  row = app.ladder.rows[cell.row]
+  row = ladder.rows[cell.row]
   mark = row.marks[cell.column]
   text: Text = match mark {
-    _ if not app.shows_counts => symbol(mark)
+    _ if not shows_counts => symbol(mark)
     :unknown => "{count.uses}/{count.chances}{symbol(mark)}"
     else => "{count.uses}/{count.chances}"
   }
 
   if row.is_exception(cell.column) { "[{text}]" } else { text }
+}
+
+spec fn framed(text: [u8], is_marked: Bool) -> [u8] {
+  if is_marked { "[" + text + "]" } else { text }
+}
+
+// A row should read used, then variable, then absent.
+spec fn breaks_step(mark: Mark, column: Int, step: Step) -> Bool {
+  match mark {
+    :unknown => false
+    :used => column >= step.settled
+    :variable => column < step.settled or column >= step.reached
+    :absent => column < step.reached
+  }
 }
 
 fn centered(text: Str, width: Size) -> Text {
