@@ -146,7 +146,10 @@ fn draw_row(edit frame: Frame, app: App, layout: Layout, index: Size) {
 
     x = layout.left_of(column)
     text = cell_text(app.ladder.value, cell, app.shows_counts)
-    frame.put(x, y, centered(text, layout.cell_width), style)
+
+    // On a screen too narrow for even one cell, 10/1200 mustn't show as 10/12.
+    width = (frame.columns - x).clamp(0, layout.cell_width)
+    frame.put(x, y, centered(tui.truncate(text, width), width), style)
     frame.put(x + layout.cell_width, y, edge_text(row, column + 1), zone)
   }
 }

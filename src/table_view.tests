@@ -35,3 +35,13 @@ test "any name fits its column" (form: Text, extra_width: u8) {
   lines = heading_lines(form, width)
   expect lines.size <= header_rows and lines.all(line => tui.display_width(line) <= width)
 }
+
+test "a count that the screen's edge cuts short doesn't read as another count" {
+  var study = study_of(["1"])
+  study.set_count("S1", "a", Count { uses: 10, chances: 1200 })
+  var app = App.new(study), frame = Frame.new((each(20..40), 3))
+  app.shows_counts = true
+  draw(edit frame, app)
+  shown = frame.text().lines()[2].replace("┃", " ").words().get(2) else ""
+  expect shown is "" | "10/1200" or shown.ends_with("…")
+}
