@@ -18,6 +18,7 @@ pub type Comparison {
   pub readonly shuffled: List<Int> = [],
 }
   claim @real == searched_exceptions(@grid.value)
+  claim @shuffled.size <= shuffle_count
 
 pub fn Comparison.new(study: Study) -> Comparison {
   claim result.is_for(study)
@@ -42,6 +43,9 @@ pub fn Comparison.is_finished(self) -> Bool { @shuffled.size >= shuffle_count }
 
 // Adds about as many shuffles as take a fiftieth of a second, and at least one.
 pub fn Comparison.advance(edit self) {
+  claim (old @shuffled).is_prefix_of(@shuffled) and @grid.value == old @grid.value
+  claim (old self).is_finished() or @shuffled.size > old @shuffled.size
+
   forms = @grid.value.first()?.size else 0
   work = 1 + @grid.value.size * forms * forms
   for _ in 0..min(max(300_000 / work, 1), shuffle_count - @shuffled.size) {
@@ -69,6 +73,11 @@ fn shuffle(grid: [List<Mark>], edit rng: random.Rng) -> List<List<Mark>> {
 pub fn Comparison.score(self, displayed_exceptions: Int) -> Int { max(displayed_exceptions, @real) }
 
 pub fn Comparison.fit_as_well(self, displayed_exceptions: Int) -> Int {
+  // **No credit for help by hand.** A shuffle counts if it matches the displayed order, and also if
+  // it only matches what the same search finds in the real table.
+  claim result
+    == @shuffled.count(exceptions => exceptions <= displayed_exceptions or exceptions <= @real)
+
   @shuffled.count(exceptions => exceptions <= @score(displayed_exceptions))
 }
 

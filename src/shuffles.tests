@@ -20,6 +20,17 @@ test "a shuffle keeps each form's marks, and where the unknown cells are" (
   }
 }
 
+test "a shuffled table gets the search that the real one gets" (draw: u32) {
+  var rng = random.new(draw)
+  var comparison = Comparison.new(study_with(ladder_grid(edit rng, 9, 6, noise: 0.5, unknown: 0.1)))
+  var dealer = copy comparison.rng
+  comparison.advance()
+  for exceptions in comparison.shuffled.first_items(10) {
+    expect exceptions
+      == Comparison.new(study_with(shuffle(comparison.grid.value, edit dealer))).real
+  }
+}
+
 test "a noisy ladder beats every shuffle" {
   var rng = random.new(2)
   comparison = finished(study_with(ladder_grid(edit rng, 25, 6, noise: 0.05, unknown: 0.1)))

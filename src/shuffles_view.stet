@@ -47,15 +47,19 @@ fn verdict(comparison: Comparison, displayed: Int) {
     ui.text(
       "{comparison.fit_as_well(displayed)} of {shuffle_count} fit as well or better: p = {p_value.to_fixed(3)}."
     )
-    conclusion = if p_value <= significance {
-      "Chance alone would seldom make a ladder this good."
-    } else {
-      "Chance alone could well make a ladder this good."
-    }
-
-    ui.text(conclusion, style: Style { bold: true })
+    ui.text(conclusion(p_value), style: Style { bold: true })
   })
 }
+
+fn conclusion(p_value: F64) -> Str {
+  if p_value <= significance {
+    "Chance alone would seldom make a ladder this good."
+  } else {
+    "Chance alone could well make a ladder this good."
+  }
+}
+
+expect conclusion(50.0 / 1000.0).contains("seldom") and conclusion(51.0 / 1000.0).contains("well")
 
 // Draws how many shuffles had each number of exceptions, and points to `own` on the axis.
 fn draw_histogram(edit frame: Frame, shuffled: [Int], own: Int) {

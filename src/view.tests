@@ -204,6 +204,33 @@ test "the shuffles judge the displayed order, and say when there's a better one"
   expect forward.contains("would seldom") and not forward.contains("The search finds")
 }
 
+// Starting from the displayed order, r now and then does better than the shuffles' search.
+fn app_that_beats_the_search() -> App {
+  var rng = random.new(5)
+  for _ in 0..300 {
+    var study = study_with(ladder_grid(edit rng, 6, 5, noise: 1.0, unknown: 0.2))
+    study.order_forms([4, 2, 0, 3, 1])
+    var app = App.new(study)
+    app.rearrange()
+    if app.ladder.value.exceptions() < Comparison.new(study).real { return app }
+  }
+
+  panic("one of these tables beats the search")
+}
+
+test "an order that beats the search is judged as the search's" {
+  var app = app_that_beats_the_search()
+  _ = press(edit app, "\t")
+  screen = wait_for_shuffles(edit app)
+  comparison = app.comparison else panic("the shuffles have run")
+  as_good = comparison.shuffled.count(exceptions => exceptions <= comparison.real)
+  expect screen.contains("This order has {app.ladder.value.exceptions()} exceptions.")
+  expect screen.contains("It's counted as {comparison.real},")
+  expect screen.contains(
+    "{as_good} of 999 fit as well or better: p = 0.{(as_good + 1).zero_pad(3)}."
+  )
+}
+
 test "the shuffles start again when a count changes" {
   var app = app_of(["11", "11", "00", "00"])
   _ = press(edit app, "\t")
