@@ -173,6 +173,12 @@ test "r keeps the researcher's order when no other is better" {
   expect app.ladder.study.forms == ["a", "b"]
 }
 
+test "r sorts the speakers for the order of forms that it ends on" (rows: List<[Mark; 5]>) {
+  var app = App.new(study_with(grid_of(rows)))
+  _ = press(edit app, "r")
+  expect app.ladder.value.with_speakers_sorted() == app.ladder.study
+}
+
 test "r never adds exceptions, and leaves no move that would remove one" (rows: List<[Mark; 5]>) {
   var app = App.new(study_with(grid_of(rows)))
   before = app.ladder.value.exceptions()
