@@ -26,12 +26,22 @@ const save_interval = 250ms
 
 // The only way that this program writes a file is one that checks for other people's changes.
 claim never uses files except [file_changes.snapshot, file_changes.Snapshot.replace_if_unchanged]
+claim never uses file_changes.Snapshot.replace_if_unchanged except [StudyFile.save]
 
 type State { app: App, file: StudyFile, saved_revision: Int = 0, save_failure: Text? = none }
 
 fn State.is_saved(self) -> Bool { @saved_revision == @app.revision }
 
 fn State.save(edit self, path: Path) {
+  // **Saved, or not called saved.** Only a write of the present study can clear the warning.
+  claim if succeeds {
+    @is_saved()
+      and last StudyFile.save(study: written) returned _
+      and identical(written, @app.ladder.study)
+  } else {
+    @saved_revision == old @saved_revision and @save_failure == old @save_failure
+  }
+
   @file.save(path, @app.ladder.study)
   (@saved_revision, @save_failure) = (@app.revision, none)
 }

@@ -1,8 +1,12 @@
 // These tests run the real main on a simulated machine, where it can be killed or run twice.
 import tasks
 import extra/tui
-import server/scenarios { HostProcess, becomes_true, read_file, start_command }
+import server/scenarios {
+  HostProcess, becomes_true, main_host, read_file, start_command, write_file,
+}
+import ./helpers { study_of }
 import ./main
+import ./study { Study }
 import ./study_file
 
 fn screen(app: HostProcess) -> Text {
@@ -28,6 +32,75 @@ test "a change is saved within a second, and outlasts a kill" with scenarios {
     _ = tasks.sleep(1s)
     first.signal(:kill)
     expect screen(start()).contains("7 of 10")
+  })
+}
+
+fn saved() -> Study {
+  study_file.decode(read_file("study.json") else panic("there's no file"))
+}
+
+test "each kind of change is saved within a third of a second, and so is its undoing"
+    with scenarios {
+  scenarios.run(main.main, autostart: false, () => {
+    before = study_of(["01", "0x", "11"])
+    write_file("study.json", study_file.encode(before))
+    app = start()
+    app.type_text(
+      each(
+        "3/9\r",
+        "\x1b[3~",
+        "n\r",
+        "fc\r",
+        "N0\r",
+        "F0\r",
+        "dy",
+        "Dy",
+        "t\x151 0 50\r",
+        ">",
+        "s",
+        "r",
+      )
+    )
+    _ = tasks.sleep(330ms)
+    expect saved() != before
+    app.type_text("u")
+    _ = tasks.sleep(330ms)
+    expect saved() == before
+  })
+}
+
+test "the warning stays while the disk is full, and goes once a retry has saved" with scenarios {
+  scenarios.run(main.main, autostart: false, () => {
+    app = start()
+    main_host().edit_disk(disk => disk.free_bytes = 0)
+    app.type_text("finnit\r")
+    _ = tasks.sleep(1s)
+    app.type_text("fbe like\r\t")
+    _ = tasks.sleep(5s)
+    expect screen(app).contains("Not saved") and saved_forms() == ""
+
+    main_host().edit_disk(disk => disk.free_bytes = 1_000_000)
+    _ = tasks.sleep(1s)
+    expect not screen(app).contains("Not saved") and saved_forms() == "innit be like"
+  })
+}
+
+test "a file that's edited by hand meanwhile is left alone, however often the save is tried"
+    with scenarios {
+  scenarios.run(main.main, autostart: false, () => {
+    app = start()
+    app.type_text("finnit\r")
+    _ = tasks.sleep(1s)
+    write_file("study.json", "a colleague's notes")
+    app.type_text("fbe like\r")
+    _ = tasks.sleep(5s)
+    expect screen(app).contains("Not saved")
+    app.type_text("q")
+    expect app.wait_for_exit(5s) == 1 and read_file("study.json") == "a colleague's notes"
+
+    // What's printed once the program has left the full screen can be opened as a study.
+    printed = app.stdout().cut_text("\x1b[?1049l").1 else ""
+    expect study_file.decode(printed).forms == ["innit", "be like"]
   })
 }
 

@@ -31,6 +31,17 @@ pub fn open(path: Path) -> (StudyFile, Study) {
 
 // Fails with `changed` if someone else has written the file, and leaves their work there.
 pub fn StudyFile.save(edit self, path: Path, study: Study) {
+  // **Nobody's work is overwritten.** It only replaces what this program read or wrote itself.
+  claim before Snapshot.replace_if_unchanged(expected, _, _) {
+    expected.bytes == old @contents.bytes
+      or (old @unconfirmed is some(tried) and expected.bytes == tried.bytes)
+  }
+
+  claim if succeeds {
+    last Snapshot.replace_if_unchanged(_, _, contents) returned _
+      and contents == encode(study).bytes
+  }
+
   if @unconfirmed is some(tried) and file_changes.snapshot(path).bytes == tried.bytes {
     @contents = tried
   }
