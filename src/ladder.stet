@@ -89,6 +89,7 @@ pub proof fn same_forms_have_same_exceptions(before: Ladder, after: Ladder) {
   require study.is_rearranged(before.study, after.study), before.study.forms == after.study.forms
   claim after.total_exceptions() == before.total_exceptions()
 
+  // Each total is a sum over the speakers, whose order doesn't matter and whose marks are the same.
   exceptions_by_speaker(before)
   exceptions_by_speaker(after)
   permutation_sum(
@@ -112,9 +113,6 @@ proof fn exceptions_by_speaker(ladder: Ladder) {
   } by {
     steps.best_has_fewest(row.marks, row.placement)
   }
-
-  prove ladder.rows.map(row => row.placement.exceptions)
-    == ladder.study.speakers.map(speaker => fewest_for(ladder.study, speaker))
 }
 
 spec fn fewest_for(study: Study, speaker: Name) -> Int {

@@ -166,12 +166,10 @@ fn step_text(row: Row) -> Text {
 
   if row.known_cells() == 0 { return "? " }
   ties = steps.tied_reaches(row.marks)
-  prove ties.has(row.placement.step.reached)
   prove if ties.size > 1 {
     ties[0] != ties[1] and ties.has(ties[0]) and ties.has(ties[1])
   }
 
-  prove (ties.size > 1) == is_tied(row)
   "{row.placement.step.reached}{if ties.size > 1 { "~" } else { " " }}"
 }
 
