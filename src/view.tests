@@ -100,6 +100,17 @@ test "a speaker or a form is renamed, and keeps its counts" {
   expect press(edit app, "F\x15b\r").contains("“b” is already in the table.")
 }
 
+test "N, F, d and D act on the cursor's speaker or form, wherever it has been moved to" {
+  var app = app_of(["000", "1x0", "?11"])
+  _ = press(edit app, "s>kN\x15me\rF\x15it\r")
+  expect app.ladder.study.speakers == ["S3", "me", "S1"]
+    and app.ladder.study.forms == ["b", "it", "c"]
+  expect app.ladder.study.count("me", "it") == Count { uses: 10, chances: 10 }
+  _ = press(edit app, "dyDy")
+  expect app.ladder.study.speakers == ["S3", "S1"] and app.ladder.study.forms == ["b", "c"]
+  expect app.ladder.value.grid() == [[:used, :used], [:absent, :absent]]
+}
+
 test "a removal has to be confirmed, and leaves the cursor in the table" {
   var app = app_of(["10", "x?"])
   expect press(edit app, "jld").contains("Remove “S2” and its counts?")
