@@ -35,7 +35,7 @@ fn State.is_saved(self) -> Bool { @saved_revision == @app.revision }
 fn State.save(edit self, path: Path) {
   // **Saved, or not called saved.** Only a write of the present study can clear the warning.
   claim if succeeds {
-    @is_saved()
+    @saved_revision == @app.revision
       and last StudyFile.save(study: written) returned _
       and identical(written, @app.ladder.study)
   } else {

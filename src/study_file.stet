@@ -22,6 +22,11 @@ pub type StudyFile {
   unconfirmed: Frozen<Snapshot>? = none,
 }
 
+spec fn StudyFile.is_own(self, snapshot: Snapshot) -> Bool {
+  snapshot.bytes == @contents.bytes
+    or (@unconfirmed is some(tried) and snapshot.bytes == tried.bytes)
+}
+
 // A missing file is an empty study. It isn't created until there's something to save.
 pub fn open(path: Path) -> (StudyFile, Study) {
   contents = file_changes.snapshot(path)
@@ -32,9 +37,13 @@ pub fn open(path: Path) -> (StudyFile, Study) {
 // Fails with `changed` if someone else has written the file, and leaves their work there.
 pub fn StudyFile.save(edit self, path: Path, study: Study) {
   // **Nobody's work is overwritten.** It only replaces what this program read or wrote itself.
-  claim before Snapshot.replace_if_unchanged(expected, _, _) {
-    expected.bytes == old @contents.bytes
-      or (old @unconfirmed is some(tried) and expected.bytes == tried.bytes)
+  claim before Snapshot.replace_if_unchanged(expected, _, _) { (old self).is_own(expected) }
+
+  // Nor does someone else's work come to count as its own, for a later save to replace.
+  claim every snapshot: Snapshot {
+    if @is_own(snapshot) {
+      (old self).is_own(snapshot) or snapshot.bytes is some(own) and own == encode(study).bytes
+    }
   }
 
   claim if succeeds {
