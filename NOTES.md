@@ -12,8 +12,9 @@
 3. Rearranging the table never changes anyone's counts, and never drops or repeats a speaker or a form.
 4. Asking for a better order never gives me one with more exceptions.
 5. The shuffled tables get as good a search as mine, so noise doesn't pass for a ladder.
-6. I'm only told to ask about what's still unknown.
+6. I'm only told to ask about what's still unknown, and about all of it.
 7. What I entered is saved, or I'm told that it isn't. A file that can't be read, or that someone else has changed, is never overwritten.
+8. An edit changes only the counts that it's about, and undo brings back the study just as it was.
 
 ## Other rules
 - A speaker with no known cell has no step, and is sorted last. The others are sorted by step, then by how many forms their step expects to be used, and then by fewest exceptions.
@@ -25,5 +26,7 @@
 - The same study always gets the same shuffles, however it's arranged. The verdict turns at p = 0.05.
 - The shuffles judge the displayed order. If that beats what the search finds, it's counted as the search's, since the shuffled tables had no help by hand.
 - Among questions with the same lead, those that fewer answers would fit come first, and then those that need fewer chances. Those that any answer would fit come last.
+- While a question is being answered, the selection stays on it.
+- A cell that the screen's edge cuts short ends in `…`.
 - A change is saved within about a quarter of a second, and when the program ends. If saving fails, a warning stays up and it's tried again. If it still fails at the end, the study is printed, and the exit code is 1.
 - A file with a field that the program doesn't know is refused, since saving would drop it.

@@ -21,17 +21,24 @@ To start your own study, name a file that doesn't exist yet. Add forms with `f` 
 - **Questions.** An unknown cell tests the order if some answer would be an exception, but would fit a rival order in which that form is moved. The cells where the order's lead over such a rival is least come first. Enter takes the answer.
 
 ## What's proved
-- A cell is unknown exactly when it has too few chances, and an unknown cell is never an exception. Any other is absent, variable or used just as the cutoffs say, with no rounding.
-- No step has fewer exceptions than the one that a speaker is placed on, for the displayed order, and their count is the number of their cells that are exceptions.
-- Rearranging, sorting the speakers and moving a form change no count or cutoff, and drop or repeat no speaker or form. Setting a count changes that cell and no other.
-- Each question is about an unknown cell.
+These hold for every study. They don't say that a call never panics, or that it ends.
+- **Marks.** A cell is unknown exactly when it has too few chances, and an unknown cell is never an exception. Any other is absent, variable or used just as the cutoffs say, with no rounding.
+- **Steps.** No step has fewer exceptions than the one that a speaker is placed on, for the displayed order. A tie goes to the lowest step, and then to the reading that expects the fewest used forms.
+- **The table's text.** A cell has its own mark or count, in brackets exactly when it breaks the speaker's step. Step is that step, with `~` exactly when another ties. Exc. is the number of the row's cells in brackets, counting those that have scrolled off. The bar comes after as many forms as the step has taken up. A speaker with no known cell has `?` and no bar. The proof stops at these pieces of text: where they land on the screen, and which symbol stands for which mark, are only tested.
+- **Rearranging.** `r`, `s`, `<` and `>` change no count or cutoff, and drop or repeat no speaker or form.
+- **A better order.** `r` never leaves more exceptions, and only moves forms if that leaves fewer. The search isn't proved, so its order is checked on every call, by counting the exceptions afresh. The proof covers that check and all that follows it, including the sorting of the speakers.
+- **Edits.** Setting or clearing a count changes that cell and no other. Adding, renaming or removing a speaker or a form, or setting the cutoffs, leaves every other count as it was. Counts follow a new name, and never come back with an old one. An answer that's refused leaves the study as it was. Reading what's typed, and accepting every valid answer, are only tested.
+- **Undo.** Every change keeps the study that it replaces, up to 1,000 of them, and `u` brings back the latest one exactly.
+- **Questions.** While their page is open, the list is the one for the present study and order, whatever has just changed. It has each unknown cell once and no other, with the chances that it still needs. What the order predicts, its lead and the ranking are only tested.
+- **Shuffles.** They're never left over from other counts or cutoffs. A shuffled table that fits as well as the displayed order, or as well as what the search finds in the real table, counts against the ladder.
+- **Saving.** Every change gives the study a new revision number, and a save only records that number as saved if it wrote the present study. The file is only ever written by a call that first checks it against what this program last read or tried to write. That call is the library's, and can miss another program's write in the instant after its check. When saves happen, and that the JSON reads back the same, are only tested.
 
-An order that `r` proposes is checked on every call: its exceptions are counted afresh, and it's only taken if there are fewer.
+The proofs start at the action that a key calls. Which key calls which action, and on which cell, is only tested.
 
 ## What's only tested
+- The drawn table. After random keys, at random sizes, it's read back from the screen and compared with a slow model: the headings, cells, colors, bars, Step and Exc. columns and totals. The other pages, and names that are long or not ASCII, are tested by examples.
 - The search, which isn't sure to find the best of all orders. It's tested against trying every order on small tables, and on a planted ladder of 1,000 speakers and 60 forms.
-- How ties between steps are broken and listed, and the order of the speakers.
-- The shuffles and the p-value, including that noise seldom passes for a ladder.
-- That every unknown cell has a question, and their ranking, against trying every answer and move.
-- Renaming, removing, undo, the keys and everything that's drawn.
-- Loading and saving, including a failing disk, a kill, and two copies on one file.
+- The order that the speakers are sorted into.
+- The dealing of the shuffles, that each gets the real table's search, and the p-value, including that noise seldom passes for a ladder.
+- Each question's prediction and lead, against trying every answer and move, and their ranking.
+- Loading and saving, including each kind of change, a failing or full disk, a kill, an edit by hand, and two copies on one file.
