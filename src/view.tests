@@ -184,6 +184,12 @@ test "r keeps the researcher's order when no other is better" {
   expect app.ladder.study.forms == ["a", "b"]
 }
 
+test "r leaves the forms alone while there are no speakers" {
+  var app = App.new(Study.new())
+  expect press(edit app, "finnit\rfbe like\rr").contains("no better order")
+  expect app.ladder.study.forms == ["innit", "be like"]
+}
+
 test "r sorts the speakers for the order of forms that it ends on" (rows: List<[Mark; 5]>) {
   var app = App.new(study_with(grid_of(rows)))
   _ = press(edit app, "r")
