@@ -333,6 +333,13 @@ test "no keys break the screen or take the cursor off the table" (
   }
 }
 
+test "every key works on every page, however few speakers and forms there are" {
+  var app = App.new(Study.new())
+  for form in ["a", "b", "c"].first_items(each(0..=3)) { _ = press(edit app, "f{form}\r") }
+  _ = press(edit app, "n\r".repeat(each(0..=2)) + "\t".repeat(each(0..Page.all.size)))
+  expect press(edit app, each(commands)).contains("Who Says It")
+}
+
 test "however the table is rearranged, each cell shows its own count" (choices: List<u8>) {
   var study = study_of(["000", "000", "000"])
   for row, speaker in copy study.speakers {
