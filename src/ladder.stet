@@ -52,14 +52,12 @@ pub fn Ladder.with_forms_ordered(self) -> Ladder {
   claim result.exceptions() < @exceptions() or identical(result, self)
 
   grid = @grid()
+  displayed = List.filled_by(@study.forms.size, column => Size(column))
 
   // The shuffles search the forms in order of names too, so they never know of a better order.
-  by_name = ordering.as_given(grid).sorted_by(column => @study.forms[column])
+  by_name = displayed.sorted_by(column => @study.forms[column])
   var best = copy self
-  for order in [
-    ordering.improve(grid, ordering.as_given(grid)),
-    ordering.search_from(grid, by_name),
-  ] {
+  for order in [ordering.improve(grid, displayed), ordering.search_from(grid, by_name)] {
     var reordered = copy @study
     reordered.order_forms(order)
     candidate = Ladder.of(reordered)

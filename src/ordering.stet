@@ -5,7 +5,7 @@
 import ./marks { Mark }
 import ./steps { is_exception }
 
-// The order in which the forms are in the grid.
+// The order in which the forms are in the grid. One with no speakers has no columns.
 pub fn as_given(grid: [List<Mark>]) -> List<Size> {
   List.filled_by(grid.first()?.size else 0, column => Size(column))
 }
