@@ -122,3 +122,29 @@ test "of two copies on one file, the second to save is told, and overwrites noth
     expect saved_forms() == winner
   })
 }
+
+// The studies in the folder that the program was started in, apart from study.json.
+fn copies() -> List<Study> {
+  var studies = List<Study>()
+  main_host().edit_disk(
+    disk => for name, bytes in disk.files {
+      if not name.ends_with("study.json") and name.ends_with(".json") {
+        studies.push(study_file.decode(bytes) catch _ { panic("{name} isn't a study") })
+      }
+    }
+  )
+
+  studies
+}
+
+test "work that can't be saved outlasts the closing of the terminal" with scenarios {
+  scenarios.run(main.main, autostart: false, () => {
+    app = start()
+    write_file("study.json", "a colleague's notes")
+    app.type_text("finnit\rn\r7/10\r")
+    _ = tasks.sleep(1s)
+    app.signal(:hup)
+    _ = app.wait_for_exit(5s)
+    expect copies().map(study => study.count("S1", "innit")?.uses) == [7]
+  })
+}
