@@ -1,5 +1,6 @@
 // These tests run the real main on a simulated machine, where it can be killed or run twice.
 import tasks
+import unix { SignalKind }
 import extra/tui
 import server/scenarios {
   HostProcess, becomes_true, main_host, read_file, start_command, write_file,
@@ -146,5 +147,35 @@ test "work that can't be saved outlasts the closing of the terminal" with scenar
     app.signal(:hup)
     _ = app.wait_for_exit(5s)
     expect copies().map(study => study.count("S1", "innit")?.uses) == [7]
+  })
+}
+
+test "while the disk has room, each run's work ends up in a file, and no file is overwritten"
+    with scenarios {
+  scenarios.run(main.main, autostart: false, () => {
+    is_removed = each(false, true)
+    ending = each("q", "\x03", "term", "hup")
+    for form in ["first", "second"] {
+      write_file("study.json", study_file.encode(study_of([])))
+      app = start()
+      if is_removed {
+        main_host().edit_disk(disk => disk.files.retain((name, _) => name != "study.json"))
+      } else {
+        write_file("study.json", "a colleague's notes")
+      }
+
+      app.type_text("f{form}\r")
+      _ = tasks.sleep(each(10ms, 1s))
+      if SignalKind.from_name(ending) is some(signal) {
+        app.signal(signal)
+      } else {
+        app.type_text(ending)
+      }
+
+      expect app.wait_for_exit(5s) is some(code) and code != 0
+      expect read_file("study.json") == if is_removed { none } else { "a colleague's notes" }
+    }
+
+    expect copies().map(study => study.forms.join(" ")).sorted() == ["first", "second"]
   })
 }
