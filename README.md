@@ -9,6 +9,8 @@ Press `r` to find the staircase, and Tab for the shuffles and the questions. `?`
 
 To start your own study, name a file that doesn't exist yet. Add forms with `f` and speakers with `n`, and type counts such as `3/10` and Enter. Changes are saved as you go, in JSON. Try an order of your own with `<` and `>`.
 
+If your changes can't be saved, as when someone else has changed the file, a warning says so. When the program ends, it then copies the study to a new file such as unsaved-1.json, in the folder that you ran it from, and prints it too.
+
 ## Reading it
                         glottal                   th-     was   man as  this is
     Speaker  Step Exc.   stop   be like  innit  fronti… levell… pronoun   me
@@ -41,4 +43,4 @@ The proofs start at the action that a key calls. Which key calls which action, a
 - The order that the speakers are sorted into.
 - The dealing of the shuffles, that each gets the real table's search, and the p-value, including that noise seldom passes for a ladder.
 - Each question's prediction and lead, against trying every answer and move, and their ranking.
-- Loading and saving, including each kind of change, a failing or full disk, a kill, an edit by hand, and two copies on one file.
+- Loading and saving, including each kind of change, a failing or full disk, a kill, an edit by hand, two copies of the program on one file, and the copy that's kept when saving fails.

@@ -10,6 +10,7 @@ import terminal
 import extra/term_ui as ui
 import extra/tui { Style }
 import ./app { App }
+import ./study { Study }
 import ./study_file { StudyFile }
 import ./view
 
@@ -53,7 +54,8 @@ fn autosave(edit state: State, path: Path) {
   }
 
   if state.save_failure is some(reason) {
-    warning = "Not saved: {reason}. If that lasts, the study is printed when you quit."
+    warning = "Not saved: {reason}. If that lasts, the study is printed when you quit, and copied "
+      + "to unsaved-N.json if the disk allows."
     ui.text(warning, style: Style { color: :red, bold: true })
   }
 }
@@ -90,9 +92,20 @@ fn main() -> u8 {
 
   if state.is_saved() { return exit_code }
   state.save(path) catch e {
-    Console.print(study_file.encode(state.app.ladder.study).trim_end())
+    rescue(state.app.ladder.study)
     return io.report(1, "whosays: can't save the study, so it's printed above: {e}")
   }
 
   exit_code
+}
+
+// A terminal may have closed, or may keep too few lines, so the copy comes first. A disk may be
+// full, so the study is printed too.
+fn rescue(study: Study) {
+  copied: LogLine = "kept a copy in {study_file.save_copy(study)}" catch e {
+    "can't keep a copy: {e}"
+  }
+
+  Console.print(study_file.encode(study).trim_end())
+  Log.line("whosays: {copied}")
 }

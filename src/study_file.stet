@@ -1,5 +1,6 @@
 // Keeps a study in a JSON file.
 import file_changes { Snapshot }
+import io
 import json { Json }
 import ./marks { Cutoffs }
 import ./study { Counts, Name, Study }
@@ -60,6 +61,18 @@ pub fn StudyFile.save(edit self, path: Path, study: Study) {
   @unconfirmed = written
   @contents.value.replace_if_unchanged(path, bytes)
   (@contents, @unconfirmed) = (written, none)
+}
+
+// Writes the study to a new file in the working folder, and returns that file's name.
+pub fn save_copy(study: Study) -> Text {
+  var number = 0
+  loop {
+    number += 1
+    name = "unsaved-{number}.json"
+    var missing = StudyFile { contents: Frozen.of(Snapshot { bytes: none }) }
+    missing.save("./{name}", study) catch io.Error { reason: :changed, .. } { continue }
+    return name
+  }
 }
 
 pub fn encode(study: Study) -> Text {
