@@ -10,8 +10,8 @@ import ./main
 import ./study { Study }
 import ./study_file
 
-fn screen(app: HostProcess) -> Text {
-  var pane = tui.Pane.new(80, 24, 0)
+fn screen(app: HostProcess, columns: Size = 80, rows: Size = 24) -> Text {
+  var pane = tui.Pane.new(columns, rows, 0)
   _ = pane.push(app.terminal_output().bytes)
   pane.frame(0).text()
 }
@@ -83,6 +83,18 @@ test "the warning stays while the disk is full, and goes once a retry has saved"
     main_host().edit_disk(disk => disk.free_bytes = 1_000_000)
     _ = tasks.sleep(1s)
     expect not screen(app).contains("Not saved") and saved_forms() == "innit be like"
+  })
+}
+
+test "the warning shows while questions are answered in half of a screen" with scenarios {
+  scenarios.run(main.main, autostart: false, () => {
+    write_file("study.json", study_file.encode(study_of(["1?0", "?10", "10?"])))
+    app = start()
+    main_host().edit_disk(disk => disk.free_bytes = 0)
+    app.resize(80, 11)
+    app.type_text("\t\t\r3/9\r")
+    _ = tasks.sleep(1s)
+    expect screen(app, 80, 11).contains("Not saved")
   })
 }
 

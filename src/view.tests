@@ -128,6 +128,12 @@ test "new cutoffs change the marks, and not the counts" {
   expect app.ladder.study.counts == study_of(["1x0"]).counts
 }
 
+test "the cutoffs can be seen as they're typed on a narrow screen" {
+  var app = app_of(["1x0"]), session = ui.Session.new((50, 24))
+  session.send_keys("t\x157 15 85", uses_alt: false)
+  expect render(edit session, edit app).text().contains("7 15 85")
+}
+
 test "u takes back one change at a time, and returns to its cell" {
   var app = app_of(["10", "x?"])
   _ = press(edit app, "0/9\r\r\rdy")  // The second count is entered as it was, which is no change.
