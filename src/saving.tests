@@ -98,6 +98,39 @@ test "the warning shows while questions are answered in half of a screen" with s
   })
 }
 
+// Keys that lead to each page and each kind of prompt, and what has to be on the screen then.
+const bottom_lines: [(Str, Str)] = [
+  ("", "q quit"),
+  ("\t", "q quit"),
+  ("\t\t", "q quit"),
+  ("?", "q quit"),
+  ("\t\t\r120/345", "uses/chances: 120/345"),
+  ("9/1\r", "more uses than chances."),
+  ("t\x1512 15 85", "Fewest chances, absent up to %, used from %: 12 15 85"),
+  ("nHackney F 1984", "code: Hackney F 1984"),
+  ("D", "Remove “man as a first-person pronoun” and its counts? y removes, Esc keeps"),
+]
+
+test "a small screen takes its room from the page, and not from the warning or the prompt"
+    with scenarios {
+  set_time_limit(120s)
+  scenarios.run(main.main, autostart: false, () => {
+    var study = study_of(["0?0", "?10", "10?"])
+    study.rename_form(0, "man as a first-person pronoun")
+    write_file("study.json", study_file.encode(study))
+    app = start()
+    main_host().edit_disk(disk => disk.free_bytes = 0)
+    (columns, rows) = (each(40, 56, 80), each(10, 12, 24))
+    (keys, wanted) = each(bottom_lines)
+    app.resize(columns, rows)
+    app.type_text("3/9\rh{keys}")
+    _ = tasks.sleep(400ms)
+    shown = screen(app, columns, rows).words().list().join(" ")
+    expect shown.contains(wanted)
+    expect shown.contains("Not saved") and shown.ends_with("if the disk allows.")
+  })
+}
+
 test "a file that's edited by hand meanwhile is left alone, however often the save is tried"
     with scenarios {
   scenarios.run(main.main, autostart: false, () => {
