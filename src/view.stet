@@ -18,6 +18,9 @@ const shuffle_interval = 10ms
 // Page Up and Page Down move this many speakers.
 const page_rows = 10
 
+// The room for what's typed at a prompt, together with the hint about Esc.
+const min_answer_width = 32
+
 // This runs again after every key or timer, so it changes the state only inside a handler.
 pub fn show(edit app: App) {
   // A notice stays until the next key, which then goes on as usual.
@@ -27,13 +30,17 @@ pub fn show(edit app: App) {
   })
 
   title_line(app.page)
-  ui.text(summary(app.ladder.value))
-  match app.page {
-    :ladder => table_page(app)
-    :shuffles => shuffles_page(edit app)
-    :questions => questions_page(edit app)
-    :help => help_view.show()
-  }
+
+  // The page only gets the room that's left, so it can't push a prompt or a warning off the screen.
+  ui.with_size((_, _) => {
+    ui.text(summary(app.ladder.value))
+    match app.page {
+      :ladder => table_page(app)
+      :shuffles => shuffles_page(edit app)
+      :questions => questions_page(edit app)
+      :help => help_view.show()
+    }
+  })
 
   ui.label(app.notice, style: notice_style)
   if app.prompt is some(prompt) { return prompt_line(edit app, prompt) }
@@ -104,17 +111,22 @@ fn prompt_line(edit app: App, prompt: Prompt) {
     :remove_form(column) => return confirm_removal(edit app, app.ladder.study.forms[column])
   }
 
-  ui.row(gap: 1, () => {
-    ui.label(title, style: Style { bold: true })
-    if ui.text_input("answer", edit app.input, placeholder: placeholder) { app.submit() }
-    ui.label("Esc cancels", style: Style { dim: true })
+  // The title goes above the answer, if it would leave too little room beside it.
+  ui.with_size(height: :fit, (columns, _) => {
+    is_above = columns - tui.display_width(title) < min_answer_width
+    if is_above { ui.text(title, style: Style { bold: true }) }
+    ui.row(gap: 1, () => {
+      if not is_above { ui.label(title, style: Style { bold: true }) }
+      if ui.text_input("answer", edit app.input, placeholder: placeholder) { app.submit() }
+      ui.label("Esc cancels", style: Style { dim: true })
+    })
   })
 
   if ui.is_pressed(:escape) { app.close_prompt() }
 }
 
 fn confirm_removal(edit app: App, name: Str) {
-  ui.label(
+  ui.text(
     "Remove “{tui.truncate(name, 30)}” and its counts? y removes, Esc keeps",
     style: notice_style,
   )
