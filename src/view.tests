@@ -190,6 +190,12 @@ test "r keeps the researcher's order when no other is better" {
   expect app.ladder.study.forms == ["a", "b"]
 }
 
+// These speakers put c before e, e before b and d, and b before a.
+test "r finds a ladder with no exceptions, though each speaker shows just one link of it" {
+  var app = app_of(["0x???", "?1?1?", "?x?x1", "?0???", "??x?0"])
+  expect press(edit app, "r").contains("0 exceptions in 10 known cells")
+}
+
 test "r leaves the forms alone while there are no speakers" {
   var app = App.new(Study.new())
   expect press(edit app, "finnit\rfbe like\rr").contains("no better order")
