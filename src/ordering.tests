@@ -26,6 +26,14 @@ test "a perfect ladder is found, whatever order its forms are in" (seed: u32, fo
   expect exceptions(grid, search(grid)) == 0
 }
 
+test "a perfect ladder is found, however many of its cells are unknown" {
+  var rng = random.new(each(0..10))
+  for _ in 0..100 {
+    grid = ladder_grid(edit rng, 1 + rng.below(40), rng.below(21), noise: 0.0, unknown: rng.float())
+    expect exceptions(grid, search(grid)) == 0
+  }
+}
+
 // Tries every way to finish an order.
 fn fewest_possible(grid: [List<Mark>], start: [Size]) -> Int {
   rest = as_given(grid).filter(column => not start.has(column))
