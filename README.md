@@ -39,7 +39,7 @@ The proofs start at the action that a key calls. Which key calls which action, a
 
 ## What's only tested
 - The drawn table. After random keys, at random sizes, it's read back from the screen and compared with a slow model: the headings, cells, colors, bars, Step and Exc. columns and totals. The other pages, and names that are long or not ASCII, are tested by examples.
-- The search, which isn't sure to find the best of all orders. It's tested against trying every order on small tables, and on a planted ladder of 1,000 speakers and 60 forms.
+- The search. It finds an order with no exceptions whenever there is one, but otherwise isn't sure to find the best of all orders. It's tested on perfect ladders with unknown cells, against trying every order on small tables, and on a planted ladder of 1,000 speakers and 60 forms.
 - The order that the speakers are sorted into.
 - The dealing of the shuffles, that each gets the real table's search, and the p-value, including that noise seldom passes for a ladder.
 - Each question's prediction and lead, against trying every answer and move, and their ranking.

@@ -18,7 +18,36 @@ pub fn search(grid: [List<Mark>]) -> List<Size> { search_from(grid, as_given(gri
 
 // Starts with the most widely used forms first. `tie_order` ranks those that are equally so.
 pub fn search_from(grid: [List<Mark>], tie_order: [Size]) -> List<Size> {
-  improve(grid, tie_order.sorted_by(column => -spread(grid, column)))
+  found = improve(grid, tie_order.sorted_by(column => -spread(grid, column)))
+  perfect_order(grid, found) else found
+}
+
+// Returns an order with no exceptions, if there is one. Where cells are unknown, it can take
+// several moves to get there, none of which helps by itself.
+//
+// A form can come next if no speaker has got further with one of the rest. Of those that can, this
+// takes the first in `preferred`.
+fn perfect_order(grid: [List<Mark>], preferred: [Size]) -> List<Size>? {
+  var order = List<Size>(), rest = copy preferred
+  while not rest.is_empty() {
+    var next = copy rest
+    for row in grid {
+      furthest = rest.map(column => progress(row[column])).max()
+      next.retain(column => row[column] == :unknown or progress(row[column]) == furthest)
+    }
+
+    chosen = try next.first()
+    order.push(chosen)
+    rest.retain(column => column != chosen)
+  }
+
+  order
+}
+
+table progress(mark: Mark) -> Int {
+  :used               => 2
+  :variable           => 1
+  :absent or :unknown => 0
 }
 
 // How far a form has spread among the speakers for whom it's known, from 0 to 1.
