@@ -36,6 +36,17 @@ test "a change is saved within a second, and outlasts a kill" with scenarios {
   })
 }
 
+test "a change is saved before Ctrl-Z suspends the program" with scenarios {
+  scenarios.run(main.main, autostart: false, () => {
+    app = start()
+    app.type_text("finnit\r")
+    _ = tasks.sleep(100ms)
+    app.type_text("\x1a")
+    _ = tasks.sleep(100ms)
+    expect saved_forms() == "innit"
+  })
+}
+
 fn saved() -> Study {
   study_file.decode(read_file("study.json") else panic("there's no file"))
 }
