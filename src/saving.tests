@@ -47,6 +47,18 @@ test "a change is saved before Ctrl-Z suspends the program" with scenarios {
   })
 }
 
+test "whichever key follows a change, in a prompt or on any page, the change is soon saved"
+    with scenarios {
+  set_time_limit(120s)
+  scenarios.run(main.main, autostart: false, () => {
+    app = start()
+    control_key = Char(u8(each(0..32)))
+    app.type_text("finnit\r{each("", "t", "\t", "\t\t")}{control_key}")
+    _ = tasks.sleep(330ms)
+    expect saved_forms() == "innit"
+  })
+}
+
 fn saved() -> Study {
   study_file.decode(read_file("study.json") else panic("there's no file"))
 }
