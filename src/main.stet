@@ -47,10 +47,20 @@ fn State.save(edit self, path: Path) {
   (@saved_revision, @save_failure) = (@app.revision, none)
 }
 
+fn State.save_or_warn(edit self, path: Path) {
+  @save(path) catch e { @save_failure = "{e}" }
+}
+
 // An interview can't be repeated, so work goes on after a failure, and the save is tried again.
 fn autosave(edit state: State, path: Path) {
-  if not state.is_saved() and ui.every("save", save_interval) {
-    state.save(path) catch e { state.save_failure = "{e}" }
+  if not state.is_saved() {
+    if ui.every("save", save_interval) { state.save_or_warn(path) }
+
+    // Ctrl-Z goes on to suspend the program, and its timers with it.
+    ui.intercept_keys(event => {
+      if event is :key(:char('z'), :ctrl) { state.save_or_warn(path) }
+      false
+    })
   }
 
   if state.save_failure is some(reason) {
