@@ -45,3 +45,9 @@ test "a count that the screen's edge cuts short doesn't read as another count" {
   shown = frame.text().lines()[2].replace("┃", " ").words().get(2) else ""
   expect shown is "" | "10/1200" or shown.ends_with("…")
 }
+
+test "12 exceptions don't show as 1 at the screen's edge" {
+  var study = study_of(["10".repeat(12) + "1"])
+  study.rename_speaker(0, "Hackney-F-1984-01")
+  expect drawn(study, (25, 3))[2] == "Hackney-F-1984-…    1~  …"
+}
