@@ -51,3 +51,18 @@ test "12 exceptions don't show as 1 at the screen's edge" {
   study.rename_speaker(0, "Hackney-F-1984-01")
   expect drawn(study, (25, 3))[2] == "Hackney-F-1984-…    1~  …"
 }
+
+// Words and numbers, apart from the arrows and the bars.
+fn drawn_words(study: Study, columns: Int) -> List<Text> {
+  drawn(study, (columns, 4))
+    .flat_map(line => line.words().map(word => "{word}"))
+    .filter(word => word is not "‹" | "›" | "┃")
+}
+
+test "at any width, all that's drawn is whole or ends in an ellipsis" {
+  var study = study_of(List.filled(12, "1111111111110101010101010x"[..]))
+  study.rename_speaker(0, each("S1", "Hackney-F-1984"))
+  study.rename_form(0, "innit")
+  whole = drawn_words(study, 400)
+  for word in drawn_words(study, each(0..60)) { expect whole.has(word) or word.ends_with("…") }
+}
