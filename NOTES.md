@@ -27,7 +27,7 @@
 - The shuffles judge the displayed order. If that beats what the search finds, it's counted as the search's, since the shuffled tables had no help by hand.
 - Among questions with the same lead, those that fewer answers would fit come first, and then those that need fewer chances. Those that any answer would fit come last.
 - While a question is being answered, the selection stays on it.
-- A cell that the screen's edge cuts short ends in `…`.
+- A cell, a number or a name that the screen's edge cuts short in the table ends in `…`.
 - On a small screen the page gives up its room first, so the prompt and the warning about saving stay in view. At 80 columns, the table and the list of questions need 12 rows.
 - A change is saved within about a quarter of a second, and when the program ends or Ctrl-Z suspends it. If saving fails, a warning stays up and it's tried again. If it still fails at the end, the study is printed, and copied to the first free one of unsaved-1.json, unsaved-2.json and so on in the working folder. The exit code is then 1, unless a signal ended the program.
 - A file with a field that the program doesn't know is refused, since saving would drop it.

@@ -93,10 +93,10 @@ pub fn draw(edit frame: Frame, app: App) {
 fn draw_header(edit frame: Frame, app: App, layout: Layout) {
   study = app.ladder.study
   bottom = header_rows - 1
-  frame.put(0, bottom, "{"Speaker".pad_end(layout.code_width)}  Step Exc.", heading_style)
+  put_cut(edit frame, 0, bottom, "{"Speaker".pad_end(layout.code_width)}  Step Exc.", heading_style)
   if layout.rows.end - layout.rows.first < study.speakers.size {
     shown = "{layout.rows.first + 1}–{layout.rows.end} of {study.speakers.size}"
-    frame.put(0, 0, shown, Style { dim: true })
+    put_cut(edit frame, 0, 0, shown, Style { dim: true })
   }
 
   Window { first, end } = layout.columns
@@ -110,7 +110,7 @@ fn draw_header(edit frame: Frame, app: App, layout: Layout) {
     lines = heading_lines(study.forms[column], layout.cell_width)
     for offset, line in lines {
       y = header_rows - lines.size + offset
-      frame.put(layout.left_of(column), y, centered(line, layout.cell_width), style)
+      put_cut(edit frame, layout.left_of(column), y, centered(line, layout.cell_width), style)
     }
   }
 }
@@ -130,9 +130,10 @@ fn draw_row(edit frame: Frame, app: App, layout: Layout, index: Size) {
   y = header_rows + index - layout.rows.first
   row = app.ladder.rows[index]
   code_style = if index == app.cursor.row { cursor_heading_style } else { Style {} }
-  frame.put(0, y, tui.truncate(app.ladder.study.speakers[index], layout.code_width), code_style)
+  code = tui.truncate(app.ladder.study.speakers[index], layout.code_width)
+  put_cut(edit frame, 0, y, code, code_style)
   placement = step_text(row).pad_start(6) + exceptions_text(row).pad_start(4)
-  frame.put(layout.code_width, y, placement, Style {})
+  put_cut(edit frame, layout.code_width, y, placement, Style {})
 
   Window { first, end } = layout.columns
   frame.put(layout.left_of(first) - 1, y, edge_text(row, first), Style {})
@@ -254,6 +255,11 @@ spec fn breaks_step(mark: Mark, column: Int, step: Step) -> Bool {
     :variable => column < step.settled or column >= step.reached
     :absent => column < step.reached
   }
+}
+
+// Text that the screen's edge cuts short ends in an ellipsis, so that 12 doesn't read as 1.
+fn put_cut(edit frame: Frame, x: Int, y: Int, text: Str, style: Style) {
+  frame.put(x, y, tui.truncate(text.trim_end(), max(frame.columns - x, 0)), style)
 }
 
 fn centered(text: Str, width: Size) -> Text {
