@@ -67,3 +67,12 @@ pub fn ladder_grid(
     })
   })
 }
+
+// Three of its cells have some chances, but too few.
+pub fn partly_asked_study() -> Study {
+  var study = study_of(["110", "100", "0?0", "?11", "x?0"])
+  study.set_count("S3", "b", Count { uses: 0, chances: 4 })
+  study.set_count("S4", "a", Count { uses: 2, chances: 2 })
+  study.set_count("S5", "b", Count { uses: 0, chances: 4 })
+  study
+}

@@ -1,6 +1,6 @@
 // A Session runs the view with no terminal.
 import random
-import ./helpers { grid_of, ladder_grid, study_of, study_with }
+import ./helpers { grid_of, ladder_grid, partly_asked_study, study_of, study_with }
 import ./marks { Count, Mark }
 import ./ordering
 import ./shuffles { Comparison }
@@ -305,6 +305,15 @@ test "the questions on show follow an answer, an undo and r" {
   expect listed(press(edit app, "\r9/9\r")) == ["S1 b 5 chances nothing"]
   expect app.ladder.study.count("S2", "c") == Count { uses: 9, chances: 9 }
   expect listed(press(edit app, "uu")) == before
+}
+
+test "the one chance that a question asks for settles its cell, and u takes it back" {
+  var app = App.new(partly_asked_study())
+  before = listed(press(edit app, "\t\t"))
+  _ = press(edit app, "\r\x150/1\r")
+  expect app.ladder.study.count("S3", "b") == Count { uses: 0, chances: 5 }
+  expect app.questions.value.size == 2
+  expect listed(press(edit app, "u")) == before and app.ladder.study == partly_asked_study()
 }
 
 test "the highlighted question stays the one that's being answered" {
