@@ -1,6 +1,6 @@
 // Lets a test write marks as text: 1 is used, x is variable, 0 is absent and ? is unknown.
 import random
-import ./marks { Count, Mark }
+import ./marks { Count, Cutoffs, Mark }
 import ./study { Study }
 
 pub fn row_of(text: Str) -> List<Mark> {
@@ -74,5 +74,26 @@ pub fn partly_asked_study() -> Study {
   study.set_count("S3", "b", Count { uses: 0, chances: 4 })
   study.set_count("S4", "a", Count { uses: 2, chances: 2 })
   study.set_count("S5", "b", Count { uses: 0, chances: 4 })
+  study
+}
+
+// Has cutoffs of its own, and five forms. Of its unknown cells, most have some chances already.
+pub fn unfinished_study(edit rng: random.Rng) -> Study {
+  var study = study_with(ladder_grid(edit rng, 8, 5, noise: 0.2, unknown: 0.4))
+  min_chances = 1 + rng.below(10)
+  study.cutoffs = Cutoffs {
+    min_chances,
+    absent_percent: rng.below(50),
+    used_percent: 51 + rng.below(50),
+  }
+
+  for speaker in copy study.speakers {
+    for form in copy study.forms {
+      if study.count(speaker, form) is not none or rng.chance(0.2) { continue }
+      chances = rng.below(min_chances)
+      study.set_count(speaker, form, Count { uses: rng.below(chances + 1), chances })
+    }
+  }
+
   study
 }

@@ -1,6 +1,8 @@
 // A Session runs the view with no terminal.
 import random
-import ./helpers { grid_of, ladder_grid, partly_asked_study, study_of, study_with }
+import ./helpers {
+  grid_of, ladder_grid, partly_asked_study, study_of, study_with, unfinished_study,
+}
 import ./marks { Count, Mark }
 import ./ordering
 import ./shuffles { Comparison }
@@ -314,6 +316,32 @@ test "the one chance that a question asks for settles its cell, and u takes it b
   expect app.ladder.study.count("S3", "b") == Count { uses: 0, chances: 5 }
   expect app.questions.value.size == 2
   expect listed(press(edit app, "u")) == before and app.ladder.study == partly_asked_study()
+}
+
+test "a study ends up with all that it had and all that was answered, and nothing else" (
+  seed: u32,
+) {
+  var rng = random.new(seed)
+  var expected = unfinished_study(edit rng)
+  var app = App.new(expected)
+  _ = press(edit app, "\t\t")
+  for _ in 0..6 {
+    if app.questions.value.is_empty() { return }
+    position = rng.below(app.questions.value.size)
+    question = copy app.questions.value[position]
+    (speaker, form) = (expected.speakers[question.row], expected.forms[question.column])
+    had = expected.count(speaker, form) else Count { uses: 0, chances: 0 }
+    chances = rng.below(6)
+    uses = rng.below(chances + 1)
+
+    _ = press(edit app, "{"\x1b[B".repeat(position)}\r\x15{uses}/{chances}\r\x1b[H")
+    expected.set_count(speaker, form, Count {
+      uses: had.uses + uses,
+      chances: had.chances + chances,
+    })
+
+    expect app.ladder.study == expected
+  }
 }
 
 test "the highlighted question stays the one that's being answered" {
