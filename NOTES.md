@@ -5,7 +5,6 @@
 - **Where does a variable form belong on a step?** Between the used forms and the absent ones, as is usual for such scales. A step takes up the first few forms, and any number of the last of those may still be variable. So a variable form to the left of a used one is an exception.
 - **Which step, when several tie?** The lowest, and the screen says that it's tied. Unknown cells often cause such a tie.
 - **Which cell is the exception, when one step can be read in two ways?** The reading that expects the fewest forms to be used wins. So variable, used, variable is on step 3 with its second cell marked, though marking the first would do as well. The step is the same either way, so it isn't shown as tied.
-- **Should a question's answer be added to the count?** It replaces it. A cell with 0/4 is listed as needing 1 chance, and someone who gets that chance and types 0/1 loses the other four, until they press `u`. The prompt starts with the old count, as a reminder.
 - **Should a question only name answers that its missing chances could give?** It considers all three. So it may ask for 1 more chance at a cell with 0/4, and explain what "used" would mean, though that would take 36 more.
 - **Are 999 shuffles enough near p = 0.05?** There, p is only good to about 0.015 either way. Renaming a speaker deals other shuffles, and so can turn the verdict. More shuffles would narrow that, but 1,000 speakers by 60 forms already take over a minute.
 - **Where should a study go when its file can't be saved?** To a new file in the working folder, at the end, since the program may write nowhere else. Nothing tells someone who closed the terminal which number it got.
@@ -19,14 +18,16 @@
 6. I'm only told to ask about what's still unknown, and about all of it.
 7. What I entered is saved, or I'm told that it isn't. A file that can't be read, or that someone else has changed, is never overwritten.
 8. An edit changes only the counts that it's about, and undo brings back the study just as it was.
+9. Answering a question adds exactly what I typed to that one cell, and loses nothing that it had.
 
 ## Other rules
 - A speaker with no known cell has no step, and is sorted last. The others are sorted by step, then by how many forms their step expects to be used, and then by fewest exceptions.
 - Rows and columns only move when asked to, so the table holds still while counts are entered.
 - `r` keeps the displayed order of forms unless it finds one with strictly fewer exceptions.
-- A new count replaces the old one, and isn't added to it. 0/0 is allowed, and is unknown.
+- A count of 0/0 is allowed, and is unknown.
+- A question's answer has to be a valid count by itself, and is refused if the sum is too large to keep. Its prompt starts empty and shows the count so far, and the new count and its mark are shown afterwards.
 - A speaker who's given no code gets a free one, such as S7. Codes and names are compared exactly, apart from the spaces around what's typed.
-- Undo goes back up to 1,000 changes, in this run only.
+- Undo goes back up to 1,000 changes, in this run only. An entry that changes nothing, such as adding 0/0 to a count, isn't one of them.
 - A percentage is shown rounded down, but a mark goes by the exact count. So 21/209 shows as 10.0%, and is variable.
 - The same study always gets the same shuffles, however it's arranged. The verdict turns at p = 0.05.
 - The shuffles judge the displayed order. If that beats what the search finds, it's counted as the search's, since the shuffled tables had no help by hand.

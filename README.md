@@ -20,7 +20,7 @@ If your changes can't be saved, as when someone else has changed the file, a war
 
 - **Table.** A row should read used `●`, then variable `◐`, then absent `○`. The step is how many forms the speaker has taken up, and `~` means that another step fits as well. Brackets mark an exception. `?` had too few chances, and `·` wasn't asked. `t` sets the cutoffs. The fit is the share of known cells that aren't exceptions.
 - **Shuffles.** Each form's known marks are dealt out again among the same speakers, 999 times, and each such table gets its own search. A small p says that the forms hang together more than chance would have them. It doesn't say that your order is the only good one.
-- **Questions.** An unknown cell tests the order if some answer would be an exception, but would fit a rival order in which that form is moved. The cells where the order's lead over such a rival is least come first. Enter takes the answer. That replaces the cell's count, so include the chances that it already has.
+- **Questions.** An unknown cell tests the order if some answer would be an exception, but would fit a rival order in which that form is moved. The cells where the order's lead over such a rival is least come first. Enter takes the new uses and chances, and adds them to the cell's count. To correct a slip, press `u`, or type the whole count on the Table page, where it replaces the old one.
 
 ## What's proved
 These hold for every study. They don't say that a call never panics, or that it ends.
@@ -29,7 +29,7 @@ These hold for every study. They don't say that a call never panics, or that it 
 - **The table's text.** A cell has its own mark or count, in brackets exactly when it breaks the speaker's step. Step is that step, with `~` exactly when another ties. Exc. is the number of the row's cells in brackets, counting those that have scrolled off. The bar comes after as many forms as the step has taken up. A speaker with no known cell has `?` and no bar. The proof stops at these pieces of text: where they land on the screen, and which symbol stands for which mark, are only tested.
 - **Rearranging.** `r`, `s`, `<` and `>` change no count or cutoff, and drop or repeat no speaker or form.
 - **A better order.** `r` never leaves more exceptions, and only moves forms if that leaves fewer. The search isn't proved, so its order is checked on every call, by counting the exceptions afresh. The proof covers that check and all that follows it, including the sorting of the speakers.
-- **Edits.** Setting or clearing a count changes that cell and no other. Adding, renaming or removing a speaker or a form, or setting the cutoffs, leaves every other count as it was. Counts follow a new name, and never come back with an old one. An answer that's refused leaves the study as it was. Reading what's typed, and accepting every valid answer, are only tested.
+- **Edits.** Setting or clearing a count changes that cell and no other. A question's answer goes to that question's cell, which then has exactly the uses and chances that it had plus the new ones, and no other cell changes. Adding, renaming or removing a speaker or a form, or setting the cutoffs, leaves every other count as it was. Counts follow a new name, and never come back with an old one. An answer that's refused leaves the study as it was. Reading what's typed, and accepting every valid answer, are only tested.
 - **Undo.** Every change keeps the study that it replaces, up to 1,000 of them, and `u` brings back the latest one exactly.
 - **Questions.** While their page is open, the list is the one for the present study and order, whatever has just changed. It has each unknown cell once and no other, with the chances that it still needs. What the order predicts, its lead and the ranking are only tested.
 - **Shuffles.** They're dealt from the present study's marks, whatever has just changed. Gathering and dealing those marks are only tested. A shuffled table that fits as well as the displayed order, or as well as what the search finds in the real table, counts against the ladder.

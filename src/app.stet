@@ -22,6 +22,7 @@ pub type Prompt =
   | new_speaker
   | new_form
   | count(speaker: Name, form: Name)
+  | added_count(speaker: Name, form: Name)
   | rename_speaker(row: Size)
   | rename_form(column: Size)
   | remove_speaker(row: Size)
@@ -100,11 +101,19 @@ fn questions_for(page: Page, ladder: Ladder) -> Frozen<List<Question>> {
   Frozen.of(if page == :questions { questions.ranked(ladder) } else { [] })
 }
 
-// Asks for the selected question's count, and leaves the table's cursor on its cell.
+// Asks for the selected question's new uses and chances, and leaves the table's cursor on its cell.
 pub fn App.answer_question(edit self) {
+  // The answer will be added, and to the cell that the question is about.
+  claim if @questions.value.get(@selected_question) is some(question) {
+    @prompt is some(:added_count(speaker, form))
+      and speaker == @ladder.study.speakers[question.row]
+      and form == @ladder.study.forms[question.column]
+      and @input.is_empty()
+  }
+
   question = @questions.value.get(@selected_question) else return
   @cursor = Cell { row: question.row, column: question.column }
-  @ask_for_count(none)
+  @ask(:added_count(@ladder.study.speakers[question.row], @ladder.study.forms[question.column]))
 }
 
 pub fn App.open_next_page(edit self) { @open(Page.all[(Int(@page) + 1) % Page.all.size]) }
@@ -180,6 +189,8 @@ spec fn is_answered(app: App, prompt: Prompt, after: Study) -> Bool {
     :new_form => typed.name(app.input) returns form and study.is_form_added(before, after, form)
     :count(speaker, form) => typed.count(app.input) returns count
       and study.is_count_set(before, after, speaker, form, count)
+    :added_count(speaker, form) => typed.count(app.input) returns added
+      and study.is_count_added(before, after, speaker, form, added)
     :rename_speaker(row) => typed.name(app.input) returns speaker
       and study.is_speaker_renamed(before, after, row, speaker)
     :rename_form(column) =>
@@ -217,7 +228,17 @@ fn App.answer(edit self, prompt: Prompt) {
     :count(speaker, form) => {
       count = typed.count(@input)
       @change(study => study.set_count(speaker, form, count))
-      if @page == :ladder { @move_to_next_cell() }
+      @move_to_next_cell()
+    }
+    :added_count(speaker, form) => {
+      added = typed.count(@input)
+      sum = @ladder.study.count_so_far(speaker, form).plus(added)
+        else fail typed.Mistake.sum_too_large
+      @change(study => study.set_count(speaker, form, sum))
+      mark = @ladder.study.mark(speaker, form)
+
+      // The names come last, since a long notice is cut short.
+      @notice = "It's now {sum.uses} of {sum.chances}, and {mark.name} ({speaker}, “{form}”)."
     }
     :rename_speaker(row) => {
       speaker = typed.name(@input)

@@ -5,6 +5,17 @@ import json { Json }
 pub data Count is Json { uses: Int, chances: Int }
   where 0 <= uses <= chances, "uses must be from 0 to the number of chances"
 
+// Returns none if the sum is too large to keep.
+pub fn Count.plus(self, more: Count) -> Count? {
+  claim (result is none) == (@chances + more.chances > Int.max_value())
+  claim if result is some(sum) {
+    sum.uses == @uses + more.uses and sum.chances == @chances + more.chances
+  }
+
+  chances = try @chances.checked_add(more.chances)
+  Count { uses: @uses + more.uses, chances }
+}
+
 pub data Cutoffs is Json { min_chances: Int = 5, absent_percent: Int = 10, used_percent: Int = 90 }
   where min_chances >= 1, "a mark needs at least 1 chance",
     0 <= absent_percent < used_percent <= 100,

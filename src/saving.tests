@@ -5,8 +5,9 @@ import extra/tui
 import server/scenarios {
   HostProcess, becomes_true, main_host, read_file, start_command, write_file,
 }
-import ./helpers { study_of }
+import ./helpers { partly_asked_study, study_of }
 import ./main
+import ./marks { Count }
 import ./study { Study }
 import ./study_file
 
@@ -90,6 +91,17 @@ test "each kind of change is saved within a third of a second, and so is its und
     app.type_text("u")
     _ = tasks.sleep(330ms)
     expect saved() == before
+  })
+}
+
+test "the file gets the sum of a question's answer and the count before it" with scenarios {
+  scenarios.run(main.main, autostart: false, () => {
+    write_file("study.json", study_file.encode(partly_asked_study()))
+    app = start()
+    app.type_text("\t\t\r0/1\r")
+    _ = tasks.sleep(1s)
+    saved = study_file.decode(read_file("study.json") else "")
+    expect saved.count("S3", "b") == Count { uses: 0, chances: 5 }
   })
 }
 

@@ -36,6 +36,11 @@ pub fn Study.count(self, speaker: Name, form: Name) -> Count? {
   try counts.get(form)
 }
 
+// A cell that wasn't asked has had no chances.
+pub fn Study.count_so_far(self, speaker: Name, form: Name) -> Count {
+  @count(speaker, form) else Count { uses: 0, chances: 0 }
+}
+
 pub fn Study.mark(self, speaker: Name, form: Name) -> Mark { @cutoffs.mark(@count(speaker, form)) }
 
 // Each of these says all that one edit does, so **every other count stays as it was.**
@@ -71,6 +76,19 @@ pub spec fn is_count_set(
       (other_speaker == speaker and other_form == form)
         or after.count(other_speaker, other_form) == before.count(other_speaker, other_form)
     }
+}
+
+pub spec fn is_count_added(
+  before: Study,
+  after: Study,
+  speaker: Name,
+  form: Name,
+  added: Count,
+) -> Bool {
+  after.count(speaker, form) is some(sum)
+    and sum.uses == (before.count(speaker, form)?.uses else 0) + added.uses
+    and sum.chances == (before.count(speaker, form)?.chances else 0) + added.chances
+    and is_count_set(before, after, speaker, form, sum)
 }
 
 pub spec fn is_speaker_removed(before: Study, after: Study, row: Size) -> Bool {

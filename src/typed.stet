@@ -7,6 +7,7 @@ pub table Mistake | message: Str {
   blank_name      | "Type a name."
   not_a_count     | "Type the uses and then the chances, as in 3/10."
   too_many_uses   | "There can't be more uses than chances."
+  sum_too_large   | "That would make the count too large to keep."
   not_cutoffs     | "Type three whole numbers, as in 5 10 90."
   no_chances      | "A mark needs at least 1 chance."
   bad_percentages | "The percentages can't pass 100, and absent has to be below used."

@@ -5,7 +5,7 @@ import ./app { App, Page, Prompt }
 import ./details
 import ./help_view
 import ./ladder { Ladder }
-import ./marks { Cutoffs }
+import ./marks { Count, Cutoffs }
 import ./questions_view
 import ./shuffles_view
 import ./table_view { shade, symbol }
@@ -102,8 +102,11 @@ fn prompt_line(edit app: App, prompt: Prompt) {
   (title, placeholder): (Text, Text) = match prompt {
     :new_speaker => ("New speaker's code:", "{app.next_code()} (use a code, not a name)")
     :new_form => ("New form:", "")
-    :count(speaker, form) =>
-      ("{tui.truncate("{speaker}, {form}", 28)}, uses/chances:", "as in 3/10")
+    :count(speaker, form) => ("{cell_name(speaker, form)}, uses/chances:", "as in 3/10")
+    :added_count(speaker, form) => {
+      Count { uses, chances } = app.ladder.study.count_so_far(speaker, form)
+      ("{cell_name(speaker, form)} has {uses}/{chances} so far. Add uses/chances:", "as in 3/10")
+    }
     :rename_speaker(_) => ("Speaker's code:", "")
     :rename_form(_) => ("Form's name:", "")
     :cutoffs => ("Fewest chances, absent up to %, used from %:", "")
@@ -124,6 +127,8 @@ fn prompt_line(edit app: App, prompt: Prompt) {
 
   if ui.is_pressed(:escape) { app.close_prompt() }
 }
+
+fn cell_name(speaker: Str, form: Str) -> Text { tui.truncate("{speaker}, {form}", 28) }
 
 fn confirm_removal(edit app: App, name: Str) {
   ui.text(

@@ -284,11 +284,11 @@ test "a question is explained, and leaves the list once it's answered" {
     "evidence for moving it before “b”. That order has 2 more exceptions so far."
   )
 
-  expect press(edit app, "\x1b[B\r").contains("S2, a, uses/chances:")
+  expect press(edit app, "\x1b[B\r").contains("S2, a has 0/0 so far. Add uses/chances:")
   expect press(edit app, "1/2\r").contains("3 chances") and app.questions.value.size == 3
-  expect press(edit app, "\r0/5\r\r\x159/9\r").contains("Any answer from S1 on “b” would fit")
+  expect press(edit app, "\r0/5\r\r9/9\r").contains("Any answer from S1 on “b” would fit")
   expect press(edit app, "\r4/9\r\r").contains("nothing left to ask") and app.prompt is none
-  expect app.ladder.study.count("S2", "a") == Count { uses: 9, chances: 9 }
+  expect app.ladder.study.count("S2", "a") == Count { uses: 10, chances: 11 }
 }
 
 // The rows of the list of questions, with single spaces.
@@ -312,10 +312,33 @@ test "the questions on show follow an answer, an undo and r" {
 test "the one chance that a question asks for settles its cell, and u takes it back" {
   var app = App.new(partly_asked_study())
   before = listed(press(edit app, "\t\t"))
-  _ = press(edit app, "\r\x150/1\r")
+  expect press(edit app, "\r").contains("S3, b has 0/4 so far. Add uses/chances:")
+  expect app.input == ""
+  expect press(edit app, "0/1\r").contains("It's now 0 of 5, and absent (S3, “b”).")
   expect app.ladder.study.count("S3", "b") == Count { uses: 0, chances: 5 }
   expect app.questions.value.size == 2
   expect listed(press(edit app, "u")) == before and app.ladder.study == partly_asked_study()
+}
+
+test "an answer is judged by itself, and refused if the sum is too large to keep" {
+  var app = App.new(partly_asked_study())
+  (answer, reason) = each(
+    ("2/1", "more uses than chances"),
+    ("", "Type the uses and then the chances"),
+    ("0/9223372036854775807", "too large to keep"),
+    ("0/9223372036854775804", "too large to keep"),
+  )
+  expect press(edit app, "\t\t\r{answer}\r").contains(reason)
+  expect app.prompt is not none and app.ladder.study == partly_asked_study()
+  expect press(edit app, "\x150/9223372036854775803\r").contains("0 of 9223372036854775807,")
+}
+
+test "a cell that was cleared holds just its answer" {
+  var app = App.new(partly_asked_study())
+  _ = press(edit app, "ll\x1b[3~\t\t")
+  position = app.questions.value.find_where(question => question.row == 0) else panic("it's asked")
+  expect press(edit app, "{"\x1b[B".repeat(position)}\r3/10\r").contains("3 of 10, and variable")
+  expect app.ladder.study.count("S1", "c") == Count { uses: 3, chances: 10 }
 }
 
 test "a study ends up with all that it had and all that was answered, and nothing else" (
@@ -334,7 +357,7 @@ test "a study ends up with all that it had and all that was answered, and nothin
     chances = rng.below(6)
     uses = rng.below(chances + 1)
 
-    _ = press(edit app, "{"\x1b[B".repeat(position)}\r\x15{uses}/{chances}\r\x1b[H")
+    _ = press(edit app, "{"\x1b[B".repeat(position)}\r{uses}/{chances}\r\x1b[H")
     expected.set_count(speaker, form, Count {
       uses: had.uses + uses,
       chances: had.chances + chances,
@@ -348,7 +371,7 @@ test "the highlighted question stays the one that's being answered" {
   var app = app_of(["1?0", "?10", "10?", "100", "100", "110"]), session = ui.Session.new((80, 24))
   session.send_keys("\t\t\r" + each("\x1b[B", "\x1b[6~", "\x1b[F"), uses_alt: false)
   frame = render(edit session, edit app)
-  expect frame.text().contains("S3, c, uses/chances:")
+  expect frame.text().contains("S3, c has 0/0 so far. Add uses/chances:")
   expect frame.text().contains("If “c” turns out to be used for S3")
   expect app.selected_question == 0
 }
