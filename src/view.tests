@@ -278,7 +278,7 @@ test "the shuffles start again when a count changes" {
 
 test "a question is explained, and leaves the list once it's answered" {
   var app = app_of(["1?0", "?10", "10?", "100", "100", "110"])
-  screen = press(edit app, "\t\t").words().list().join(" ")
+  screen = unwrapped(press(edit app, "\t\t"))
   expect screen.contains("S3 c 5 chances absent 2 S2 a 5 chances used 3 S1 b 5 chances nothing")
   expect screen.contains(
     "evidence for moving it before “b”. That order has 2 more exceptions so far."
@@ -365,6 +365,18 @@ test "a study ends up with all that it had and all that was answered, and nothin
 
     expect app.ladder.study == expected
   }
+}
+
+// The screen's text on one line, so that a sentence can be found wherever it wraps.
+fn unwrapped(screen: Str) -> Text { screen.words().list().join(" ") }
+
+test "one more chance can't make 0/4 used, so that neither ranks nor explains a question" {
+  var app = App.new(partly_asked_study())
+  screen = unwrapped(press(edit app, "\t\t"))
+  expect screen.contains("S3 b 1 chance absent 1 S4 a 3 chances used 3 S5 b 1 chance nothing ─")
+  expect screen.contains(
+    "turns out to be variable for S3, that's an exception, and evidence for moving it before “a”."
+  )
 }
 
 test "the highlighted question stays the one that's being answered" {
