@@ -44,3 +44,10 @@ pub fn Cutoffs.mark(self, count: Count?) -> Mark {
   if i128(uses) * 100 >= i128(chances) * @used_percent { return :used }
   :variable
 }
+
+// Adding exactly the chances that a count still needs could give it that mark.
+pub spec fn Cutoffs.is_possible(self, count: Count, mark: Mark) -> Bool {
+  any uses in count.uses..=count.uses + (@min_chances - count.chances) {
+    @mark(Count { uses, chances: @min_chances }) == mark
+  }
+}

@@ -37,6 +37,9 @@ pub fn ranked(ladder: Ladder) -> List<Question> {
   // Nobody is sent to get chances that they already have, or too few to settle the cell.
   claim every question in result { needs_the_rest(ladder.study, question) }
 
+  // **No empty promise.** A rival's answer is one that those chances could give.
+  claim every question in result { promises_the_possible(ladder.study, question) }
+
   grid = ladder.grid()
   order = ordering.as_given(grid)
   var questions = List<Question>()
@@ -116,6 +119,16 @@ spec fn needs_the_rest(study: Study, question: Question) -> Bool {
     and question.chances_needed
         + (study.count(study.speakers[question.row], study.forms[question.column])?.chances else 0)
       == study.cutoffs.min_chances
+}
+
+spec fn promises_the_possible(study: Study, question: Question) -> Bool {
+  rival = question.rival else return true
+  question.row < study.speakers.size
+    and question.column < study.forms.size
+    and study.cutoffs.is_possible(
+      study.count_so_far(study.speakers[question.row], study.forms[question.column]),
+      rival.answer,
+    )
 }
 
 spec fn is_unknown(ladder: Ladder, question: Question) -> Bool {

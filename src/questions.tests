@@ -1,5 +1,5 @@
 import random
-import ./helpers { grid_of, ladder_grid, study_of, study_with }
+import ./helpers { grid_of, ladder_grid, study_of, study_with, unfinished_study }
 import ./marks { Count }
 
 fn cells(questions: [Question]) -> List<(Int, Int)> {
@@ -62,20 +62,33 @@ fn after_move(grid: [List<Mark>], from: Size, to: Size) -> Int {
   ordering.exceptions(grid, order)
 }
 
-test "each question matches filling in every answer and trying every move" (rows: List<[Mark; 5]>) {
-  grid = grid_of(rows.first_items(8))
-  questions = ranked(Ladder.of(study_with(grid)))
+// The marks that come of getting just the chances that are asked for, with each number of uses.
+fn outcomes(study: Study, question: Question) -> List<Mark> {
+  had = study.count_so_far(study.speakers[question.row], study.forms[question.column])
+  chances = had.chances + question.chances_needed
+  List.filled_by(question.chances_needed + 1, uses => study.cutoffs.mark(Count {
+    uses: had.uses + uses,
+    chances,
+  }))
+}
+
+// Fills in every answer and tries every move.
+fn expect_matches_model(study: Study) {
+  grid = Ladder.of(study).grid()
+  questions = ranked(Ladder.of(study))
   expect Set.of(cells(questions)).size == questions.size
   expect questions.size == grid.sum(row => row.count(mark => mark == :unknown))
   expect questions.map(question => question.rival?.margin else Int.max_value()).is_sorted()
 
-  for Question { row, column, fitting, rival, .. } in questions {
+  for question in questions {
+    Question { row, column, fitting, rival, .. } = question
     displayed = after_move(grid, column, column)
     var rivals = List<Rival>()
     for answer in answers {
       var answered = copy grid
       answered[row][column] = answer
       expect fitting.has(answer) == (after_move(answered, column, column) == displayed)
+      if not outcomes(study, question).has(answer) { continue }
       for to in 0..5 {
         margin = after_move(grid, column, to) - displayed
         if after_move(answered, column, to) - after_move(answered, column, column) < margin {
@@ -87,4 +100,15 @@ test "each question matches filling in every answer and trying every move" (rows
     expect rival?.margin == rivals.map(each => each.margin).min()
     if rival is some(closest) { expect rivals.has(closest) }
   }
+}
+
+test "each question matches filling in every answer and trying every move" (rows: List<[Mark; 5]>) {
+  expect_matches_model(study_with(grid_of(rows.first_items(8))))
+}
+
+test "a rival comes from the answers that the needed chances could give, under any cutoffs" (
+  seed: u32,
+) {
+  var rng = random.new(seed)
+  expect_matches_model(unfinished_study(edit rng))
 }
