@@ -20,7 +20,7 @@ If your changes can't be saved, as when someone else has changed the file, a war
 
 - **Table.** A row should read used `●`, then variable `◐`, then absent `○`. The step is how many forms the speaker has taken up, and `~` means that another step fits as well. Brackets mark an exception. `?` had too few chances, and `·` wasn't asked. `t` sets the cutoffs. The fit is the share of known cells that aren't exceptions.
 - **Shuffles.** Each form's known marks are dealt out again among the same speakers, 999 times, and each such table gets its own search. A small p says that the forms hang together more than chance would have them. It doesn't say that your order is the only good one.
-- **Questions.** An unknown cell tests the order if some answer would be an exception, but would fit a rival order in which that form is moved. The cells where the order's lead over such a rival is least come first. Enter takes the new uses and chances, and adds them to the cell's count. To correct a slip, press `u`, or type the whole count on the Table page, where it replaces the old one.
+- **Questions.** A mark is possible for an unknown cell if adding exactly the chances that it needs could give that mark. The cell tests the order if a possible mark would be an exception, but would fit a rival order in which that form is moved. The cells where the order's lead over such a rival is least come first. “The order predicts” lists every mark that would fit, or says “nothing” if no possible mark would be an exception. Enter takes the new uses and chances, and adds them to the cell's count. To correct a slip, press `u`, or type the whole count on the Table page, where it replaces the old one.
 
 ## What's proved
 These hold for every study. They don't say that a call never panics, or that it ends.
@@ -31,7 +31,7 @@ These hold for every study. They don't say that a call never panics, or that it 
 - **A better order.** `r` never leaves more exceptions, and only moves forms if that leaves fewer. The search isn't proved, so its order is checked on every call, by counting the exceptions afresh. The proof covers that check and all that follows it, including the sorting of the speakers.
 - **Edits.** Setting or clearing a count changes that cell and no other. A question's answer goes to that question's cell, which then has exactly the uses and chances that it had plus the new ones, and no other cell changes. Adding, renaming or removing a speaker or a form, or setting the cutoffs, leaves every other count as it was. Counts follow a new name, and never come back with an old one. An answer that's refused leaves the study as it was. Reading what's typed, and accepting every valid answer, are only tested.
 - **Undo.** Every change keeps the study that it replaces, up to 1,000 of them, and `u` brings back the latest one exactly.
-- **Questions.** While their page is open, the list is the one for the present study and order, whatever has just changed. It has each unknown cell once and no other, with the chances that it still needs. What the order predicts, its lead and the ranking are only tested.
+- **Questions.** While their page is open, the list is the one for the present study and order, whatever has just changed. It has each unknown cell once and no other, with the chances that it still needs. The answer that a question's rival rests on is one that those chances could give. What the order predicts, its lead, the ranking, and that no rival is missed, are only tested.
 - **Shuffles.** They're dealt from the present study's marks, whatever has just changed. Gathering and dealing those marks are only tested. A shuffled table that fits as well as the displayed order, or as well as what the search finds in the real table, counts against the ladder.
 - **Saving.** Every change is flagged as unsaved, and a save only clears that flag if it wrote the present study. The file is only ever written by a call that first checks it against what this program last read or tried to write. That call is the library's, and can miss another program's write in the instant after its check. That the flag leads to a save or a warning, and that the JSON reads back the same, are only tested.
 
@@ -42,5 +42,5 @@ The proofs start at the action that a key calls. Which key calls which action, a
 - The search. It finds an order with no exceptions whenever there is one, but otherwise isn't sure to find the best of all orders. It's tested on perfect ladders with unknown cells, against trying every order on small tables, and on a planted ladder of 1,000 speakers and 60 forms.
 - The order that the speakers are sorted into.
 - The dealing of the shuffles, that each gets the real table's search, and the p-value, including that noise seldom passes for a ladder.
-- Each question's prediction and lead, against trying every answer and move, and their ranking.
+- Each question's prediction and lead, against trying every possible answer and every move, and their ranking.
 - Loading and saving, including each kind of change, a failing or full disk, a kill, Ctrl-Z, an edit by hand, two copies of the program on one file, and the copy that's kept when saving fails.

@@ -51,3 +51,19 @@ pub spec fn Cutoffs.is_possible(self, count: Count, mark: Mark) -> Bool {
     @mark(Count { uses, chances: @min_chances }) == mark
   }
 }
+
+// A study may ask for any number of chances, so this tries just one number of uses for each mark.
+pub fn Cutoffs.can_give(self, count: Count, mark: Mark) -> Bool {
+  require count.chances < @min_chances
+  claim result == @is_possible(count, mark)
+
+  most = count.uses + (@min_chances - count.chances)
+  most_if_absent = Int(i128(@min_chances) * @absent_percent / 100)
+  uses = match mark {
+    :used => most
+    :variable => (most_if_absent + 1).clamp(count.uses, most)
+    :absent | :unknown => count.uses
+  }
+
+  @mark(Count { uses, chances: @min_chances }) == mark
+}

@@ -20,3 +20,24 @@ test "the largest counts don't overflow" {
   expect usual_mark(Int.max_value(), Int.max_value()) == :used
   expect usual_mark(Int.max_value() / 2, Int.max_value()) == :variable
 }
+
+fn possible(cutoffs: Cutoffs, uses: Int, chances: Int) -> List<Mark> {
+  Mark.all.filter(mark => cutoffs.can_give(Count { uses, chances }, mark))
+}
+
+test "the last chance of five leaves one or two marks possible" {
+  expect possible(Cutoffs {}, 0, 4) == [:variable, :absent]
+  expect possible(Cutoffs {}, 2, 4) == [:variable]
+  expect possible(Cutoffs {}, 4, 4) == [:used, :variable]
+}
+
+test "variable isn't possible if no count falls between the cutoffs" {
+  expect possible(Cutoffs { min_chances: 1 }, 0, 0) == [:used, :absent]
+  expect possible(Cutoffs { absent_percent: 40, used_percent: 60 }, 0, 0) == [:used, :absent]
+}
+
+test "the possible marks are found at once, however many chances are needed" {
+  cutoffs = Cutoffs { min_chances: Int.max_value() }
+  expect possible(cutoffs, 0, 0) == [:used, :variable, :absent]
+  expect possible(cutoffs, Int.max_value() - 1, Int.max_value() - 1) == [:used]
+}

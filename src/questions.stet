@@ -1,7 +1,8 @@
 // Ranks the unknown cells by how well asking about them would test the displayed order.
 //
 // An order is tested by an answer that could count against it and for a rival, which is the same
-// order with that form moved. The closer the rival is to winning already, the better the test.
+// order with that form moved. The closer the rival is to winning already, the better the test. Only
+// the answers that are possible count, which are those that the cell's missing chances could give.
 import ./ladder { Ladder }
 import ./marks { Mark }
 import ./ordering { Gaps }
@@ -22,9 +23,9 @@ pub data Question {
   row: Size,
   column: Size,
   chances_needed: Int,
-  // The answers that would add no exception.
+  // The answers that would add no exception, whether or not they're possible.
   fitting: List<Mark>,
-  // The closest rival that an answer could favor. There's none if every answer fits.
+  // The closest rival that a possible answer could favor. There's none if every such answer fits.
   rival: Rival?,
 }
 
@@ -40,13 +41,16 @@ pub fn ranked(ladder: Ladder) -> List<Question> {
   // **No empty promise.** A rival's answer is one that those chances could give.
   claim every question in result { promises_the_possible(ladder.study, question) }
 
+  study = ladder.study
   grid = ladder.grid()
   order = ordering.as_given(grid)
   var questions = List<Question>()
   for column in 0..order.size {
     invariant every question in questions { question.column < column }
     invariant every question in questions {
-      is_unknown(ladder, question) and needs_the_rest(ladder.study, question)
+      is_unknown(ladder, question)
+        and needs_the_rest(study, question)
+        and promises_the_possible(study, question)
     }
 
     invariant questions.all_distinct(question => (question.row, question.column))
@@ -64,7 +68,9 @@ pub fn ranked(ladder: Ladder) -> List<Question> {
       }
 
       invariant every question in questions {
-        is_unknown(ladder, question) and needs_the_rest(ladder.study, question)
+        is_unknown(ladder, question)
+          and needs_the_rest(study, question)
+          and promises_the_possible(study, question)
       }
 
       invariant questions.all_distinct(question => (question.row, question.column))
@@ -80,22 +86,25 @@ pub fn ranked(ladder: Ladder) -> List<Question> {
 
       if placed.marks[column] != :unknown { continue }
       gaps.measure(placed.marks)
+      count = study.count_so_far(study.speakers[row], study.forms[column])
+      possible = answers.filter(answer => study.cutoffs.can_give(count, answer))
       questions.push(Question {
         row,
         column,
-        chances_needed: chances_needed(ladder, row, column),
+        chances_needed: study.cutoffs.min_chances - count.chances,
         fitting: answers.filter(answer => fits(gaps, column, answer)),
-        rival: closest_rival(gaps, column, margins),
+        rival: closest_rival(gaps, column, possible, margins),
       })
     }
   }
 
   // Between equally close rivals, prefer the sharper prediction, and then the cheaper question.
+  // One with no rival predicts nothing, however few answers fit.
   questions.sorted_by(
     question => (
       question.rival is none,
       question.rival?.margin else 0,
-      question.fitting.size,
+      if question.rival is none { 0 } else { question.fitting.size },
       question.chances_needed,
     )
   )
@@ -137,21 +146,17 @@ spec fn is_unknown(ladder: Ladder, question: Question) -> Bool {
     and ladder.rows[question.row].marks[question.column] == :unknown
 }
 
-fn chances_needed(ladder: Ladder, row: Size, column: Size) -> Int {
-  study = ladder.study
-  study.cutoffs.min_chances
-    - (study.count(study.speakers[row], study.forms[column])?.chances else 0)
-}
-
 // The speaker may move to another step to fit the answer.
 fn fits(gaps: Gaps, column: Size, answer: Mark) -> Bool {
   gaps.exceptions(column, answer) == gaps.exceptions(column, :unknown)
 }
 
 // Of rivals with the same margin, this picks the smallest move.
-fn closest_rival(gaps: Gaps, column: Size, margins: [Int]) -> Rival? {
+fn closest_rival(gaps: Gaps, column: Size, possible: [Mark], margins: [Int]) -> Rival? {
+  claim if result is some(rival) { possible.has(rival.answer) }
+
   var rivals = List<Rival>()
-  for answer in answers {
+  for answer in possible {
     if fits(gaps, column, answer) { continue }
     for other, margin in margins {
       if fits(gaps, other, answer) { rivals.push(Rival { answer, column: other, margin }) }

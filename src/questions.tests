@@ -1,6 +1,6 @@
 import random
 import ./helpers { grid_of, ladder_grid, study_of, study_with, unfinished_study }
-import ./marks { Count }
+import ./marks { Count, Cutoffs }
 
 fn cells(questions: [Question]) -> List<(Int, Int)> {
   questions.map(question => (Int(question.row), Int(question.column)))
@@ -28,13 +28,27 @@ test "of two equal tests, the one that needs fewer chances comes first" {
   expect questions.map(question => question.chances_needed) == [2, 5]
 }
 
+test "questions that can't contradict the order go by their chances, however few marks fit" {
+  var study = study_of(["0?", "1?"])
+  study.cutoffs = Cutoffs { min_chances: 10, absent_percent: 20 }
+  study.set_count("S1", "b", Count { uses: 0, chances: 8 })
+  study.set_count("S2", "b", Count { uses: 0, chances: 9 })
+  questions = ranked(Ladder.of(study))
+  expect questions.all(question => question.rival is none)
+  expect cells(questions) == [(1, 1), (0, 1)]
+  expect questions.map(question => question.fitting.size) == [3, 1]
+}
+
 // What NOTES.md says about two questions that follow each other.
 fn may_precede(first: Question, second: Question) -> Bool {
   if first.rival?.margin != second.rival?.margin {
     return first.rival is some(rival) and rival.margin < (second.rival?.margin else Int.max_value())
   }
 
-  if first.fitting.size != second.fitting.size { return first.fitting.size < second.fitting.size }
+  if first.rival is not none and first.fitting.size != second.fitting.size {
+    return first.fitting.size < second.fitting.size
+  }
+
   first.chances_needed <= second.chances_needed
 }
 
@@ -51,7 +65,7 @@ test "questions go by lead, then by how few answers fit, and then by the chances
     }
   }
 
-  questions = ranked(Ladder.of(study))
+  questions = ranked(Ladder.of(each(study, unfinished_study(edit rng))))
   for index in 1..questions.size { expect may_precede(questions[index - 1], questions[index]) }
 }
 

@@ -59,7 +59,8 @@ fn explanation(study: Study, question: Question) -> Text {
   speaker = study.speakers[question.row]
   form = study.forms[question.column]
   rival = question.rival
-    else return "Any answer from {speaker} on “{form}” would fit, so it can't contradict the order."
+    else return "The needed chances can't contradict the order, since any mark that they could give "
+      + "{speaker} on “{form}” would fit."
 
   side = if rival.column < question.column { "before" } else { "after" }
   "If “{form}” turns out to be {rival.answer.name} for {speaker}, that's an exception, and evidence "

@@ -19,6 +19,9 @@ fn render(edit session: ui.Session, edit app: App) -> tui.Frame {
   session.render((edit provider) => with ui.View = edit provider { show(edit app) })
 }
 
+// The screen's text on one line, so that a sentence can be found wherever it wraps.
+fn unwrapped(screen: Str) -> Text { screen.words().list().join(" ") }
+
 fn app_of(rows: [Str]) -> App { App.new(study_of(rows)) }
 
 test "the fit counts only the known cells" {
@@ -286,14 +289,17 @@ test "a question is explained, and leaves the list once it's answered" {
 
   expect press(edit app, "\x1b[B\r").contains("S2, a has 0/0 so far. Add uses/chances:")
   expect press(edit app, "1/2\r").contains("3 chances") and app.questions.value.size == 3
-  expect press(edit app, "\r0/5\r\r9/9\r").contains("Any answer from S1 on “b” would fit")
+  expect unwrapped(press(edit app, "\r0/5\r\r9/9\r")).contains(
+    "The needed chances can't contradict the order, since any mark that they could give S1 on “b”"
+  )
   expect press(edit app, "\r4/9\r\r").contains("nothing left to ask") and app.prompt is none
   expect app.ladder.study.count("S2", "a") == Count { uses: 10, chances: 11 }
 }
 
 // The rows of the list of questions, with single spaces.
 fn listed(screen: Str) -> List<Text> {
-  screen.lines().filter(line => line.contains(" chance")).map(line => line.words().list().join(" "))
+  above_explanation = screen.cut_text("Its lead").1?.cut_text("─").0 else ""
+  above_explanation.lines().filter(line => not line.is_blank()).map(line => unwrapped(line))
 }
 
 test "the questions on show follow an answer, an undo and r" {
@@ -367,9 +373,6 @@ test "a study ends up with all that it had and all that was answered, and nothin
   }
 }
 
-// The screen's text on one line, so that a sentence can be found wherever it wraps.
-fn unwrapped(screen: Str) -> Text { screen.words().list().join(" ") }
-
 test "one more chance can't make 0/4 used, so that neither ranks nor explains a question" {
   var app = App.new(partly_asked_study())
   screen = unwrapped(press(edit app, "\t\t"))
@@ -377,6 +380,16 @@ test "one more chance can't make 0/4 used, so that neither ranks nor explains a 
   expect screen.contains(
     "turns out to be variable for S3, that's an exception, and evidence for moving it before “a”."
   )
+}
+
+test "a count that's corrected in the table changes which answers are possible" {
+  var app = App.new(partly_asked_study())
+  screen = unwrapped(press(edit app, "jjl2/4\r\t\t"))
+  expect app.ladder.study.count("S3", "b") == Count { uses: 2, chances: 4 }
+  expect screen.contains("Its lead S3 b 1 chance absent 1 S4")
+  expect screen.contains("turns out to be variable for S3")
+  expect listed(press(edit app, "\x1bjjh4/4\r\t\t"))
+    == ["S3 b 1 chance absent 1", "S5 b 1 chance variable or absent 1", "S4 a 3 chances used 3"]
 }
 
 test "the highlighted question stays the one that's being answered" {
