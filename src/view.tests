@@ -271,6 +271,18 @@ test "an order that beats the search is judged as the search's" {
   )
 }
 
+test "recoding a speaker leaves the shuffles page just as it was" {
+  var app = app_of(["11", "11", "11", "00", "00", "00"])
+  _ = press(edit app, "\t")
+  before = wait_for_shuffles(edit app)
+  for keys in ["N\x15S7\r", "jjjN\x15S0\r"] {
+    _ = press(edit app, "\x1b{keys}\t")
+    expect wait_for_shuffles(edit app) == before
+  }
+
+  expect app.ladder.study.speakers == ["S7", "S2", "S3", "S0", "S5", "S6"]
+}
+
 test "the shuffles start again when a count changes" {
   var app = app_of(["11", "11", "00", "00"])
   _ = press(edit app, "\t")
