@@ -2,7 +2,7 @@
 import random
 import ./marks { Mark }
 import ./ordering
-import ./study { Study }
+import ./study { Name, Study }
 
 pub const shuffle_count = 999
 
@@ -33,6 +33,17 @@ pub spec fn Comparison.is_for(self, study: Study) -> Bool { @grid.value == grid_
 fn grid_by_name(study: Study) -> List<List<Mark>> {
   forms = study.forms.sorted()
   study.speakers.sorted().map(speaker => forms.map(form => study.mark(speaker, form)))
+}
+
+// **The same shuffles,** however the table is arranged and whatever the speakers' codes are.
+pub proof fn rearranging_keeps_the_shuffles(before: Study, after: Study) {
+  require study.is_rearranged(before, after)
+  claim identical(Comparison.new(before), Comparison.new(after))
+}
+
+pub proof fn recoding_keeps_the_shuffles(before: Study, after: Study, row: Size, code: Name) {
+  require study.is_speaker_renamed(before, after, row, code)
+  claim identical(Comparison.new(before), Comparison.new(after))
 }
 
 fn searched_exceptions(grid: [List<Mark>]) -> Int {

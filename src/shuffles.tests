@@ -1,4 +1,4 @@
-import ./helpers { grid_of, ladder_grid, study_of, study_with }
+import ./helpers { grid_of, ladder_grid, study_of, study_with, unfinished_study }
 
 fn finished(study: Study) -> Comparison {
   var comparison = Comparison.new(study)
@@ -66,4 +66,22 @@ test "the displayed order doesn't change the shuffles, and gets no credit for be
   expect finished(study).shuffled == comparison.shuffled
   expect comparison.p_value(comparison.real - 1) == comparison.p_value(comparison.real)
   expect comparison.p_value(comparison.real + 1) > comparison.p_value(comparison.real)
+}
+
+test "no new codes or arrangement change the shuffles" (draw: u32) {
+  var rng = random.new(draw)
+  var study = unfinished_study(edit rng)
+  var before = Comparison.new(study)
+
+  var rows = List.filled_by(study.speakers.size, row => Size(row))
+  rng.shuffle(edit rows)
+  for number, row in rows { study.rename_speaker(row, "R{number}") }
+  rng.shuffle(edit rows)
+  study.order_speakers(rows)
+  study.swap_forms(rng.below(5), rng.below(5))
+
+  var after = Comparison.new(study)
+  before.advance()
+  after.advance()
+  expect after.real == before.real and after.shuffled == before.shuffled
 }
