@@ -32,7 +32,7 @@ These hold for every study. They don't say that a call never panics, or that it 
 - **Edits.** Setting or clearing a count changes that cell and no other. A question's answer goes to that question's cell, which then has exactly the uses and chances that it had plus the new ones, and no other cell changes. Adding, renaming or removing a speaker or a form, or setting the cutoffs, leaves every other count as it was. Counts follow a new name, and never come back with an old one. An answer that's refused leaves the study as it was. Reading what's typed, and accepting every valid answer, are only tested.
 - **Undo.** Every change keeps the study that it replaces, up to 1,000 of them, and `u` brings back the latest one exactly.
 - **Questions.** While their page is open, the list is the one for the present study and order, whatever has just changed. It has each unknown cell once and no other, with the chances that it still needs. The answer that a question's rival rests on is one that those chances could give. What the order predicts, its lead, the ranking, and that no rival is missed, are only tested.
-- **Shuffles.** They're dealt from the present study's marks, whatever has just changed. Gathering and dealing those marks are only tested. A shuffled table that fits as well as the displayed order, or as well as what the search finds in the real table, counts against the ladder.
+- **Shuffles.** They're dealt from the present study's marks, whatever has just changed. Rearranging the table or renaming a speaker leaves them just as they were. That the right marks are gathered, and how they're dealt, are only tested. A shuffled table that fits as well as the displayed order, or as well as what the search finds in the real table, counts against the ladder.
 - **Saving.** Every change is flagged as unsaved, and a save only clears that flag if it wrote the present study. The file is only ever written by a call that first checks it against what this program last read or tried to write. That call is the library's, and can miss another program's write in the instant after its check. That the flag leads to a save or a warning, and that the JSON reads back the same, are only tested.
 
 The proofs start at the action that a key calls. Which key calls which action, and on which cell, is only tested.

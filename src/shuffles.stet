@@ -23,27 +23,58 @@ pub type Comparison {
 pub fn Comparison.new(study: Study) -> Comparison {
   claim result.is_for(study)
 
-  grid = grid_by_name(study)
+  grid = sorted_grid(study)
   Comparison { real: searched_exceptions(grid), grid: Frozen.of(grid), rng: random.new(seed) }
 }
 
-pub spec fn Comparison.is_for(self, study: Study) -> Bool { @grid.value == grid_by_name(study) }
+pub spec fn Comparison.is_for(self, study: Study) -> Bool { @grid.value == sorted_grid(study) }
 
-// The table is taken in order of names, so that rearranging it doesn't change the shuffles.
-fn grid_by_name(study: Study) -> List<List<Mark>> {
+// The forms are taken in order of their names, and the rows in order of their marks. Rows that tie
+// are alike, so nothing is left of the arrangement or of the speakers' codes.
+fn sorted_grid(study: Study) -> List<List<Mark>> {
   forms = study.forms.sorted()
-  study.speakers.sorted().map(speaker => forms.map(form => study.mark(speaker, form)))
+  sorted_rows(study.speakers.map(speaker => forms.map(form => study.mark(speaker, form))))
+}
+
+fn sorted_rows(rows: [List<Mark>]) -> List<List<Mark>> {
+  rows.sorted_by(row => row.map(mark => u8(Int(mark))))
+}
+
+proof fn rows_have_one_sorted_order(first: List<List<Mark>>, second: List<List<Mark>>) {
+  require is_permutation(first, second)
+  claim sorted_rows(first) == sorted_rows(second)
 }
 
 // **The same shuffles,** however the table is arranged and whatever the speakers' codes are.
 pub proof fn rearranging_keeps_the_shuffles(before: Study, after: Study) {
   require study.is_rearranged(before, after)
-  claim identical(Comparison.new(before), Comparison.new(after))
+  claim if Comparison.new(before) returns first and Comparison.new(after) returns second {
+    identical(first, second)
+  }
+
+  // The forms sort alike, so the rows only differ in their order, and they sort alike too.
+  spec forms = before.forms.sorted()
+  spec rows_before = before.speakers.map(speaker => forms.map(form => before.mark(speaker, form)))
+  spec rows_after = after.speakers.map(speaker => forms.map(form => after.mark(speaker, form)))
+  prove forms == after.forms.sorted()
+  permutation_map(
+    before.speakers,
+    after.speakers,
+    speaker => forms.map(form => before.mark(speaker, form)),
+  )
+  prove rows_after == after.speakers.map(speaker => forms.map(form => before.mark(speaker, form)))
+  prove is_permutation(rows_before, rows_after)
+  rows_have_one_sorted_order(rows_before, rows_after)
+  prove sorted_grid(before) == sorted_grid(after)
 }
 
 pub proof fn recoding_keeps_the_shuffles(before: Study, after: Study, row: Size, code: Name) {
   require study.is_speaker_renamed(before, after, row, code)
-  claim identical(Comparison.new(before), Comparison.new(after))
+  claim if Comparison.new(before) returns first and Comparison.new(after) returns second {
+    identical(first, second)
+  }
+
+  prove sorted_grid(before) == sorted_grid(after)
 }
 
 fn searched_exceptions(grid: [List<Mark>]) -> Int {
