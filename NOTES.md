@@ -5,7 +5,6 @@
 - **Where does a variable form belong on a step?** Between the used forms and the absent ones, as is usual for such scales. A step takes up the first few forms, and any number of the last of those may still be variable. So a variable form to the left of a used one is an exception.
 - **Which step, when several tie?** The lowest, and the screen says that it's tied. Unknown cells often cause such a tie.
 - **Which cell is the exception, when one step can be read in two ways?** The reading that expects the fewest forms to be used wins. So variable, used, variable is on step 3 with its second cell marked, though marking the first would do as well. The step is the same either way, so it isn't shown as tied.
-- **Are 999 shuffles enough near p = 0.05?** There, p is only good to about 0.015 either way. Renaming a form may deal other shuffles, and so can turn the verdict. More shuffles would narrow that, but 1,000 speakers by 60 forms already take over a minute.
 - **Where should a study go when its file can't be saved?** To a new file in the working folder, at the end, since the program may write nowhere else. Nothing tells someone who closed the terminal which number it got.
 
 ## Rules that must always hold
@@ -30,7 +29,6 @@
 - A speaker who's given no code gets a free one, such as S7. Codes and names are compared exactly, apart from the spaces around what's typed.
 - Undo goes back up to 1,000 changes, in this run only. An entry that changes nothing, such as adding 0/0 to a count, isn't one of them.
 - A percentage is shown rounded down, but a mark goes by the exact count. So 21/209 shows as 10.0%, and is variable.
-- The verdict turns at p = 0.05.
 - The shuffles judge the displayed order. If that beats what the search finds, it's counted as the search's, since the shuffled tables had no help by hand.
 - Among questions with the same lead, those that fewer answers would fit come first, and then those that need fewer chances. That counts every mark that would fit, possible or not, as “The order predicts” does. Questions with no lead come last, with those that need fewest chances first.
 - While a question is being answered, the selection stays on it.

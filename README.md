@@ -20,6 +20,7 @@ If your changes can't be saved, as when someone else has changed the file, a war
 
 - **Table.** A row should read used `●`, then variable `◐`, then absent `○`. The step is how many forms the speaker has taken up, and `~` means that another step fits as well. Brackets mark an exception. `?` had too few chances, and `·` wasn't asked. `t` sets the cutoffs. The fit is the share of known cells that aren't exceptions.
 - **Shuffles.** Each form's known marks are dealt out again among the same speakers, 999 times, and each such table gets its own search. A small p says that the forms hang together more than chance would have them. It doesn't say that your order is the only good one.
+- **The verdict.** Up to p = 0.030, chance would seldom make such a ladder, and from 0.070 it could well. In between, it's too close to 0.05 to call. That's because 999 shuffles only estimate p: near 0.05, it's within about 0.014 of the exact value 19 times in 20, and it's never below 0.001. Speakers' codes and the table's arrangement have no effect on the shuffles. Renaming a form may deal other shuffles, which can move p and so the verdict.
 - **Questions.** A mark is possible for an unknown cell if adding exactly the chances that it needs could give that mark. The cell tests the order if a possible mark would be an exception, but would fit a rival order in which that form is moved. The cells where the order's lead over such a rival is least come first. “The order predicts” lists every mark that would fit, or says “nothing” if no possible mark would be an exception. Enter takes the new uses and chances, and adds them to the cell's count. To correct a slip, press `u`, or type the whole count on the Table page, where it replaces the old one.
 
 ## What's proved
@@ -41,6 +42,6 @@ The proofs start at the action that a key calls. Which key calls which action, a
 - The drawn table. After random keys, at random sizes, it's read back from the screen and compared with a slow model: the headings, cells, colors, bars, Step and Exc. columns and totals. The other pages, and names that are long or not ASCII, are tested by examples. So are the prompts and the warning about saving, down to a screen of 40 by 10.
 - The search. It finds an order with no exceptions whenever there is one, but otherwise isn't sure to find the best of all orders. It's tested on perfect ladders with unknown cells, against trying every order on small tables, and on a planted ladder of 1,000 speakers and 60 forms.
 - The order that the speakers are sorted into.
-- The dealing of the shuffles, that each gets the real table's search, and the p-value, including that noise seldom passes for a ladder.
+- The dealing of the shuffles, that each gets the real table's search, the p-value and its verdict, including that noise seldom passes for a ladder.
 - Each question's prediction and lead, against trying every possible answer and every move, and their ranking.
 - Loading and saving, including each kind of change, a failing or full disk, a kill, Ctrl-Z, an edit by hand, two copies of the program on one file, and the copy that's kept when saving fails.

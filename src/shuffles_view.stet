@@ -4,7 +4,10 @@ import extra/tui { Frame, Style }
 import ./shuffles { Comparison, shuffle_count }
 import ./wording
 
-const significance = 0.05
+// The shuffles can't tell a p between these two from 0.05.
+const max_seldom_p = 0.030
+const min_could_well_p = 0.070
+
 const max_bar_width = 4
 const axis_rows = 3
 const eighths: [Str; 9] = [" ", "▁", "▂", "▃", "▄", "▅", "▆", "▇", "█"]
@@ -51,15 +54,21 @@ fn verdict(comparison: Comparison, displayed: Int) {
   })
 }
 
-fn conclusion(p_value: F64) -> Str {
-  if p_value <= significance {
+fn conclusion(p_value: F64) -> Text {
+  if p_value <= max_seldom_p {
     "Chance alone would seldom make a ladder this good."
-  } else {
+  } else if p_value >= min_could_well_p {
     "Chance alone could well make a ladder this good."
+  } else {
+    "Too close to 0.05 to call from {shuffle_count} shuffles."
   }
 }
 
-expect conclusion(50.0 / 1000.0).contains("seldom") and conclusion(51.0 / 1000.0).contains("well")
+test "the verdict is only called up to 0.030, and from 0.070" {
+  expect conclusion(each(1.0, 30.0) / 1000.0).contains("would seldom")
+  expect conclusion(each(31.0, 50.0, 69.0) / 1000.0).contains("Too close")
+  expect conclusion(each(70.0, 1000.0) / 1000.0).contains("could well")
+}
 
 // Draws how many shuffles had each number of exceptions, and points to `own` on the axis.
 fn draw_histogram(edit frame: Frame, shuffled: [Int], own: Int) {

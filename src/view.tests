@@ -271,6 +271,18 @@ test "an order that beats the search is judged as the search's" {
   )
 }
 
+// Half of the speakers use both forms, and half neither. The exact p is 1 in 6, 20 or 252.
+test "each of the three verdicts is given to a study whose p is known" {
+  (half, verdict) = each(
+    (2, "Chance alone could well make a ladder this good."),
+    (3, "Too close to 0.05 to call from 999 shuffles."),
+    (5, "Chance alone would seldom make a ladder this good."),
+  )
+  var app = app_of(List.filled(half, "11"[..]) + List.filled(half, "00"[..]))
+  _ = press(edit app, "\t")
+  expect wait_for_shuffles(edit app).contains(verdict)
+}
+
 test "recoding a speaker leaves the shuffles page just as it was" {
   var app = app_of(["11", "11", "11", "00", "00", "00"])
   _ = press(edit app, "\t")
