@@ -416,6 +416,15 @@ test "a count that's corrected in the table changes which answers are possible" 
     == ["S3 b 1 chance absent 1", "S5 b 1 chance variable or absent 1", "S4 a 3 chances used 3"]
 }
 
+test "j selects the next question, whose answer may leave it in the list" {
+  var app = App.new(partly_asked_study())
+  expect press(edit app, "\t\tj\r").contains("S4, a has 2/2 so far.")
+  screen = press(edit app, "1/1\r")
+  expect screen.contains("It's now 3 of 3, and unknown")
+  expect listed(screen).has("S4 a 2 chances used 3")
+  expect app.ladder.study.count("S4", "a") == Count { uses: 3, chances: 3 }
+}
+
 test "the highlighted question stays the one that's being answered" {
   var app = app_of(["1?0", "?10", "10?", "100", "100", "110"]), session = ui.Session.new((80, 24))
   session.send_keys("\t\t\r" + each("\x1b[B", "\x1b[6~", "\x1b[F"), uses_alt: false)
