@@ -440,6 +440,29 @@ test "? shows the keys, and Esc goes back" {
   expect press(edit app, "\x1b").contains("S1, “a”")
 }
 
+const letters_and_arrows: [(Str, Str)] = [
+  ("h", "\x1b[D"),
+  ("j", "\x1b[B"),
+  ("k", "\x1b[A"),
+  ("l", "\x1b[C"),
+]
+
+// The screen is too low for the whole of any page, and the moves run into both ends of each.
+test "h, j, k and l do just what the arrows do, on every page" {
+  var by_letter = app_of(List.filled(each(0, 1, 9), "1?0"[..]))
+  by_letter.open(each(Page.all))
+  var by_arrow = copy by_letter
+  var letter_session = ui.Session.new((80, 14)), arrow_session = ui.Session.new((80, 14))
+  for move in "kjljjk{"j".repeat(20)}lllh{"k".repeat(20)}hhj".chars {
+    (letter, arrow) =
+      letters_and_arrows.first_where(keys => keys.0 == "{move}") else panic("it's one")
+    letter_session.send_keys(letter, uses_alt: false)
+    arrow_session.send_keys(arrow, uses_alt: false)
+    expect render(edit letter_session, edit by_letter).runs()
+      == render(edit arrow_session, edit by_arrow).runs()
+  }
+}
+
 // Whole commands, so that a short list of them gets past the prompts.
 const commands: [Str] = [
   "j", "k", "h", "l", "\x1b[B", "\r", "\x1b", "\t", "?", "v", "r", "s", "<", ">", "u", "n\r",
