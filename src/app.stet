@@ -101,6 +101,11 @@ fn questions_for(page: Page, ladder: Ladder) -> Frozen<List<Question>> {
   Frozen.of(if page == :questions { questions.ranked(ladder) } else { [] })
 }
 
+// The selection stops at the ends of the list of questions.
+pub fn App.move_selection(edit self, rows: Int) {
+  @selected_question = nearest_index(@selected_question + rows, @questions.value.size)
+}
+
 // Asks for the selected question's new uses and chances, and leaves the table's cursor on its cell.
 pub fn App.answer_question(edit self) {
   // The answer will be added, and to the cell that the question is about.

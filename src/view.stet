@@ -81,6 +81,8 @@ fn questions_page(edit app: App) {
   // While a count is being typed, the selection stays on the question that it will answer.
   if app.prompt is not none { return }
   app.selected_question = selected
+  if ui.is_pressed(:char('k')) { app.move_selection(-1) }
+  if ui.is_pressed(:char('j')) { app.move_selection(1) }
   if ui.is_pressed(:enter, help: "answer") { app.answer_question() }
 }
 

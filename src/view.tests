@@ -427,7 +427,7 @@ test "j selects the next question, whose answer may leave it in the list" {
 
 test "the highlighted question stays the one that's being answered" {
   var app = app_of(["1?0", "?10", "10?", "100", "100", "110"]), session = ui.Session.new((80, 24))
-  session.send_keys("\t\t\r" + each("\x1b[B", "\x1b[6~", "\x1b[F"), uses_alt: false)
+  session.send_keys("\t\t\r" + each("\x1b[B", "\x1b[6~", "\x1b[F", "j"), uses_alt: false)
   frame = render(edit session, edit app)
   expect frame.text().contains("S3, c has 0/0 so far. Add uses/chances:")
   expect frame.text().contains("If “c” turns out to be used for S3")
