@@ -1,11 +1,7 @@
 # Notes
 
 ## Open questions about the spec
-- **Where do used, variable and absent begin?** The spec gives no numbers. Each study has its own cutoffs, which start as: known from 5 chances, absent up to 10%, and used from 90%.
-- **Where does a variable form belong on a step?** Between the used forms and the absent ones, as is usual for such scales. A step takes up the first few forms, and any number of the last of those may still be variable. So a variable form to the left of a used one is an exception.
-- **Which step, when several tie?** The lowest, and the screen says that it's tied. Unknown cells often cause such a tie.
-- **Which cell is the exception, when one step can be read in two ways?** The reading that expects the fewest forms to be used wins. So variable, used, variable is on step 3 with its second cell marked, though marking the first would do as well. The step is the same either way, so it isn't shown as tied.
-- **Where should a study go when its file can't be saved?** To a new file in the working folder, at the end, since the program may write nowhere else. Nothing tells someone who closed the terminal which number it got.
+None.
 
 ## Rules that must always hold
 1. A form with too few chances to occur stays unknown. It never counts as absent, or as an exception.
@@ -21,6 +17,10 @@
 11. Renaming speakers or rearranging the table never changes the shuffles.
 
 ## Other rules
+- Each study has its own cutoffs, which start as: known from 5 chances, absent up to 10%, and used from 90%.
+- A step takes up the first few forms, and any number of the last of those may still be variable. So a row reads used, then variable, then absent, and a variable form to the left of a used one is an exception.
+- When several steps tie, the speaker is on the lowest, and the screen says that it's tied.
+- When one step can be read in two ways, the reading that expects the fewest forms to be used wins. So variable, used, variable is on step 3 with its second cell marked, and isn't shown as tied.
 - A speaker with no known cell has no step, and is sorted last. The others are sorted by step, then by how many forms their step expects to be used, and then by fewest exceptions.
 - Rows and columns only move when asked to, so the table holds still while counts are entered.
 - `r` keeps the displayed order of forms unless it finds one with strictly fewer exceptions.
@@ -34,5 +34,5 @@
 - While a question is being answered, the selection stays on it.
 - A cell, a number or a name that the screen's edge cuts short in the table ends in `…`.
 - On a small screen the page gives up its room first, so the prompt and the warning about saving stay in view. At 80 columns, the table and the list of questions need 12 rows.
-- A change is saved within about a quarter of a second, and when the program ends or Ctrl-Z suspends it. If saving fails, a warning stays up and it's tried again. If it still fails at the end, the study is printed, and copied to the first free one of unsaved-1.json, unsaved-2.json and so on in the working folder. The exit code is then 1, unless a signal ended the program.
+- A change is saved within about a quarter of a second, and when the program ends or Ctrl-Z suspends it. If saving fails, a warning stays up and it's tried again. If it still fails at the end, the study is printed, and copied to the first free one of unsaved-1.json, unsaved-2.json and so on in the working folder, since the program may write nowhere else. The exit code is then 1, unless a signal ended the program.
 - A file with a field that the program doesn't know is refused, since saving would drop it.
