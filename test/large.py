@@ -51,7 +51,8 @@ try:
     press("r", "went")
     press("\t", "Shuffled")
     press("\t", "predicts")
-    os.write(keyboard, b"q")
+    press("j\r3/4\r", "It's")
+    os.write(keyboard, b"uq")
     try:
         while os.read(keyboard, 65536):
             pass
