@@ -27,7 +27,7 @@ None.
 - A count of 0/0 is allowed, and is unknown.
 - A question's answer has to be a valid count by itself, and is refused if the sum is too large to keep. Its prompt starts empty and shows the count so far, and the new count and its mark are shown afterwards.
 - A speaker who's given no code gets a free one, such as S7. Codes and names are compared exactly, apart from the spaces around what's typed.
-- Undo goes back up to 1,000 changes, in this run only. An entry that changes nothing, such as adding 0/0 to a count, isn't one of them.
+- Undo goes back up to 1,000 changes, in this run only. Each answer to a question is one of them, even 0/0. Any other entry that changes nothing isn't.
 - A percentage is shown rounded down, but a mark goes by the exact count. So 21/209 shows as 10.0%, and is variable.
 - The shuffles judge the displayed order. If that beats what the search finds, it's counted as the search's, since the shuffled tables had no help by hand.
 - Among questions with the same lead, those that fewer answers would fit come first, and then those that need fewer chances. That counts every mark that would fit, possible or not, as “The order predicts” does. Questions with no lead come last, with those that need fewest chances first.

@@ -1,5 +1,6 @@
 // The state of the interface, and what the researcher can do to it. There are no ports here.
 import ./ladder { Ladder }
+import ./marks { Count }
 import ./questions { Question }
 import ./shuffles { Comparison }
 import ./study { Name, Study, is_rearranged }
@@ -235,16 +236,7 @@ fn App.answer(edit self, prompt: Prompt) {
       @change(study => study.set_count(speaker, form, count))
       @move_to_next_cell()
     }
-    :added_count(speaker, form) => {
-      added = typed.count(@input)
-      sum = @ladder.study.count_so_far(speaker, form).plus(added)
-        else fail typed.Mistake.sum_too_large
-      @change(study => study.set_count(speaker, form, sum))
-      mark = @ladder.study.mark(speaker, form)
-
-      // The names come last, since a long notice is cut short.
-      @notice = "It's now {sum.uses} of {sum.chances}, and {mark.name} ({speaker}, “{form}”)."
-    }
+    :added_count(speaker, form) => @add_count(speaker, form, typed.count(@input))
     :rename_speaker(row) => {
       speaker = typed.name(@input)
       @change(study => study.rename_speaker(row, speaker))
@@ -260,6 +252,24 @@ fn App.answer(edit self, prompt: Prompt) {
       @change(study => study.cutoffs = cutoffs)
     }
   }
+}
+
+fn App.add_count(edit self, speaker: Name, form: Name, added: Count) {
+  // **Nothing is lost.** The cell has all that it had, and exactly what's added.
+  claim if succeeds {
+    study.is_count_added(old @ladder.study, @ladder.study, speaker, form, added)
+  } else {
+    identical(@ladder.study, old @ladder.study)
+  }
+
+  var answered = copy @ladder.study
+  sum = answered.count_so_far(speaker, form).plus(added) else fail typed.Mistake.sum_too_large
+  answered.set_count(speaker, form, sum)
+  mark = answered.mark(speaker, form)
+  @record(answered)  // Even for 0/0, or undoing that would lose the answer before it.
+
+  // The names come last, since a long notice is cut short.
+  @notice = "It's now {sum.uses} of {sum.chances}, and {mark.name} ({speaker}, “{form}”)."
 }
 
 pub fn App.clear_count(edit self) {
@@ -348,12 +358,15 @@ fn App.move_to_next_cell(edit self) {
   }
 }
 
-// Every change to the study comes through here. One that fails changes nothing.
+// An edit that fails changes nothing, and one that makes no difference isn't kept for undo.
 fn App.change<E>(edit self, apply: fn(edit Study) fails E) {
   var changed = copy @ladder.study
   apply(edit changed)
-  if changed == @ladder.study { return }
+  if changed != @ladder.study { @record(changed) }
+}
 
+// Every change to the study comes through here.
+fn App.record(edit self, take changed: Study) {
   if @history.size == max_undo_steps { @history.remove(0) }
   @history.push(Version { study: Frozen.of(@ladder.study), cursor: @cursor })
   @show(changed)

@@ -363,6 +363,14 @@ test "an answer is judged by itself, and refused if the sum is too large to keep
   expect press(edit app, "\x150/9223372036854775803\r").contains("0 of 9223372036854775807,")
 }
 
+test "u takes back just the last answer, even one that added nothing" {
+  var app = App.new(partly_asked_study())
+  _ = press(edit app, "\t\t\r0/1\r")
+  before = copy app.ladder.study
+  _ = press(edit app, "\r{each("0/0", "1/1", "3/10")}\ru")
+  expect app.ladder.study == before
+}
+
 test "a cell that was cleared holds just its answer" {
   var app = App.new(partly_asked_study())
   _ = press(edit app, "ll\x1b[3~\t\t")
