@@ -87,9 +87,11 @@ pub proof fn same_forms_have_same_exceptions(before: Ladder, after: Ladder) {
   require study.is_rearranged(before.study, after.study), before.study.forms == after.study.forms
   claim after.total_exceptions() == before.total_exceptions()
 
-  // Each total is a sum over the speakers, whose order doesn't matter and whose marks are the same.
+  // Each total is a sum over the speakers.
   exceptions_by_speaker(before)
   exceptions_by_speaker(after)
+
+  // Their order doesn't matter, and their marks are the same.
   permutation_sum(
     before.study.speakers,
     after.study.speakers,
