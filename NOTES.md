@@ -15,6 +15,10 @@ None.
 9. Answering a question adds exactly what I typed to that one cell, and loses nothing that it had.
 10. A question is only ranked or explained by an answer that the chances it asks for could give.
 11. Renaming speakers or rearranging the table never changes the shuffles.
+12. Every coded row of a spreadsheet counts exactly once, in its own cell, and an uncoded one never counts as a chance.
+13. A spreadsheet goes in whole or not at all, and I get what I was shown, even if the file has changed meanwhile.
+14. The written table agrees with the screen, and no name in it runs as a formula.
+15. Neither `i` nor `e` ever changes an existing spreadsheet.
 
 ## Other rules
 - Each study has its own cutoffs, which start as: known from 5 chances, absent up to 10%, and used from 90%.
@@ -36,3 +40,12 @@ None.
 - On a small screen the page gives up its room first, so the prompt and the warning about saving stay in view. At 80 columns, the table and the list of questions need 12 rows.
 - A change is saved within about a quarter of a second, and when the program ends or Ctrl-Z suspends it. If saving fails, a warning stays up and it's tried again. If it still fails at the end, the study is printed, and copied to the first free one of unsaved-1.json, unsaved-2.json and so on in the working folder, since the program may write nowhere else. The exit code is then 1, unless a signal ended the program.
 - A file with a field that the program doesn't know is refused, since saving would drop it.
+- A spreadsheet's name has to end in `.csv`, in lower case, and can't have a slash.
+- A spreadsheet has the headings of both kinds only if it has all of `used`, `uses` and `chances`. Beside `used`, one of the other two is just another column.
+- A row is blank if all of its cells are, however many it has, and blank rows may come before the headings. A row of tokens with just a note is uncoded. Tallies have no uncoded rows, so a blank or NA there is refused.
+- A bad row's line is the line of the file on which that row starts, counting blank lines and line breaks inside quotes.
+- A line break at either end of a name isn't a space, so it's refused too. A quote in a cell that isn't quoted is broken quoting, even in a column that's ignored.
+- A tally of 0/0 is a row that counts, and a cell with 0/0 already has a count. Only each cell's sum has to be small enough to keep, and not the file's total.
+- When `a` is refused, the file stays on show, so that `r` or Esc can follow.
+- The written table has commas and CR LF. A name that starts with `=`, `+`, `-` or `@` gets a `'` before that sign. So does such a sign after a semicolon, a tab or a line break, where a spreadsheet may start a new cell.
+- The help scrolls by the arrows, `j`, `k`, Page Up and Page Down.
