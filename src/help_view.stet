@@ -22,6 +22,10 @@ const key_width = 17
 
 pub fn show() {
   ui.separator()
+
+  // With the focus, it would scroll by the arrows itself, but Tab would no longer turn the page.
+  if ui.is_pressed(:up) or ui.is_pressed(:char('k')) { ui.scroll_by("help", -1) }
+  if ui.is_pressed(:down) or ui.is_pressed(:char('j')) { ui.scroll_by("help", 1) }
   ui.scroll("help", takes_focus: false, () => {
     for (key, meaning) in keys {
       ui.row(() => {
