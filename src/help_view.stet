@@ -13,6 +13,7 @@ const keys: [(Str, Str)] = [
   ("r", "rearrange the forms and the speakers toward a staircase"),
   ("<  >", "move the form, to try an order of your own"),
   ("s", "sort the speakers by step, and leave the forms"),
+  ("e", "write the table to a new .csv file, for a spreadsheet"),
   ("u", "undo"),
   ("Tab", "go on to the shuffles, and then the questions"),
   ("q", "quit; every change is saved as you go"),

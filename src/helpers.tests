@@ -1,7 +1,10 @@
 // Lets a test write marks as text: 1 is used, x is variable, 0 is absent and ? is unknown.
 import random
+import extra/tui
+import server/scenarios { HostProcess, becomes_true, read_file, start_command }
 import ./marks { Count, Cutoffs, Mark }
 import ./study { Study }
+import ./study_file
 
 pub fn row_of(text: Str) -> List<Mark> {
   text.char_list().map(symbol => match symbol {
@@ -96,4 +99,22 @@ pub fn unfinished_study(edit rng: random.Rng) -> Study {
   }
 
   study
+}
+
+// For tests that run the real main on a simulated machine.
+
+pub fn screen(app: HostProcess, columns: Size = 80, rows: Size = 24) -> Text {
+  var pane = tui.Pane.new(columns, rows, 0)
+  _ = pane.push(app.terminal_output().bytes)
+  pane.frame(0).text()
+}
+
+pub fn start() -> HostProcess {
+  app = start_command("study.json", has_terminal: true)
+  expect becomes_true(1s, () => screen(app).contains("Who Says It"))
+  app
+}
+
+pub fn saved() -> Study {
+  study_file.decode(read_file("study.json") else panic("there's no file"))
 }

@@ -10,6 +10,7 @@ import terminal
 import extra/term_ui as ui
 import extra/tui { Style }
 import ./app { App }
+import ./sheet_files
 import ./study { Study }
 import ./study_file { StudyFile }
 import ./view
@@ -25,8 +26,15 @@ const time_to_stop = 5s
 
 const save_interval = 250ms
 
-// The only way that this program writes a file is one that checks for other people's changes.
-claim never uses files except [file_changes.snapshot, file_changes.Snapshot.replace_if_unchanged]
+// The only way that this program replaces a file is one that checks for other people's changes.
+// A table is only ever written under a name that's free.
+claim never uses files except [
+  file_changes.snapshot,
+  file_changes.Snapshot.replace_if_unchanged,
+  io.save_new,
+]
+
+claim never uses io.save_new except [sheet_files.write_table]
 claim never uses file_changes.Snapshot.replace_if_unchanged except [StudyFile.save]
 
 type State { app: App, file: StudyFile, saved_revision: Int = 0, save_failure: Text? = none }

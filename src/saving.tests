@@ -1,27 +1,12 @@
 // These tests run the real main on a simulated machine, where it can be killed or run twice.
 import tasks
 import unix { SignalKind }
-import extra/tui
-import server/scenarios {
-  HostProcess, becomes_true, main_host, read_file, start_command, write_file,
-}
-import ./helpers { partly_asked_study, study_of }
+import server/scenarios { main_host, read_file, write_file }
+import ./helpers { partly_asked_study, saved, screen, start, study_of }
 import ./main
 import ./marks { Count }
 import ./study { Study }
 import ./study_file
-
-fn screen(app: HostProcess, columns: Size = 80, rows: Size = 24) -> Text {
-  var pane = tui.Pane.new(columns, rows, 0)
-  _ = pane.push(app.terminal_output().bytes)
-  pane.frame(0).text()
-}
-
-fn start() -> HostProcess {
-  app = start_command("study.json", has_terminal: true)
-  expect becomes_true(1s, () => screen(app).contains("Who Says It"))
-  app
-}
 
 fn saved_forms() -> Text {
   study_file.decode(read_file("study.json") else return "").forms.join(" ")
@@ -58,10 +43,6 @@ test "whichever key follows a change, in a prompt or on any page, the change is 
     _ = tasks.sleep(330ms)
     expect saved_forms() == "innit"
   })
-}
-
-fn saved() -> Study {
-  study_file.decode(read_file("study.json") else panic("there's no file"))
 }
 
 test "each kind of change is saved within a third of a second, and so is its undoing"

@@ -6,6 +6,7 @@ import extra/tui { Frame, Style }
 import ./app { App }
 import ./marks { Count, Cutoffs, Mark }
 import ./study { Study }
+import ./table_csv
 import ./table_view { exception_style, shade }
 import ./view
 
@@ -177,6 +178,27 @@ fn expect_wording(text: Str, model: [ModelRow], app: App) {
   expect text.contains("{placed} It") == (row.known > 0 and row.is_tied)
 }
 
+// The table that e writes
+
+fn expect_written_table(app: App) {
+  study = app.ladder.study
+  var lines: List<Text> = [
+    "\u{feff}Speaker,Step,Exceptions{study.forms.map(form => ",{form}").join("")}",
+  ]
+  for row, speaker in study.speakers {
+    model = ModelRow.of(study, row)
+    var line = "{speaker},{model.placement()[0]},{model.best.broken.size}"
+    for column, mark in model.marks {
+      word: Text = if model.counts[column] is none { "" } else { mark.name }
+      line.add(if model.best.broken.has(column) { ",[{word}]" } else { ",{word}" })
+    }
+
+    lines.push(line)
+  }
+
+  expect table_csv.encode(app.ladder.value) == lines.join("\r\n") + "\r\n"
+}
+
 // Driving the program
 
 // The counts fall on both sides of each cutoff that `commands` sets, and some speakers have none.
@@ -203,7 +225,9 @@ const commands: [Str] = [
   "\x1b[3~", "n\r", "fz\r\x1b", "N2\r\x1b", "F\x15y\r\x1b", "dy", "Dy",
 ]
 
-test "after any keys, at any size, the screen shows what the counts say" (seed: u32) {
+test "after any keys, at any size, the screen and the written table show what the counts say" (
+  seed: u32,
+) {
   set_time_limit(120s)
   var rng = random.new(seed)
   var app = App.new(random_study(edit rng)), session = ui.Session.new((80, 24))
@@ -212,5 +236,6 @@ test "after any keys, at any size, the screen shows what the counts say" (seed: 
     session.send_keys(commands[rng.below(commands.size)], uses_alt: false)
     frame = session.render((edit provider) => with ui.View = edit provider { view.show(edit app) })
     if app.speaker() is not none and app.form() is not none { expect_table(frame, app) }
+    expect_written_table(app)
   }
 }

@@ -157,7 +157,7 @@ fn draw_row(edit frame: Frame, app: App, layout: Layout, index: Size) {
 
 // The Step column. A speaker with no known marks isn't shown as being on step 0, which would say
 // that every form is absent.
-fn step_text(row: Row) -> Text {
+pub fn step_text(row: Row) -> Text {
   proved require steps.is_best(row.marks, row.placement)
   claim if not has_known_cell(row) {
     result == "? "
@@ -243,12 +243,12 @@ fn cell_text(ladder: Ladder, cell: Cell, shows_counts: Bool) -> Text {
   if row.is_exception(cell.column) { "[{text}]" } else { text }
 }
 
-spec fn framed(text: [u8], is_marked: Bool) -> [u8] {
+pub spec fn framed(text: [u8], is_marked: Bool) -> [u8] {
   if is_marked { "[" + text + "]" } else { text }
 }
 
 // A row should read used, then variable, then absent.
-spec fn breaks_step(mark: Mark, column: Int, step: Step) -> Bool {
+pub spec fn breaks_step(mark: Mark, column: Int, step: Step) -> Bool {
   match mark {
     :unknown => false
     :used => column >= step.settled

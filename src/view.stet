@@ -7,6 +7,7 @@ import ./help_view
 import ./ladder { Ladder }
 import ./marks { Count, Cutoffs }
 import ./questions_view
+import ./sheet_files
 import ./shuffles_view
 import ./table_view { shade, symbol }
 import ./wording
@@ -49,6 +50,7 @@ pub fn show(edit app: App) {
     cursor_keys(edit app)
     entry_keys(edit app)
     ordering_keys(edit app)
+    spreadsheet_keys(edit app)
   } else if ui.is_pressed(:escape, help: "table") {
     app.open(:ladder)
   }
@@ -174,6 +176,14 @@ fn ordering_keys(edit app: App) {
   if ui.is_pressed(:char('<')) { app.move_form(-1) }
   if ui.is_pressed(:char('>')) { app.move_form(1) }
   if ui.is_pressed(:char('s')) { app.sort_speakers() }
+}
+
+fn spreadsheet_keys(edit app: App) {
+  if ui.is_pressed(:char('e')) {
+    app.notice = "Wrote {sheet_files.write_table(app.ladder.value)}." catch e {
+      "Can't write {e.unquoted()}."
+    }
+  }
 }
 
 fn cursor_keys(edit app: App) {
