@@ -101,6 +101,24 @@ pub fn unfinished_study(edit rng: random.Rng) -> Study {
   study
 }
 
+pub const tokens_csv = """
+  Form,Speaker,note,USED
+  b,S1,,0
+  b,S1,"said ""no, never\""",no
+  -ing,S3,,1
+  -ing , S3,,0
+  a,S2,unclear,
+  a,S4,,NA
+  b,S2,,Yes
+
+  """
+
+pub const tallies_csv = "\u{feff}speaker;form;uses;chances;;\r\n"
+  + "S1;été, là;3;10;;\r\n"
+  + "S1;été, là;6;10;;\r\n"
+  + ";;;;;\r\n"
+  + "S2;été, là;0;0;;\r\n"
+
 // For tests that run the real main on a simulated machine.
 
 pub fn screen(app: HostProcess, columns: Size = 80, rows: Size = 24) -> Text {

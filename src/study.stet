@@ -7,6 +7,9 @@ pub type Name = Text where not it.is_blank(), "a name can't be blank"
 // One speaker's counts, by form.
 pub type Counts = Map<Name, Count>
 
+// The counts of any number of cells, by speaker and form.
+pub type CellCounts = Map<(Name, Name), Count>
+
 pub type Study {
   pub cutoffs: Cutoffs = Cutoffs {},
   // The rows from the top, and the columns from the left.

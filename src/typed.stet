@@ -32,7 +32,7 @@ pub fn cutoffs(text: Str) -> Cutoffs {
   Cutoffs { min_chances, absent_percent, used_percent }
 }
 
-fn whole_number(text: Str) -> Int? { Int.of(try text.trim().to_u64()) }
+pub fn whole_number(text: Str) -> Int? { Int.of(try text.trim().to_u64()) }
 
 test "a count is two whole numbers, with a slash or a space between them" {
   expect count(each("3/10", "3 10", " 3 / 10 ", "3   10")) == Count { uses: 3, chances: 10 }
