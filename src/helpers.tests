@@ -101,6 +101,14 @@ pub fn unfinished_study(edit rng: random.Rng) -> Study {
   study
 }
 
+// The study that `tokens_csv` is brought into.
+pub fn first_study() -> Study {
+  var study = study_of(["1?", "??"])
+  study.set_count("S1", "b", Count { uses: 0, chances: 4 })
+  study.set_count("S2", "a", Count { uses: 2, chances: 2 })
+  study
+}
+
 pub const tokens_csv = """
   Form,Speaker,note,USED
   b,S1,,0

@@ -32,6 +32,8 @@ NameTaken is Shown {
   fn text(self) -> LogLine { "the name {@name} is taken" }
 }
 
+pub data SumTooLarge { speaker: Name, form: Name }
+
 pub fn Study.new() -> Study { Study {} }
 
 pub fn Study.count(self, speaker: Name, form: Name) -> Count? {
@@ -171,6 +173,46 @@ pub fn Study.set_count(edit self, speaker: Name, form: Name, count: Count?) {
   @counts.get_or_insert(speaker, Frozen.of(Counts())).edit_value(counts => {
     if count is some(entered) { counts[form] = entered } else { _ = counts.swap_remove(form) }
   })
+}
+
+// Returns the cells' speakers who aren't in the study, in the order in which they first appear.
+pub fn Study.new_speakers(self, cells: CellCounts) -> List<Name> {
+  new_names(@speakers, cells.keys().map(cell => cell.0))
+}
+
+pub fn Study.new_forms(self, cells: CellCounts) -> List<Name> {
+  new_names(@forms, cells.keys().map(cell => cell.1))
+}
+
+fn new_names(known: [Name], names: [Name]) -> List<Name> {
+  var seen = Set.of(known), added = List<Name>()
+  for name in names {
+    if seen.has(name) { continue }
+    seen.add(name)
+    added.push(name)
+  }
+
+  added
+}
+
+// Replaces the counts of these cells. Any speaker or form that's new goes last.
+pub fn Study.set_counts(edit self, cells: CellCounts) {
+  // `add_speaker`, `add_form` and `set_count` would search the names again for each cell.
+  @speakers.append(@new_speakers(cells))
+  @forms.append(@new_forms(cells))
+  for (speaker, form), count in cells {
+    @counts.get_or_insert(speaker, Frozen.of(Counts())).edit_value(counts => counts[form] = count)
+  }
+}
+
+// Adds to the counts of these cells. If any sum is too large to keep, nothing changes.
+pub fn Study.add_counts(edit self, cells: CellCounts) {
+  var sums = copy cells
+  for (speaker, form), edit count in sums {
+    count = @count_so_far(speaker, form).plus(count) else fail SumTooLarge { speaker, form }
+  }
+
+  @set_counts(sums)
 }
 
 // Removes the speaker in that row, with their counts.
