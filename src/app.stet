@@ -1,10 +1,13 @@
 // The state of the interface, and what the researcher can do to it. There are no ports here.
 import ./ladder { Ladder }
 import ./marks { Count }
+import ./preview { Preview }
 import ./questions { Question }
+import ./sheet { Sheet }
 import ./shuffles { Comparison }
 import ./study { Name, Study, is_rearranged }
 import ./typed
+import ./wording
 
 const max_undo_steps = 1000
 
@@ -30,6 +33,10 @@ pub type Prompt =
   | remove_form(column: Size)
   | cutoffs
 
+// How far a spreadsheet has come on its way into the study. A preview holds the counts that it
+// shows, so the file isn't read again.
+pub type Intake = asking_for_name | previewing(Frozen<Preview>)
+
 data Version { study: Frozen<Study>, cursor: Cell }
 
 pub type App {
@@ -44,6 +51,7 @@ pub type App {
   pub selected_question: Size = 0,
   pub readonly cursor: Cell = Cell {},
   pub readonly prompt: Prompt? = none,
+  pub readonly intake: Intake? = none,
   pub input: Text = "",
   // What came of the last key, such as why an answer was refused.
   pub notice: Text = "",
@@ -272,6 +280,50 @@ fn App.add_count(edit self, speaker: Name, form: Name, added: Count) {
   @notice = "It's now {sum.uses} of {sum.chances}, and {mark.name} ({speaker}, “{form}”)."
 }
 
+pub fn App.ask_for_sheet(edit self) { (@intake, @input) = (:asking_for_name, "") }
+
+pub fn App.preview_sheet(edit self, take sheet: Sheet) {
+  (@intake, @input) = (:previewing(Frozen.of(Preview.of(sheet, @ladder.study))), "")
+}
+
+pub fn App.close_sheet(edit self) { (@intake, @input) = (none, "") }
+
+pub fn App.preview(self) -> Frozen<Preview>? {
+  if @intake is some(:previewing(preview)) { preview } else { none }
+}
+
+// Adds the counts on show to the study's. If that's refused, they stay on show.
+pub fn App.add_sheet(edit self) {
+  preview = @preview() else return
+  before = @revision
+  @change(study => study.add_counts(preview.sheet.cells)) catch e {
+    @notice = "Nothing was added, since a sum is too large to keep ({e.speaker}, “{e.form}”)."
+    return
+  }
+
+  cells = preview.sheet.cells.size.with_noun("cell")
+  @finish_sheet(before, "Added {wording.chances(preview.chances)} to {cells}.")
+}
+
+// Replaces the study's counts with those on show, in just the cells that have one.
+pub fn App.replace_with_sheet(edit self) {
+  preview = @preview() else return
+  before = @revision
+  @change(study => study.set_counts(preview.sheet.cells))
+  cells = preview.sheet.cells.size.with_noun("cell")
+  @finish_sheet(before, "Replaced the counts of {cells} with the file's.")
+}
+
+// If nothing changed, u would take back some earlier change, so it isn't offered.
+fn App.finish_sheet(edit self, revision_before: Int, report: Str) {
+  @close_sheet()
+  @notice = if @revision == revision_before {
+    "The file's counts changed nothing."
+  } else {
+    "{report} Press u to undo."
+  }
+}
+
 pub fn App.clear_count(edit self) {
   claim if (old self).speaker() is some(speaker) and (old self).form() is some(form) {
     study.is_count_set(old @ladder.study, @ladder.study, speaker, form, none)
@@ -392,7 +444,7 @@ pub fn App.undo(edit self) {
 fn App.show(edit self, take study: Study) {
   @ladder = Frozen.of(Ladder.of(study))
   @revision += 1
-  @comparison = none
+  (@comparison, @intake) = (none, none)
   (@questions, @selected_question) = (questions_for(@page, @ladder.value), 0)
   @move_cursor(0, 0)  // The table may have shrunk.
 }

@@ -13,6 +13,7 @@ const keys: [(Str, Str)] = [
   ("r", "rearrange the forms and the speakers toward a staircase"),
   ("<  >", "move the form, to try an order of your own"),
   ("s", "sort the speakers by step, and leave the forms"),
+  ("i", "read counts from a .csv file, to add or to replace"),
   ("e", "write the table to a new .csv file, for a spreadsheet"),
   ("u", "undo"),
   ("Tab", "go on to the shuffles, and then the questions"),

@@ -31,6 +31,7 @@ const save_interval = 250ms
 claim never uses files except [
   file_changes.snapshot,
   file_changes.Snapshot.replace_if_unchanged,
+  io.read,
   io.save_new,
 ]
 

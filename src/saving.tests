@@ -2,7 +2,7 @@
 import tasks
 import unix { SignalKind }
 import server/scenarios { main_host, read_file, write_file }
-import ./helpers { partly_asked_study, saved, screen, start, study_of }
+import ./helpers { partly_asked_study, saved, screen, start, study_of, tokens_csv }
 import ./main
 import ./marks { Count }
 import ./study { Study }
@@ -124,6 +124,8 @@ const bottom_lines: [(Str, Str)] = [
   ("9/1\r", "more uses than chances."),
   ("t\x1512 15 85", "Fewest chances, absent up to %, used from %: 12 15 85"),
   ("nHackney F 1984", "code: Hackney F 1984"),
+  ("itokens.csv\r", "r replaces those of the same cells, Esc changes nothing"),
+  ("itokens.txt\r", "Read counts from: tokens.txt"),
   ("D", "Remove “man as a first-person pronoun” and its counts? y removes, Esc keeps"),
 ]
 
@@ -134,6 +136,7 @@ test "a small screen takes its room from the page, and not from the warning or t
     var study = study_of(["0?0", "?10", "10?"])
     study.rename_form(0, "man as a first-person pronoun")
     write_file("study.json", study_file.encode(study))
+    write_file("tokens.csv", tokens_csv)
     app = start()
     main_host().edit_disk(disk => disk.free_bytes = 0)
     (columns, rows) = (each(40, 56, 80), each(10, 12, 24))

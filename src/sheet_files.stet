@@ -1,7 +1,17 @@
 // The spreadsheets in the working folder.
 import io
+import unicode
 import ./ladder { Ladder }
+import ./sheet { Sheet }
 import ./table_csv
+
+pub data BadName {}
+
+pub fn read(typed_name: Str) -> Sheet {
+  name = unicode.trim(typed_name)
+  if name.has('/') or not name.ends_with(".csv") { fail BadName {} }
+  sheet.parse(io.read("./{name}"))
+}
 
 // Writes the table to a new file, and returns that file's name.
 pub fn write_table(ladder: Ladder) -> Text {

@@ -1,7 +1,7 @@
 // These tests press i and e in the real main, on a simulated machine.
 import tasks
 import server/scenarios { HostProcess, main_host, read_file, write_file }
-import ./helpers { screen, start, study_of }
+import ./helpers { first_study, saved, screen, start, study_of, tallies_csv, tokens_csv }
 import ./main
 import ./marks { Count }
 import ./study { Study }
@@ -17,6 +17,119 @@ fn press(app: HostProcess, keys: Str) -> Text {
   app.type_text(keys)
   _ = tasks.sleep(400ms)
   screen(app).words().list().join(" ")
+}
+
+// Reading
+
+// One line for each speaker, under a line of the forms.
+fn counts_of(study: Study) -> List<Text> {
+  [study.forms.join(" ")] + study.speakers.map(speaker => {
+    cells = study.forms.map(form => {
+      if study.count(speaker, form) is some(count) { "{count.uses}/{count.chances}" } else { "-" }
+    })
+
+    "{speaker} {cells.join(" ")}"
+  })
+}
+
+test "i shows what a file has, Esc changes nothing, a adds it and u takes it back" with scenarios {
+  scenarios.run(main.main, autostart: false, () => {
+    write_file("tokens.csv", tokens_csv)
+    app = start_with(first_study())
+    before = press(app, "")
+    shown = press(app, "itokens.csv\r")
+    expect shown.contains("5 chances in 3 cells, of which 1 already has a count.")
+    expect shown.contains("2 uncoded rows were skipped.")
+    expect shown.contains("New speaker: S3 New form: “-ing” a adds")
+    expect press(app, "\x1b") == before and saved() == first_study()
+
+    expect press(app, "itokens.csv\ra").contains("Added 5 chances to 3 cells.")
+    expect counts_of(saved()) == ["a b -ing", "S1 10/10 0/6 -", "S2 2/2 1/1 -", "S3 - - 1/2"]
+    expect press(app, "\t\t").cut_text("Its lead").1?.cut_text("─").0.count(" chance") == 7
+    expect press(app, "\x1bu") == before and saved() == first_study()
+    expect read_file("tokens.csv") == tokens_csv
+  })
+}
+
+test "r replaces the counts of the file's cells, and doing it again changes nothing"
+    with scenarios {
+  scenarios.run(main.main, autostart: false, () => {
+    write_file("tokens.csv", tokens_csv)
+    app = start_with(first_study())
+    for report in ["Replaced the counts of 3 cells", "changed nothing"] {
+      expect press(app, "itokens.csv\rr").contains(report)
+      expect counts_of(saved()) == ["a b -ing", "S1 10/10 0/2 -", "S2 2/2 1/1 -", "S3 - - 1/2"]
+    }
+
+    _ = press(app, "u")
+    expect saved() == first_study()
+  })
+}
+
+test "tallies go into an empty study" with scenarios {
+  scenarios.run(main.main, autostart: false, () => {
+    write_file("été 2.csv", tallies_csv)
+    expect press(start(), "i été 2.csv \raj").contains("S2, “été, là”: 0 of 0, too few chances")
+    expect counts_of(saved()) == ["été, là", "S1 9/20", "S2 0/0"]
+  })
+}
+
+test "a file that's refused leaves the prompt open with the reason, and the study as it was"
+    with scenarios {
+  scenarios.run(main.main, autostart: false, () => {
+    (name, contents, reason): (Str, Text, Str) = each(
+      ("t.csv", tokens_csv.replace("b,S2,,Yes", "b,S2,,maybe"), "line 8: “used” has to be"),
+      (
+        "t.csv",
+        tokens_csv.replace("b,S2,,Yes", "b,,,1"),
+        "line 8: the speaker or the form is blank.",
+      ),
+      ("t.csv", tokens_csv.replace("b,S2,,Yes", "b,S2,1"), "line 8: the row doesn't have one cell"),
+      ("t.csv", tallies_csv.replace("6", "11"), "line 3: there can't be more uses than chances."),
+      ("t.csv", "speaker,form,used\n", "no row that counts"),
+      ("t.csv", "speaker,form,used,uses,chances\nS1,a,1,1,1\n", "both kinds"),
+      ("missing.csv", tokens_csv, "Can't read ./missing.csv: no such file"),
+      ("../tokens.csv", tokens_csv, "a .csv file in the working folder"),
+      ("/tokens.csv", tokens_csv, "a .csv file in the working folder"),
+      ("study.json", tokens_csv, "a .csv file in the working folder"),
+    )
+    write_file("t.csv", contents)
+    write_file("/tokens.csv", tokens_csv)
+    app = start_with(first_study())
+    shown = press(app, "i{name}\r")
+    expect shown.contains(reason) and shown.contains("Read counts from: {name}")
+    expect saved() == first_study()
+
+    write_file("t.csv", tokens_csv)
+    expect press(app, "\x15t.csv\r").contains("5 chances in 3 cells")
+  })
+}
+
+test "a is refused whole if a sum is too large to keep, and r still works" with scenarios {
+  scenarios.run(main.main, autostart: false, () => {
+    write_file("t.csv", "speaker,form,uses,chances\nS9,a,1,5\nS1,a,0,9223372036854775807\n")
+    app = start_with(first_study())
+    expect press(app, "it.csv\r").contains("9,223,372,036,854,775,812 chances in 2 cells")
+    expect press(app, "a").contains("too large to keep (S1, “a”)") and saved() == first_study()
+    _ = press(app, "r")
+    expect counts_of(saved()) == ["a b", "S1 0/9223372036854775807 0/4", "S2 2/2 -", "S9 1/5 -"]
+  })
+}
+
+test "I get what I was shown, and the rest of the study stays as I arranged it" with scenarios {
+  scenarios.run(main.main, autostart: false, () => {
+    write_file("tokens.csv", tokens_csv)
+    var study = first_study()
+    study.order_speakers([1, 0])
+    study.order_forms([1, 0])
+    study.cutoffs.min_chances = 2
+    app = start_with(study)
+    _ = press(app, "itokens.csv\r")
+    write_file("tokens.csv", each("", "speaker,form,used\nS7,z,1"))
+    _ = press(app, "u>sdyDy3/4\r\tea")  // Only a, r and Esc do anything here.
+    expect counts_of(saved()) == ["b a -ing", "S2 1/1 2/2 -", "S1 0/6 10/10 -", "S3 - - 1/2"]
+    expect saved().cutoffs == study.cutoffs
+  })
 }
 
 // Writing

@@ -1,4 +1,5 @@
 // What the screen shows, and what each key does.
+import io
 import extra/term_ui as ui
 import extra/tui { Run, Style }
 import ./app { App, Page, Prompt }
@@ -6,7 +7,9 @@ import ./details
 import ./help_view
 import ./ladder { Ladder }
 import ./marks { Count, Cutoffs }
+import ./preview_view
 import ./questions_view
+import ./sheet
 import ./sheet_files
 import ./shuffles_view
 import ./table_view { shade, symbol }
@@ -35,6 +38,7 @@ pub fn show(edit app: App) {
   // The page only gets the room that's left, so it can't push a prompt or a warning off the screen.
   ui.with_size((_, _) => {
     ui.text(summary(app.ladder.value))
+    if app.preview() is some(preview) { return preview_view.show(preview.value) }
     match app.page {
       :ladder => table_page(app)
       :shuffles => shuffles_page(edit app)
@@ -45,6 +49,8 @@ pub fn show(edit app: App) {
 
   ui.label(app.notice, style: notice_style)
   if app.prompt is some(prompt) { return prompt_line(edit app, prompt) }
+  if app.intake is some(:asking_for_name) { return ask_for_sheet(edit app) }
+  if app.intake is some(:previewing(_)) { return confirm_sheet(edit app) }
 
   if app.page == :ladder {
     cursor_keys(edit app)
@@ -118,18 +124,26 @@ fn prompt_line(edit app: App, prompt: Prompt) {
     :remove_form(column) => return confirm_removal(edit app, app.ladder.study.forms[column])
   }
 
+  if answer_field(title, placeholder, edit app.input) { app.submit() }
+  if ui.is_pressed(:escape) { app.close_prompt() }
+}
+
+// Returns true when Enter is pressed.
+fn answer_field(title: Str, placeholder: Str, edit input: Text) -> Bool {
+  var is_entered = false
+
   // The title goes above the answer, if it would leave too little room beside it.
   ui.with_size(height: :fit, (columns, _) => {
     is_above = columns - tui.display_width(title) < min_answer_width
     if is_above { ui.text(title, style: Style { bold: true }) }
     ui.row(gap: 1, () => {
       if not is_above { ui.label(title, style: Style { bold: true }) }
-      if ui.text_input("answer", edit app.input, placeholder: placeholder) { app.submit() }
+      is_entered = ui.text_input("answer", edit input, placeholder: placeholder)
       ui.label("Esc cancels", style: Style { dim: true })
     })
   })
 
-  if ui.is_pressed(:escape) { app.close_prompt() }
+  is_entered
 }
 
 fn cell_name(speaker: Str, form: Str) -> Text { tui.truncate("{speaker}, {form}", 28) }
@@ -141,6 +155,30 @@ fn confirm_removal(edit app: App, name: Str) {
   )
   if ui.is_pressed(:char('y')) { app.submit() }
   if ui.is_pressed(:escape) or ui.is_pressed(:char('n')) { app.close_prompt() }
+}
+
+fn ask_for_sheet(edit app: App) {
+  if answer_field("Read counts from:", "as in tokens.csv", edit app.input) {
+    app.preview_sheet(sheet_files.read(app.input)) catch e {
+      app.notice = match e {
+        sheet_files.BadName(_) => "Type the name of a .csv file in the working folder."
+        io.Error(failure) => "Can't read {failure.unquoted()}."
+        sheet.Refusal(refusal) => refusal.message()
+      }
+    }
+  }
+
+  if ui.is_pressed(:escape) { app.close_sheet() }
+}
+
+fn confirm_sheet(edit app: App) {
+  ui.text(
+    "a adds these counts, r replaces those of the same cells, Esc changes nothing",
+    style: notice_style,
+  )
+  if ui.is_pressed(:char('a')) { app.add_sheet() }
+  if ui.is_pressed(:char('r')) { app.replace_with_sheet() }
+  if ui.is_pressed(:escape) { app.close_sheet() }
 }
 
 fn entry_keys(edit app: App) {
@@ -179,6 +217,7 @@ fn ordering_keys(edit app: App) {
 }
 
 fn spreadsheet_keys(edit app: App) {
+  if ui.is_pressed(:char('i')) { app.ask_for_sheet() }
   if ui.is_pressed(:char('e')) {
     app.notice = "Wrote {sheet_files.write_table(app.ladder.value)}." catch e {
       "Can't write {e.unquoted()}."
