@@ -187,9 +187,7 @@ pub fn Study.new_forms(self, cells: CellCounts) -> List<Name> {
 fn new_names(known: [Name], names: [Name]) -> List<Name> {
   var seen = Set.of(known), added = List<Name>()
   for name in names {
-    if seen.has(name) { continue }
-    seen.add(name)
-    added.push(name)
+    if seen.add(name) { added.push(name) }
   }
 
   added
@@ -200,9 +198,19 @@ pub fn Study.set_counts(edit self, cells: CellCounts) {
   // `add_speaker`, `add_form` and `set_count` would search the names again for each cell.
   @speakers.append(@new_speakers(cells))
   @forms.append(@new_forms(cells))
-  for (speaker, form), count in cells {
-    @counts.get_or_insert(speaker, Frozen.of(Counts())).edit_value(counts => counts[form] = count)
+
+  // In a key's handler, each `edit_value` copies all of that speaker's counts, so there's just one.
+  for speaker, given in grouped_by_speaker(cells) {
+    @counts.get_or_insert(speaker, Frozen.of(Counts())).edit_value(counts => {
+      for form, count in given { counts[form] = count }
+    })
   }
+}
+
+fn grouped_by_speaker(cells: CellCounts) -> Map<Name, Counts> {
+  var grouped = Map<Name, Counts>()
+  for (speaker, form), count in cells { grouped.get_or_insert(speaker, Counts()).put(form, count) }
+  grouped
 }
 
 // Adds to the counts of these cells. If any sum is too large to keep, nothing changes.

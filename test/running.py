@@ -1,0 +1,46 @@
+"""Runs the built program, $PROGRAM, on a terminal of its own."""
+import fcntl
+import os
+import pty
+import re
+import select
+import struct
+import subprocess
+import termios
+import time
+
+END_OF_FRAME = b"\x1b[?2026l"
+
+
+class Program:
+    def __init__(self, study, columns, rows):
+        self.keyboard, terminal = pty.openpty()
+        fcntl.ioctl(terminal, termios.TIOCSWINSZ, struct.pack("4H", rows, columns, 0, 0))
+        self.process = subprocess.Popen([os.environ["PROGRAM"], study], stdin=terminal, stdout=terminal)
+        os.close(terminal)
+
+    def __enter__(self):
+        return self
+
+    def __exit__(self, *_):
+        self.process.kill()
+
+    def press(self, keys, expected, seconds=60):
+        """Returns the words that are drawn up to the end of a frame with the expected text."""
+        start, output = time.monotonic(), b""
+        os.write(self.keyboard, keys.encode())
+        while expected.encode() not in output or not output.endswith(END_OF_FRAME):
+            left = start + seconds - time.monotonic()
+            assert left > 0 and select.select([self.keyboard], [], [], left)[0], f"no {expected!r}"
+            output += os.read(self.keyboard, 65536)
+        print(f"{keys!r}: {time.monotonic() - start:.2f} s")
+        return " ".join(re.sub(r"\x1b\[[0-9;?]*[a-zA-Z]", " ", output.decode()).split()) + " "
+
+    def quit(self, keys="q"):
+        os.write(self.keyboard, keys.encode())
+        try:
+            while os.read(self.keyboard, 65536):
+                pass
+        except OSError:
+            pass  # On Linux, this is how a read says that the program has closed the terminal.
+        assert self.process.wait() == 0
