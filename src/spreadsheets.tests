@@ -88,7 +88,8 @@ test "a file that's refused leaves the prompt open with the reason, and the stud
       ("t.csv", tallies_csv.replace("6", "11"), "line 3: there can't be more uses than chances."),
       ("t.csv", "speaker,form,used\n", "no row that counts"),
       ("t.csv", "speaker,form,used,uses,chances\nS1,a,1,1,1\n", "both kinds"),
-      ("missing.csv", tokens_csv, "Can't read ./missing.csv: no such file"),
+      ("missing.csv", tokens_csv, "Can't read the file: no such file or folder."),
+      ("hackney-and-havering-tokens-as-recoded.csv", tokens_csv, "no such file or folder."),
       ("../tokens.csv", tokens_csv, "a .csv file in the working folder"),
       ("/tokens.csv", tokens_csv, "a .csv file in the working folder"),
       ("study.json", tokens_csv, "a .csv file in the working folder"),

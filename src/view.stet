@@ -162,7 +162,8 @@ fn ask_for_sheet(edit app: App) {
     app.preview_sheet(sheet_files.read(app.input)) catch e {
       app.notice = match e {
         sheet_files.BadName(_) => "Type the name of a .csv file in the working folder."
-        io.Error(failure) => "Can't read {failure.unquoted()}."
+        // The prompt shows the name, and a long one would push the reason off the screen.
+        io.Error(failure) => "Can't read {io.Error { ..failure, path: "the file" }.unquoted()}."
         sheet.Refusal(refusal) => refusal.message()
       }
     }
