@@ -66,6 +66,9 @@ pub type App {
   // Shuffles are never left over from other counts or cutoffs.
   claim if @comparison is some(comparison) { comparison.is_for(@ladder.study) }
 
+  // Nor is a preview, so what it says is true of the study that its counts would go into.
+  claim if @intake is some(:previewing(preview)) { preview.value.is_for(@ladder.study) }
+
   claim @history.size <= max_undo_steps
 
   // **Every change is flagged for saving and can be undone,** whichever method makes it.
@@ -283,6 +286,9 @@ fn App.add_count(edit self, speaker: Name, form: Name, added: Count) {
 pub fn App.ask_for_sheet(edit self) { (@intake, @input) = (:asking_for_name, "") }
 
 pub fn App.preview_sheet(edit self, take sheet: Sheet) {
+  claim identical(@ladder.study, old @ladder.study)
+  claim @intake is some(:previewing(shown)) and identical(shown.sheet, old sheet)
+
   (@intake, @input) = (:previewing(Frozen.of(Preview.of(sheet, @ladder.study))), "")
 }
 
@@ -294,6 +300,14 @@ pub fn App.preview(self) -> Frozen<Preview>? {
 
 // Adds the counts on show to the study's. If that's refused, they stay on show.
 pub fn App.add_sheet(edit self) {
+  // **Whole or not at all,** and just what was shown.
+  claim if old @intake is some(:previewing(shown))
+      and study.has_room_for(old @ladder.study, shown.sheet.cells) {
+    study.are_counts_added(old @ladder.study, @ladder.study, shown.sheet.cells)
+  } else {
+    identical(@ladder.study, old @ladder.study)
+  }
+
   preview = @preview() else return
   before = @revision
   @change(study => study.add_counts(preview.sheet.cells)) catch e {
@@ -307,6 +321,12 @@ pub fn App.add_sheet(edit self) {
 
 // Replaces the study's counts with those on show, in just the cells that have one.
 pub fn App.replace_with_sheet(edit self) {
+  claim if old @intake is some(:previewing(shown)) {
+    study.are_counts_set(old @ladder.study, @ladder.study, shown.sheet.cells)
+  } else {
+    identical(@ladder.study, old @ladder.study)
+  }
+
   preview = @preview() else return
   before = @revision
   @change(study => study.set_counts(preview.sheet.cells))

@@ -12,7 +12,14 @@ pub data Preview {
   new_forms: List<Name>,
 }
 
+// The names on show are the ones that the study would gain.
+pub spec fn Preview.is_for(self, study: Study) -> Bool {
+  @new_speakers == study.new_speakers(@sheet.cells) and @new_forms == study.new_forms(@sheet.cells)
+}
+
 pub fn Preview.of(take sheet: Sheet, study: Study) -> Preview {
+  claim result.is_for(study) and identical(result.sheet, old sheet)
+
   var chances: i128 = 0, filled_cells = 0
   for (speaker, form), count in sheet.cells {
     chances += count.chances

@@ -126,6 +126,17 @@ fn column_of(headings: [Text], heading: Text) -> Size {
 }
 
 fn Sheet.add_row(edit self, columns: Columns, row: [Text]) {
+  // **Exactly once, in its own cell.** An uncoded row is in no cell, and is counted as skipped.
+  claim if succeeds {
+    columns.count_in(row) returns coded and match coded {
+      none => identical(@cells, old @cells) and @skipped_rows == old @skipped_rows + 1
+      some(count) => name_in(row[columns.speaker]) returns speaker
+        and name_in(row[columns.form]) returns form
+        and is_counted(old @cells, @cells, (speaker, form), count)
+        and @skipped_rows == old @skipped_rows
+    }
+  }
+
   if row.size != columns.size { fail Problem.wrong_cell_count }
   count = columns.count_in(row) else {
     @skipped_rows += 1
@@ -135,6 +146,17 @@ fn Sheet.add_row(edit self, columns: Columns, row: [Text]) {
   cell = (name_in(row[columns.speaker]), name_in(row[columns.form]))
   so_far = @cells.get(cell) else Count { uses: 0, chances: 0 }
   @cells[cell] = so_far.plus(count) else fail Problem.too_large
+}
+
+spec fn is_counted(
+  before: CellCounts,
+  after: CellCounts,
+  cell: (Name, Name),
+  count: Count,
+) -> Bool {
+  after.get(cell) is some(sum)
+    and study.is_sum(sum, before.get(cell), count)
+    and every other: (Name, Name) { other == cell or after.get(other) == before.get(other) }
 }
 
 // Returns none for an uncoded row.
