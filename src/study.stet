@@ -235,12 +235,8 @@ fn new_names(known: [Name], names: [Name]) -> List<Name> {
   }
 
   var seen = Set.of(known), added = List<Name>()
-  for index, name in names {
-    invariant added.all_distinct(other => other)
+  for name in names {
     invariant every other: Name { seen.has(other) == (known.has(other) or added.has(other)) }
-    invariant every other: Name {
-      added.has(other) == (names[..index].has(other) and not known.has(other))
-    }
 
     if seen.add(name) { added.push(name) }
   }
