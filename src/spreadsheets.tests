@@ -103,6 +103,7 @@ test "a file that's refused leaves the prompt open with the reason, and the stud
 
     write_file("t.csv", tokens_csv)
     expect press(app, "\x15t.csv\r").contains("5 chances in 3 cells")
+    expect press(app, "\x1bit\x1b").contains("q quit") and saved() == first_study()
   })
 }
 
@@ -130,6 +131,14 @@ test "I get what I was shown, and the rest of the study stays as I arranged it" 
     _ = press(app, "u>sdyDy3/4\r\tea")  // Only a, r and Esc do anything here.
     expect counts_of(saved()) == ["b a -ing", "S2 1/1 2/2 -", "S1 0/6 10/10 -", "S3 - - 1/2"]
     expect saved().cutoffs == study.cutoffs
+  })
+}
+
+test "i and e only work on the Table page" with scenarios {
+  scenarios.run(main.main, autostart: false, () => {
+    app = start_with(first_study())
+    expect not press(app, each("\t", "\t\t", "?") + "ei").contains("Read counts from")
+    expect read_file("table-1.csv") is none
   })
 }
 
