@@ -1,7 +1,7 @@
 # Notes
 
 ## Open questions about the spec
-None.
+- Should a file be refused if it would make a huge table? `a`, `r` and `e` take time and memory for every speaker times every form, asked or not. With 200,000 rows they keep to two seconds at 5,000 by 5,000, but not at 10,000 by 10,000, and a far larger table would run out of memory. No limit was given, so there's none, and the numbers of new speakers and forms are shown first.
 
 ## Rules that must always hold
 1. A form with too few chances to occur stays unknown. It never counts as absent, or as an exception.
@@ -46,6 +46,8 @@ None.
 - A bad row's line is the line of the file on which that row starts, counting blank lines and line breaks inside quotes.
 - A line break at either end of a name isn't a space, so it's refused too. A quote in a cell that isn't quoted is broken quoting, even in a column that's ignored.
 - A tally of 0/0 is a row that counts, and a cell with 0/0 already has a count. Only each cell's sum has to be small enough to keep, and not the file's total.
+- An `a` or `r` that changes nothing says so, and isn't a change for undo. While a file is on show, only those two, Esc and the keys that scroll do anything, apart from Ctrl-C and Ctrl-Z.
+- A spreadsheet may be a link to another .csv file in the working folder, but not to anything else.
 - When `a` is refused, the file stays on show, so that `r` or Esc can follow.
 - The written table has commas and CR LF. A name that starts with `=`, `+`, `-` or `@` gets a `'` before that sign. So does such a sign after a semicolon, a tab or a line break, where a spreadsheet may start a new cell.
 - The help scrolls by the arrows, `j`, `k`, Page Up and Page Down.

@@ -11,6 +11,32 @@ To start your own study, name a file that doesn't exist yet. Add forms with `f` 
 
 If your changes can't be saved, as when someone else has changed the file, a warning says so. When the program ends, it then copies the study to a new file such as unsaved-1.json, in the folder that you ran it from, and prints it too.
 
+## Spreadsheets
+On the Table page, `i` reads counts from a .csv file in the folder that you ran the program from. Save it as UTF-8, with commas or semicolons. It may have one row for each chance to use a form:
+
+    speaker,form,used,note
+    S1,innit,1,
+    S1,innit,no,"said ""isn't it"", twice"
+    S2,be like,yes,
+    S2,innit,NA,unclear
+
+1 or yes is a use and a chance, and 0 or no is just a chance. A row with NA or a blank is uncoded, and is skipped. Or the file may have tallies:
+
+    speaker,form,uses,chances
+    S1,innit,3,10
+    S2,be like,0,4
+
+The headings may be in any order and case, and other columns are ignored. Rows for the same speaker and form are summed. One bad row refuses the whole file, and you're told its line.
+
+Before anything changes, you're shown the file's totals and every new speaker and form, so look for misspellings. The arrows, `j` and `k` scroll. Then `a` adds the counts to the study's, for a follow-up, `r` replaces the counts of the cells that the file gives, for a recoding, and Esc changes nothing. One `u` takes it back.
+
+`e` writes the table, as it's arranged, to the first free one of table-1.csv, table-2.csv and so on, in the same folder. An exception is in brackets, and a cell that wasn't asked is empty. A name such as -ing gets a `'`, so that a spreadsheet won't run it as a formula.
+
+    Speaker,Step,Exceptions,innit,be like,'-ing
+    S1,2,0,used,variable,absent
+    S2,3,1,[absent],used,used
+    S3,1~,0,used,unknown,
+
 ## Reading it
                         glottal                   th-     was   man as  this is
     Speaker  Step Exc.   stop   be like  innit  fronti… levell… pronoun   me
@@ -31,6 +57,9 @@ These hold for every study. They don't say that a call never panics, or that it 
 - **Rearranging.** `r`, `s`, `<` and `>` change no count or cutoff, and drop or repeat no speaker or form.
 - **A better order.** `r` never leaves more exceptions, and only moves forms if that leaves fewer. The search isn't proved, so its order is checked on every call, by counting the exceptions afresh. The proof covers that check and all that follows it, including the sorting of the speakers.
 - **Edits.** Setting or clearing a count changes that cell and no other. A question's answer goes to that question's cell, which then has exactly the uses and chances that it had plus the new ones, and no other cell changes. Adding, renaming or removing a speaker or a form, or setting the cutoffs, leaves every other count as it was. Counts follow a new name, and never come back with an old one. An answer that's refused leaves the study as it was. Reading what's typed, and accepting every valid answer, are only tested.
+- **A spreadsheet's rows.** Counting a coded row adds exactly its uses and chances to its own cell, and changes no other. An uncoded row changes no cell, and is counted as skipped. Splitting the file into rows, counting each of them once, what their values mean, and which files are refused, are only tested.
+- **Bringing it in.** `a` adds exactly the counts on show to their cells, unless a sum is too large to keep, and then it changes nothing. `r` gives those cells exactly those counts. Every other cell and the cutoffs stay. The new names on show are just those that the study lacks, and they go last, with nothing else moved. Their order among themselves, and the totals on show, are only tested.
+- **The written table.** A cell's text is its own mark, in brackets exactly when it breaks the speaker's step, or is empty if it wasn't asked. Where that text lands in the file, the other columns, and that no name runs as a formula, are only tested. The table is only written by the library's call that refuses a name that's taken. On a disk that has no hard links, such as some shared folders, that call may miss a file that's created in the same instant.
 - **Undo.** Every change keeps the study that it replaces, up to 1,000 of them, and `u` brings back the latest one exactly.
 - **Questions.** While their page is open, the list is the one for the present study and order, whatever has just changed. It has each unknown cell once and no other, with the chances that it still needs. The answer that a question's rival rests on is one that those chances could give. What the order predicts, its lead, the ranking, and that no rival is missed, are only tested.
 - **Shuffles.** They're dealt from the present study's marks, whatever has just changed. Rearranging the table or renaming a speaker leaves them just as they were. That the right marks are gathered, and how they're dealt, are only tested. A shuffled table that fits as well as the displayed order, or as well as what the search finds in the real table, counts against the ladder.
@@ -40,6 +69,7 @@ The proofs start at the action that a key calls. Which key calls which action, a
 
 ## What's only tested
 - The drawn table. After random keys, at random sizes, it's read back from the screen and compared with a slow model: the headings, cells, colors, bars, Step and Exc. columns and totals. The other pages, and names that are long or not ASCII, are tested by examples. So are the prompts and the warning about saving, down to a screen of 40 by 10.
+- Spreadsheets. Random files of both kinds, with random quoting, spaces, separators and line endings, are compared with the rows that they were made from. The written table is compared with the same slow model as the drawn one. Files of 200,000 rows go through the built program, with two seconds for each step.
 - The search. It finds an order with no exceptions whenever there is one, but otherwise isn't sure to find the best of all orders. It's tested on perfect ladders with unknown cells, against trying every order on small tables, and on a planted ladder of 1,000 speakers and 60 forms.
 - The order that the speakers are sorted into.
 - The dealing of the shuffles, that each gets the real table's search, the p-value and its verdict, including that noise seldom passes for a ladder.
