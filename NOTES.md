@@ -1,7 +1,7 @@
 # Notes
 
 ## Open questions about the spec
-- Should a file be refused if it would make a huge table? `a`, `r` and `e` take time and memory for every speaker times every form, asked or not. With 200,000 rows they keep to two seconds at 5,000 by 5,000, but not at 10,000 by 10,000, and a far larger table would run out of memory. No limit was given, so there's none, and the numbers of new speakers and forms are shown first.
+None.
 
 ## Rules that must always hold
 1. A form with too few chances to occur stays unknown. It never counts as absent, or as an exception.
@@ -14,11 +14,15 @@
 8. An edit changes only the counts that it's about, and undo brings back the study just as it was.
 9. Answering a question adds exactly what I typed to that one cell, and loses nothing that it had.
 10. A question is only ranked or explained by an answer that the chances it asks for could give.
-11. Renaming speakers or rearranging the table never changes the shuffles.
+11. Renaming speakers or rearranging the table never changes the shuffles, of either kind.
 12. Every coded row of a spreadsheet counts exactly once, in its own cell, and an uncoded one never counts as a chance.
 13. A spreadsheet goes in whole or not at all, and I get what I was shown, even if the file has changed meanwhile.
 14. The written table agrees with the screen, and no name in it runs as a formula.
 15. Neither `i` nor `e` ever changes an existing spreadsheet.
+16. Adding the shuffles by speaker changes no result of those by form.
+17. The results on show come from one kind of shuffle alone, and are the same whenever and however often I've switched.
+18. Switching the kind of shuffle never changes the study.
+19. A spreadsheet never brings a study's 10,001st speaker or its 1,001st form, or any after those. Nothing else is limited.
 
 ## Other rules
 - Each study has its own cutoffs, which start as: known from 5 chances, absent up to 10%, and used from 90%.
@@ -34,6 +38,8 @@
 - Undo goes back up to 1,000 changes, in this run only. Each answer to a question is one of them, even 0/0. Any other entry that changes nothing isn't.
 - A percentage is shown rounded down, but a mark goes by the exact count. So 21/209 shows as 10.0%, and is variable.
 - The shuffles judge the displayed order. If that beats what the search finds, it's counted as the search's, since the shuffled tables had no help by hand.
+- By speaker, as by form, only known marks are dealt, and unknown cells stay where they are.
+- Only the kind on show is being shuffled. The other keeps what it has so far, until the study changes.
 - Among questions with the same lead, those that fewer answers would fit come first, and then those that need fewer chances. That counts every mark that would fit, possible or not, as “The order predicts” does. Questions with no lead come last, with those that need fewest chances first.
 - While a question is being answered, the selection stays on it.
 - A cell, a number or a name that the screen's edge cuts short in the table ends in `…`.
@@ -45,6 +51,7 @@
 - A row is blank if all of its cells are, however many it has, and blank rows may come before the headings. A row of tokens with just a note is uncoded. Tallies have no uncoded rows, so a blank or NA there is refused.
 - A bad row's line is the line of the file on which that row starts, counting blank lines and line breaks inside quotes.
 - A line break at either end of a name isn't a space, so it's refused too. A quote in a cell that isn't quoted is broken quoting, even in a column that's ignored.
+- A study that's already past a limit still takes a spreadsheet that brings no new name of that sort. A file that breaks both limits is refused for its speakers.
 - A tally of 0/0 is a row that counts, and a cell with 0/0 already has a count. Only each cell's sum has to be small enough to keep, and not the file's total.
 - An `a` or `r` that changes nothing says so, and isn't a change for undo. While a file is on show, only those two, Esc and the keys that scroll do anything, apart from Ctrl-C and Ctrl-Z.
 - A spreadsheet may be a link to another .csv file in the working folder, but not to anything else.
