@@ -85,3 +85,13 @@ test "no new codes or arrangement change the shuffles" (draw: u32) {
   after.advance()
   expect after.real == before.real and after.shuffled == before.shuffled
 }
+
+// A result may have been published, so it has to be repeatable in later versions too.
+test "a study still gets the shuffles that it has always got" {
+  var rng = random.new(7)
+  comparison = finished(study_with(ladder_grid(edit rng, 20, 6, noise: 0.5, unknown: 0.2)))
+  expect comparison.shuffled.first_items(8) == [17, 14, 16, 16, 11, 17, 14, 18]
+  expect comparison.shuffled.last_items(4) == [17, 18, 16, 18]
+  expect (comparison.real, comparison.shuffled.sum()) == (16, 16_455)
+  expect comparison.p_value(16) == 0.478
+}
