@@ -64,7 +64,7 @@ pub type App {
   claim if @page == :questions { questions.lists_the_unknown(@ladder.value, @questions.value) }
 
   // Shuffles are never left over from other counts or cutoffs.
-  claim if @comparison is some(comparison) { comparison.is_for(@ladder.study) }
+  claim if @comparison is some(comparison) { comparison.is_for(@ladder.study, :by_form) }
 
   // Nor is a preview, so what it says is true of the study that its counts would go into.
   claim if @intake is some(:previewing(preview)) { preview.value.is_for(@ladder.study) }
@@ -139,7 +139,7 @@ pub fn App.has_shuffles_left(self) -> Bool { not (@comparison?.is_finished() els
 
 // Does a little of the comparison at a time, so that keys still work meanwhile.
 pub fn App.shuffle_more(edit self) {
-  if @comparison is none { @comparison = Comparison.new(@ladder.study) }
+  if @comparison is none { @comparison = Comparison.new(@ladder.study, :by_form) }
   if edit @comparison is some(comparison) { comparison.advance() }
 }
 

@@ -1,4 +1,4 @@
-// Asks how well the table would fit if the forms had nothing to do with each other.
+// Asks how well the table would fit by chance.
 import random
 import ./marks { Mark }
 import ./ordering
@@ -10,7 +10,12 @@ pub const shuffle_count = 999
 // for.
 const seed = 1
 
+// By form asks what would happen if the forms had nothing to do with each other, and by speaker if
+// the speakers agreed on no order.
+pub type Kind = by_form | by_speaker
+
 pub type Comparison {
+  pub readonly kind: Kind,
   grid: Frozen<List<List<Mark>>>,
   rng: random.Rng,
   // The exceptions that the search leaves in the real table, and in each shuffled one so far.
@@ -20,14 +25,16 @@ pub type Comparison {
   claim @real == searched_exceptions(@grid.value)
   claim @shuffled.size <= shuffle_count
 
-pub fn Comparison.new(study: Study) -> Comparison {
-  claim result.is_for(study)
+pub fn Comparison.new(study: Study, kind: Kind) -> Comparison {
+  claim result.is_for(study, kind)
 
   grid = sorted_grid(study)
-  Comparison { real: searched_exceptions(grid), grid: Frozen.of(grid), rng: random.new(seed) }
+  Comparison { kind, real: searched_exceptions(grid), grid: Frozen.of(grid), rng: random.new(seed) }
 }
 
-pub spec fn Comparison.is_for(self, study: Study) -> Bool { @grid.value == sorted_grid(study) }
+pub spec fn Comparison.is_for(self, study: Study, kind: Kind) -> Bool {
+  @grid.value == sorted_grid(study) and @kind == kind
+}
 
 // The forms are taken in order of their names, and the rows in order of their marks. Rows that tie
 // are alike, so nothing is left of the arrangement or of the speakers' codes.
@@ -46,9 +53,10 @@ proof fn rows_have_one_sorted_order(first: List<List<Mark>>, second: List<List<M
 }
 
 // **The same shuffles,** however the table is arranged and whatever the speakers' codes are.
-pub proof fn rearranging_keeps_the_shuffles(before: Study, after: Study) {
+pub proof fn rearranging_keeps_the_shuffles(before: Study, after: Study, kind: Kind) {
   require study.is_rearranged(before, after)
-  claim if Comparison.new(before) returns first and Comparison.new(after) returns second {
+  claim if Comparison.new(before, kind) returns first
+      and Comparison.new(after, kind) returns second {
     identical(first, second)
   }
 
@@ -68,9 +76,16 @@ pub proof fn rearranging_keeps_the_shuffles(before: Study, after: Study) {
   prove sorted_grid(before) == sorted_grid(after)
 }
 
-pub proof fn recoding_keeps_the_shuffles(before: Study, after: Study, row: Size, code: Name) {
+pub proof fn recoding_keeps_the_shuffles(
+  before: Study,
+  after: Study,
+  row: Size,
+  code: Name,
+  kind: Kind,
+) {
   require study.is_speaker_renamed(before, after, row, code)
-  claim if Comparison.new(before) returns first and Comparison.new(after) returns second {
+  claim if Comparison.new(before, kind) returns first
+      and Comparison.new(after, kind) returns second {
     identical(first, second)
   }
 
@@ -86,28 +101,38 @@ pub fn Comparison.is_finished(self) -> Bool { @shuffled.size >= shuffle_count }
 // Adds about as many shuffles as take a fiftieth of a second, and at least one.
 pub fn Comparison.advance(edit self) {
   claim (old @shuffled).is_prefix_of(@shuffled) and @grid.value == old @grid.value
+  claim @kind == old @kind
   claim (old self).is_finished() or @shuffled.size > old @shuffled.size
 
   forms = @grid.value.first()?.size else 0
   work = 1 + @grid.value.size * forms * forms
   for _ in 0..min(max(300_000 / work, 1), shuffle_count - @shuffled.size) {
-    @shuffled.push(searched_exceptions(shuffle(@grid.value, edit @rng)))
+    @shuffled.push(searched_exceptions(shuffle(@grid.value, @kind, edit @rng)))
   }
 }
 
-// Deals each form's known marks out again among the same speakers. Each form stays as common as it
-// was, and unknown cells stay where they are.
-fn shuffle(grid: [List<Mark>], edit rng: random.Rng) -> List<List<Mark>> {
+// By form, each form stays as common as it was. By speaker, each speaker stays as advanced.
+fn shuffle(grid: [List<Mark>], kind: Kind, edit rng: random.Rng) -> List<List<Mark>> {
   var shuffled = copy grid
-  for column in ordering.as_given(grid) {
-    var known = grid.map(row => row[column]).filter(mark => mark != :unknown)
-    rng.shuffle(edit known)
-    for edit row in shuffled {
-      if row[column] != :unknown { row[column] = known.pop() else panic("each has a mark") }
+  match kind {
+    :by_form => for column in ordering.as_given(grid) {
+      var marks = grid.map(row => row[column])
+      deal_again(edit marks, edit rng)
+      for index, edit row in shuffled { row[column] = marks[index] }
     }
+    :by_speaker => for edit row in shuffled { deal_again(edit row, edit rng) }
   }
 
   shuffled
+}
+
+// Deals the known marks out again among the known cells. Unknown cells stay where they are.
+fn deal_again(edit marks: [Mark], edit rng: random.Rng) {
+  var known = marks.filter(mark => mark != :unknown)
+  rng.shuffle(edit known)
+  for edit mark in marks {
+    if mark != :unknown { mark = known.pop() else panic("each has a mark") }
+  }
 }
 
 // The number that the shuffles are held against. An order that was tuned by hand can beat the

@@ -253,7 +253,7 @@ fn app_that_beats_the_search() -> App {
     study.order_forms([4, 2, 0, 3, 1])
     var app = App.new(study)
     app.rearrange()
-    if app.ladder.value.exceptions() < Comparison.new(study).real { return app }
+    if app.ladder.value.exceptions() < Comparison.new(study, :by_form).real { return app }
   }
 
   panic("one of these tables beats the search")
@@ -589,6 +589,6 @@ test "r does as well as the shuffles page says it will, from any order" {
     study.order_forms([6, 2, 4, 0, 5, 1, 3])
     var app = App.new(study)
     app.rearrange()
-    expect app.ladder.value.exceptions() <= Comparison.new(study).real
+    expect app.ladder.value.exceptions() <= Comparison.new(study, :by_form).real
   }
 }
