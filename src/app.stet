@@ -4,7 +4,7 @@ import ./marks { Count }
 import ./preview { Preview }
 import ./questions { Question }
 import ./sheet { Sheet }
-import ./shuffles { Comparison }
+import ./shuffles { Comparison, Kind }
 import ./study { Name, Study, is_rearranged }
 import ./typed
 import ./wording
@@ -45,10 +45,13 @@ pub type App {
   // Goes up with each change to the study, so that it's plain when there's something to save.
   pub readonly revision: Int = 0,
   pub readonly page: Page = :ladder,
+  pub readonly shuffle_kind: Kind = :by_form,
   // These two are only worked out while their pages are open.
   pub readonly comparison: Comparison? = none,
   pub readonly questions: Frozen<List<Question>> = Frozen.of([]),
   pub selected_question: Size = 0,
+  // What the other kind of shuffle had come to when it was last on show.
+  other_comparison: Comparison? = none,
   pub readonly cursor: Cell = Cell {},
   pub readonly prompt: Prompt? = none,
   pub readonly intake: Intake? = none,
@@ -63,8 +66,9 @@ pub type App {
   claim if @page == :questions { @questions.value == questions.ranked(@ladder.value) }
   claim if @page == :questions { questions.lists_the_unknown(@ladder.value, @questions.value) }
 
-  // Shuffles are never left over from other counts or cutoffs.
-  claim if @comparison is some(comparison) { comparison.is_for(@ladder.study, :by_form) }
+  // Shuffles are never left over from other counts or cutoffs, or from the other kind.
+  claim if @comparison is some(comparison) { comparison.is_for(@ladder.study, @shuffle_kind) }
+  claim if @other_comparison is some(other) { other.is_for(@ladder.study, @shuffle_kind.other()) }
 
   // Nor is a preview, so what it says is true of the study that its counts would go into.
   claim if @intake is some(:previewing(preview)) { preview.value.is_for(@ladder.study) }
@@ -139,8 +143,14 @@ pub fn App.has_shuffles_left(self) -> Bool { not (@comparison?.is_finished() els
 
 // Does a little of the comparison at a time, so that keys still work meanwhile.
 pub fn App.shuffle_more(edit self) {
-  if @comparison is none { @comparison = Comparison.new(@ladder.study, :by_form) }
+  if @comparison is none { @comparison = Comparison.new(@ladder.study, @shuffle_kind) }
   if edit @comparison is some(comparison) { comparison.advance() }
+}
+
+// Each kind has its own random numbers, so it goes on later from just where it was.
+pub fn App.switch_shuffles(edit self) {
+  @shuffle_kind = @shuffle_kind.other()
+  swap(edit @comparison, edit @other_comparison)
 }
 
 pub fn App.ask(edit self, take prompt: Prompt, take input: Text = "") {
@@ -464,7 +474,7 @@ pub fn App.undo(edit self) {
 fn App.show(edit self, take study: Study) {
   @ladder = Frozen.of(Ladder.of(study))
   @revision += 1
-  (@comparison, @intake) = (none, none)
+  (@comparison, @other_comparison, @intake) = (none, none, none)
   (@questions, @selected_question) = (questions_for(@page, @ladder.value), 0)
   @move_cursor(0, 0)  // The table may have shrunk.
 }

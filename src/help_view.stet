@@ -17,6 +17,7 @@ const keys: [(Str, Str)] = [
   ("e", "write the table to a new .csv file, for a spreadsheet"),
   ("u", "undo"),
   ("Tab", "go on to the shuffles, and then the questions"),
+  ("o", "on the Shuffles page, switch between by form and by speaker"),
   ("q", "quit; every change is saved as you go"),
 ]
 

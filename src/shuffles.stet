@@ -14,6 +14,10 @@ const seed = 1
 // the speakers agreed on no order.
 pub type Kind = by_form | by_speaker
 
+pub fn Kind.other(self) -> Kind {
+  if self == :by_form { :by_speaker } else { :by_form }
+}
+
 pub type Comparison {
   pub readonly kind: Kind,
   grid: Frozen<List<List<Mark>>>,

@@ -1,7 +1,7 @@
 // The page that compares the fit with shuffled tables.
 import extra/term_ui as ui
-import extra/tui { Frame, Style }
-import ./shuffles { Comparison, shuffle_count }
+import extra/tui { Frame, Run, Style }
+import ./shuffles { Comparison, Kind, shuffle_count }
 import ./wording
 
 // The shuffles can't tell a p between these two from 0.05.
@@ -13,14 +13,12 @@ const axis_rows = 3
 const eighths: [Str; 9] = [" ", "▁", "▂", "▃", "▄", "▅", "▆", "▇", "█"]
 const own_style = Style { color: :yellow, bold: true }
 
-// `displayed` is the number of exceptions in the displayed order.
-pub fn show(comparison: Comparison, displayed: Int) {
+// `displayed` is the number of exceptions in the displayed order. `started` is none until the first
+// shuffles of this kind have been dealt.
+pub fn show(kind: Kind, started: Comparison?, displayed: Int) {
   ui.column(height: :fill, gap: 1, () => {
-    ui.text(
-      "Each shuffle deals every form's known marks out again among the same speakers, and then "
-        + "gets its own search for the best order.",
-      style: Style { dim: true },
-    )
+    ui.styled_text(heading(kind))
+    comparison = started else return ui.spacer()
     ui.canvas(
       (edit frame) => draw_histogram(edit frame, comparison.shuffled, comparison.score(displayed))
     )
@@ -30,6 +28,21 @@ pub fn show(comparison: Comparison, displayed: Int) {
       ui.label("Shuffled {comparison.shuffled.size} of {shuffle_count} times…")
     }
   })
+}
+
+fn heading(kind: Kind) -> List<Run> {
+  (name, deal) = match kind {
+    :by_form => ("by form", "every form's known marks out again among the same speakers")
+    :by_speaker => ("by speaker", "every speaker's known marks out again among the same forms")
+  }
+
+  [
+    Run { text: "Shuffles {name}. ", style: Style { bold: true } },
+    Run {
+      text: "Each deals {deal}, and then gets its own search for the best order.",
+      style: Style { dim: true },
+    },
+  ]
 }
 
 fn verdict(comparison: Comparison, displayed: Int) {
@@ -50,24 +63,30 @@ fn verdict(comparison: Comparison, displayed: Int) {
     ui.text(
       "{comparison.fit_as_well(displayed)} of {shuffle_count} fit as well or better: p = {p_value.to_fixed(3)}."
     )
-    ui.text(conclusion(p_value), style: Style { bold: true })
+    ui.text(conclusion(comparison.kind, p_value), style: Style { bold: true })
   })
 }
 
-fn conclusion(p_value: F64) -> Text {
+fn conclusion(kind: Kind, p_value: F64) -> Text {
+  outcome = match kind {
+    :by_form => "a ladder this good"
+    :by_speaker => "speakers agree this well on an order"
+  }
+
   if p_value <= max_seldom_p {
-    "Chance alone would seldom make a ladder this good."
+    "Chance alone would seldom make {outcome}."
   } else if p_value >= min_could_well_p {
-    "Chance alone could well make a ladder this good."
+    "Chance alone could well make {outcome}."
   } else {
     "Too close to 0.05 to call from {shuffle_count} shuffles."
   }
 }
 
 test "the verdict is only called up to 0.030, and from 0.070" {
-  expect conclusion(each(1.0, 30.0) / 1000.0).contains("would seldom")
-  expect conclusion(each(31.0, 50.0, 69.0) / 1000.0).contains("Too close")
-  expect conclusion(each(70.0, 1000.0) / 1000.0).contains("could well")
+  kind = each(Kind.all)
+  expect conclusion(kind, each(1.0, 30.0) / 1000.0).contains("would seldom")
+  expect conclusion(kind, each(31.0, 50.0, 69.0) / 1000.0).contains("Too close")
+  expect conclusion(kind, each(70.0, 1000.0) / 1000.0).contains("could well")
 }
 
 // Draws how many shuffles had each number of exceptions, and points to `own` on the axis.

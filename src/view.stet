@@ -77,9 +77,9 @@ fn title_line(current: Page) {
 
 fn shuffles_page(edit app: App) {
   if app.has_shuffles_left() and ui.every("shuffle", shuffle_interval) { app.shuffle_more() }
+  if ui.is_pressed(:char('o'), help: "other kind") { app.switch_shuffles() }
   ui.separator()
-  comparison = app.comparison else return ui.spacer()
-  shuffles_view.show(comparison, app.ladder.value.exceptions())
+  shuffles_view.show(app.shuffle_kind, app.comparison, app.ladder.value.exceptions())
 }
 
 fn questions_page(edit app: App) {

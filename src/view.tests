@@ -304,6 +304,100 @@ test "the shuffles start again when a count changes" {
   expect wait_for_shuffles(edit app).contains("p = 1.000")
 }
 
+// Each of the rows, that many times.
+fn repeated(times: Size, rows: [Str]) -> List<Str> { rows.flat_map(row => List.filled(times, row)) }
+
+// Returns the finished Shuffles page by form, and then by speaker.
+fn both_kinds(edit app: App) -> (Text, Text) {
+  _ = press(edit app, "\t")
+  by_form = unwrapped(wait_for_shuffles(edit app))
+  _ = press(edit app, "o")
+  (by_form, unwrapped(wait_for_shuffles(edit app)))
+}
+
+test "the page names each kind, says what it deals and offers o, even before the first shuffle" {
+  var app = app_of(["10"])
+  by_form = unwrapped(press(edit app, "\t"))
+  expect by_form.contains("by form. Each deals every form's known marks out again among the same")
+  by_speaker = unwrapped(press(edit app, "o"))
+  expect by_speaker.contains("by speaker. Each deals every speaker's known marks out again among")
+  expect not by_form.contains("by speaker") and not by_speaker.contains("by form")
+  expect press(edit app, "").lines().last() is some(line) and line.contains("o other kind")
+}
+
+test "speakers who agree on no order pass by form, but not by speaker" {
+  pairs: List<Str> = ["1100", "1010", "1001", "0110", "0101", "0011"]
+  var app = app_of(repeated(9, ["1111", "0000"]) + pairs)
+  (by_form, by_speaker) = both_kinds(edit app)
+  expect by_form.contains("This order has 7 exceptions. Shuffled tables have 17.5 on average.")
+  expect by_form.contains("p = 0.001.")
+  expect by_speaker.contains("by speaker") and by_speaker.contains("This order has 7 exceptions.")
+  expect by_speaker.contains("Chance alone could well make speakers agree this well on an order.")
+  expect unwrapped(press(edit app, "o")) == by_form
+}
+
+test "a fixed order passes both kinds, each in its own words" {
+  var app = app_of(repeated(4, ["0000", "1000", "1100", "1110", "1111"]))
+  (by_form, by_speaker) = both_kinds(edit app)
+  expect by_form.contains("Chance alone would seldom make a ladder this good.")
+  expect by_speaker.contains("Chance alone would seldom make speakers agree this well on an order.")
+}
+
+test "speakers who are all alike pass by speaker, but not by form" {
+  var app = app_of(repeated(14, ["1x"]))
+  (by_form, by_speaker) = both_kinds(edit app)
+  expect by_form.contains("p = 1.000.") and by_speaker.contains("would seldom")
+  expect by_speaker.cut_text("p = ").1?.first_bytes(5).to_float() is some(p) and p <= 0.005
+}
+
+test "speakers who use everything or nothing are no evidence of an order" {
+  var app = app_of(repeated(8, ["111", "000"]))
+  (by_form, by_speaker) = both_kinds(edit app)
+  expect by_form.contains("p = 0.001.")
+  expect by_speaker.contains("have 0.0 on average. 999 of 999 fit as well or better: p = 1.000.")
+}
+
+test "a change starts both kinds again, and u takes back the change and not the choice" {
+  var app = app_of(repeated(14, ["1x"]))
+  (by_form, by_speaker) = both_kinds(edit app)
+  _ = press(edit app, "\x1bot\x155 10 50\r\t")
+  changed = wait_for_shuffles(edit app)
+  expect changed.contains("by speaker") and changed.contains("p = 1.000.")
+  _ = press(edit app, "u")
+  expect unwrapped(wait_for_shuffles(edit app)) == by_speaker
+  expect app.ladder.study == study_of(repeated(14, ["1x"]))
+
+  // This time, the shuffles by speaker are out of sight when the cutoff changes.
+  expect press(edit app, "ou").contains("There's nothing to undo.")
+  expect unwrapped(wait_for_shuffles(edit app)).replace("There's nothing to undo. ", "") == by_form
+  _ = press(edit app, "\x1bt\x155 10 50\r\to")
+  expect wait_for_shuffles(edit app) == changed
+}
+
+test "o does nothing on the other pages" {
+  var app = app_of(["1?", "x0"])
+  before = press(edit app, each("", "\t\t", "?"))
+  expect press(edit app, "o") == before and app.shuffle_kind == :by_form
+}
+
+test "each kind ends with the same results, whenever and however often o is pressed" (seed: u32) {
+  var rng = random.new(seed)
+  study = study_with(ladder_grid(edit rng, 60, 12, noise: 0.5, unknown: 0.1))
+  var app = App.new(study), session = ui.Session.new((80, 24))
+  app.open(:shuffles)
+  for _ in 0..12 {
+    if rng.chance(0.5) { session.send_keys("o", uses_alt: false) }
+    session.advance(shuffle_interval)
+    _ = render(edit session, edit app)
+    shown = app.comparison else continue
+    var undisturbed = Comparison.new(study, app.shuffle_kind)
+    while undisturbed.shuffled.size < shown.shuffled.size { undisturbed.advance() }
+    expect shown.shuffled == undisturbed.shuffled
+  }
+
+  expect app.ladder.study == study and app.revision == 0
+}
+
 test "a question is explained, and leaves the list once it's answered" {
   var app = app_of(["1?0", "?10", "10?", "100", "100", "110"])
   screen = unwrapped(press(edit app, "\t\t"))
@@ -467,6 +561,7 @@ test "at 80 by 12, the arrows or j and k bring every line of the help into view"
 
   expect unwrapped(seen).contains(" i read counts")
     and unwrapped(seen).contains(" e write the table")
+  expect unwrapped(seen).contains(" o on the Shuffles page, switch between by form and by speaker")
   expect not seen.contains("…")
   session.send_keys(up.repeat(30), uses_alt: false)
   expect render(edit session, edit app).text() == top
@@ -531,7 +626,7 @@ test "h, j, k and l do just what the arrows do, on every page" {
 const commands: [Str] = [
   "j", "k", "h", "l", "\x1b[B", "\r", "\x1b", "\t", "?", "v", "r", "s", "<", ">", "u", "n\r",
   "fz\r", "N2\r", "F2\r", "dy", "Dy", "0/9\r", "4/9\r", "9/9\r", "0/1\r", "\x1b[3~",
-  "t\x151 0 50\r",
+  "t\x151 0 50\r", "o",
 ]
 
 test "no keys break the screen or take the cursor off the table" (
