@@ -28,6 +28,7 @@ with Program("large.json", 120, 40) as program:
     program.press("", "speakers")
     program.press("r", "went")
     program.press("\t", "Shuffled")
+    program.press("o", "times…")
     program.press("\t", "predicts")
     program.press("j\r3/4\r", "It's")
     program.quit("uq")
