@@ -297,7 +297,11 @@ pub fn App.ask_for_sheet(edit self) { (@intake, @input) = (:asking_for_name, "")
 
 pub fn App.preview_sheet(edit self, take sheet: Sheet) {
   claim identical(@ladder.study, old @ladder.study)
-  claim @intake is some(:previewing(shown)) and identical(shown.sheet, old sheet)
+  claim if succeeds {
+    @intake is some(:previewing(shown)) and identical(shown.sheet, old sheet)
+  } else {
+    identical(self, old self)
+  }
 
   (@intake, @input) = (:previewing(Frozen.of(Preview.of(sheet, @ladder.study))), "")
 }

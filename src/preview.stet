@@ -2,6 +2,23 @@
 import ./sheet { Sheet }
 import ./study { Name, Study }
 
+// Only a spreadsheet's new names are held to these. A study that's typed in or opened isn't.
+const max_speakers = 10_000
+const max_forms = 1000
+
+// Why a whole file is refused, with how many the study would have had.
+pub type TooMany = speakers(Int) | forms(Int)
+
+// The limit comes first, since a long notice is cut short.
+pub fn TooMany.message(self) -> Text {
+  (limit, total) = match self {
+    :speakers(count) => ("{max_speakers.with_commas()} speakers", count)
+    :forms(count) => ("{max_forms.with_commas()} forms", count)
+  }
+
+  "Refused: the limit is {limit}, and the study would have {total.with_commas()}."
+}
+
 pub data Preview {
   sheet: Sheet,
   // Each cell's chances fit in an Int, but their total needn't.
@@ -18,7 +35,12 @@ pub spec fn Preview.is_for(self, study: Study) -> Bool {
 }
 
 pub fn Preview.of(take sheet: Sheet, study: Study) -> Preview {
-  claim result.is_for(study) and identical(result.sheet, old sheet)
+  claim if succeeds { result.is_for(study) and identical(result.sheet, old sheet) }
+
+  (new_speakers, new_forms) = (study.new_speakers(sheet.cells), study.new_forms(sheet.cells))
+  (speakers, forms) = (study.speakers.size + new_speakers.size, study.forms.size + new_forms.size)
+  if not new_speakers.is_empty() and speakers > max_speakers { fail TooMany.speakers(speakers) }
+  if not new_forms.is_empty() and forms > max_forms { fail TooMany.forms(forms) }
 
   var chances: i128 = 0, filled_cells = 0
   for (speaker, form), count in sheet.cells {
@@ -26,11 +48,5 @@ pub fn Preview.of(take sheet: Sheet, study: Study) -> Preview {
     if study.count(speaker, form) is not none { filled_cells += 1 }
   }
 
-  Preview {
-    chances,
-    filled_cells,
-    new_speakers: study.new_speakers(sheet.cells),
-    new_forms: study.new_forms(sheet.cells),
-    sheet,
-  }
+  Preview { sheet, chances, filled_cells, new_speakers, new_forms }
 }

@@ -13,6 +13,19 @@ test "new names are in the order of their first counted rows" {
   expect preview.new_speakers == ["S9", "S8", "S7"] and preview.new_forms == ["z", "y", "x"]
 }
 
+test "a study that's past a limit only refuses new names of that sort" {
+  (mine, more_of_that, more_of_the_other, limit): (Str, Str, Str, Int) =
+    each(("N#,a,1", "new,a,1", "S1,new,1", 10_000), ("S1,f#,1", "S1,new,1", "new,a,1", 1000))
+  var study = first_study()
+  rows = List.filled_by(limit, number => mine.replace("#", "{number}")).join("\n")
+  study.set_counts(tokens(rows).cells)
+  expect Preview.of(tokens(rows), study).filled_cells == limit
+  expect Preview.of(tokens(more_of_the_other), study) succeeds
+  expect Preview.of(tokens(more_of_that), study) fails _
+}
+
+fn tokens(rows: Str) -> Sheet { sheet.parse("speaker,form,used\n{rows}") }
+
 test "0/0 is already a count, and the total may be too large for one cell" {
   var study = first_study()
   study.set_count("S2", "b", Count { uses: 0, chances: 0 })

@@ -107,6 +107,31 @@ test "a file that's refused leaves the prompt open with the reason, and the stud
   })
 }
 
+test "a file may take the study up to 10,000 speakers or 1,000 forms, and no further"
+    with scenarios {
+  set_time_limit(120s)
+  scenarios.run(main.main, autostart: false, () => {
+    (row, room, reason, full): (Str, Size, Str, Str) = each(
+      ("N#,a,1\n", 9998, "10,000 speakers, and the study would have 10,001.", "10,000 speakers, 2"),
+      ("S1,f#,1\n", 998, "1,000 forms, and the study would have 1,001.", "2 speakers, 1,000 forms"),
+    )
+    rows = List.filled_by(room, number => row.replace("#", "{number}")).join("")
+    fitting = "speaker,form,used\nS2,b,1\nuncoded,uncoded,NA\n{rows}{row.replace("#", "0")}"
+    write_file("fits.csv", fitting)
+    write_file("over.csv", fitting + row.replace("#", "last"))
+    app = start_with(first_study())
+    shown = press(app, "iover.csv\r")
+    expect shown.contains(reason) and shown.contains("Read counts from: over.csv")
+    expect press(app, "\x1bu").contains("nothing to undo") and saved() == first_study()
+
+    expect press(app, "ifits.csv\r").contains("{room.with_commas()} new")
+    expect press(app, each("a", "r")).contains(full)
+    expect saved().speakers.size + saved().forms.size == 4 + room
+    _ = press(app, "n\rfmore\r")  // What's typed isn't limited.
+    expect saved().speakers.size + saved().forms.size == 6 + room
+  })
+}
+
 test "a is refused whole if a sum is too large to keep, and r still works" with scenarios {
   scenarios.run(main.main, autostart: false, () => {
     write_file("t.csv", "speaker,form,uses,chances\nS9,a,1,5\nS1,a,0,9223372036854775807\n")

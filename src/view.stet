@@ -7,6 +7,7 @@ import ./details
 import ./help_view
 import ./ladder { Ladder }
 import ./marks { Count, Cutoffs }
+import ./preview { TooMany }
 import ./preview_view
 import ./questions_view
 import ./sheet
@@ -165,6 +166,7 @@ fn ask_for_sheet(edit app: App) {
         // The prompt shows the name, and a long one would push the reason off the screen.
         io.Error(failure) => "Can't read {io.Error { ..failure, path: "the file" }.unquoted()}."
         sheet.Refusal(refusal) => refusal.message()
+        TooMany(too_many) => too_many.message()
       }
     }
   }

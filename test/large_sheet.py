@@ -3,6 +3,7 @@
 import collections
 import csv
 import json
+import os
 import random
 import re
 
@@ -10,6 +11,11 @@ from running import Program
 
 PAGE_DOWN, REDRAW = "\x1b[6~", "\x0c"
 rng = random.Random(1)
+
+
+def write_rows(rows):
+    with open("tokens.csv", "w", newline="") as file:
+        csv.writer(file).writerows([("speaker", "form", "used")] + rows)
 
 
 def write_tokens(speakers, forms, tokens_per_cell):
@@ -21,8 +27,7 @@ def write_tokens(speakers, forms, tokens_per_cell):
     ]
     assert len(rows) == 200_000
     rng.shuffle(rows)
-    with open("tokens.csv", "w", newline="") as file:
-        csv.writer(file).writerows([("speaker", "form", "used")] + rows)
+    write_rows(rows)
     return rows
 
 
@@ -62,8 +67,8 @@ check_saved("study.json", rows)
 with open("table-1.csv", encoding="utf-8-sig", newline="") as file:
     assert [len(line) for line in csv.reader(file)] == [28] * 201
 
-# Each row has a cell of its own, in a table that's very high or very wide.
-for speakers, forms in [(200_000, 1), (200, 1000), (1, 200_000)]:
+# Each row has a cell of its own, in a table that's as high or as wide as a file may make it.
+for speakers, forms in [(10_000, 20), (200, 1000)]:
     rows = write_tokens(speakers, forms, 1)
     with Program(f"{forms}.json", 80, 24) as program:
         program.press("", "speakers")
@@ -73,3 +78,22 @@ for speakers, forms in [(200_000, 1), (200, 1000), (1, 200_000)]:
         program.press("e", "Wrote", 2)
         program.quit()
     check_saved(f"{forms}.json", rows)
+
+for speakers, forms, limit in [(200_000, 1, "10,000 speakers"), (1, 200_000, "1,000 forms")]:
+    write_tokens(speakers, forms, 1)
+    with Program("refused.json", 80, 24) as program:
+        program.press("", "speakers")
+        assert limit in program.press("itokens.csv\r", "Refused", 2)
+        program.quit("\x1bq")
+    assert not os.path.exists("refused.json")
+
+# This table is at both limits at once.
+rows = [(f"S{number // 20}", f"form{number % 1000}", 1) for number in range(200_000)]
+write_rows(rows)
+with Program("largest.json", 80, 24) as program:
+    program.press("", "speakers")
+    program.press("itokens.csv\r", "skipped", 2)
+    program.press("a", "Added", 2)
+    program.press("e", "Wrote", 2)
+    program.quit()
+check_saved("largest.json", rows)
