@@ -75,6 +75,9 @@ pub type App {
 
   claim @history.size <= max_undo_steps
 
+  // My choice of shuffles stays until I switch, whatever is changed or undone.
+  claim every method except [switch_shuffles] { @shuffle_kind == old @shuffle_kind }
+
   // **Every change is flagged for saving and can be undone,** whichever method makes it.
   claim every method except [undo, show] {
     if @revision == old @revision {
@@ -149,6 +152,14 @@ pub fn App.shuffle_more(edit self) {
 
 // Each kind has its own random numbers, so it goes on later from just where it was.
 pub fn App.switch_shuffles(edit self) {
+  // **Switching** changes nothing else, so there's nothing to save or to undo.
+  claim @shuffle_kind != old @shuffle_kind and identical(self, App {
+    ..old self,
+    shuffle_kind: @shuffle_kind,
+    comparison: old @other_comparison,
+    other_comparison: old @comparison,
+  })
+
   @shuffle_kind = @shuffle_kind.other()
   swap(edit @comparison, edit @other_comparison)
 }
@@ -296,6 +307,7 @@ fn App.add_count(edit self, speaker: Name, form: Name, added: Count) {
 pub fn App.ask_for_sheet(edit self) { (@intake, @input) = (:asking_for_name, "") }
 
 pub fn App.preview_sheet(edit self, take sheet: Sheet) {
+  claim succeeds == preview.is_within_limits(old sheet, old @ladder.study)
   claim identical(@ladder.study, old @ladder.study)
   claim if succeeds {
     @intake is some(:previewing(shown)) and identical(shown.sheet, old sheet)
@@ -322,6 +334,8 @@ pub fn App.add_sheet(edit self) {
     identical(@ladder.study, old @ladder.study)
   }
 
+  claim is_not_made_huge(old @ladder.study, @ladder.study)
+
   preview = @preview() else return
   before = @revision
   @change(study => study.add_counts(preview.sheet.cells)) catch e {
@@ -341,11 +355,18 @@ pub fn App.replace_with_sheet(edit self) {
     identical(@ladder.study, old @ladder.study)
   }
 
+  claim is_not_made_huge(old @ladder.study, @ladder.study)
+
   preview = @preview() else return
   before = @revision
   @change(study => study.set_counts(preview.sheet.cells))
   cells = preview.sheet.cells.size.with_noun("cell")
   @finish_sheet(before, "Replaced the counts of {cells} with the file's.")
+}
+
+spec fn is_not_made_huge(before: Study, after: Study) -> Bool {
+  after.speakers.size <= max(before.speakers.size, 10_000)
+    and after.forms.size <= max(before.forms.size, 1000)
 }
 
 // If nothing changed, u would take back some earlier change, so it isn't offered.

@@ -29,12 +29,20 @@ pub data Preview {
   new_forms: List<Name>,
 }
 
-// The names on show are the ones that the study would gain.
+// The names on show are the ones that the study would gain, and it has room for them.
 pub spec fn Preview.is_for(self, study: Study) -> Bool {
-  @new_speakers == study.new_speakers(@sheet.cells) and @new_forms == study.new_forms(@sheet.cells)
+  @new_speakers == study.new_speakers(@sheet.cells)
+    and @new_forms == study.new_forms(@sheet.cells)
+    and is_within_limits(@sheet, study)
+}
+
+pub spec fn is_within_limits(sheet: Sheet, study: Study) -> Bool {
+  study.new_speakers(sheet.cells).size <= max(10_000 - study.speakers.size, 0)
+    and study.new_forms(sheet.cells).size <= max(1000 - study.forms.size, 0)
 }
 
 pub fn Preview.of(take sheet: Sheet, study: Study) -> Preview {
+  claim succeeds == is_within_limits(old sheet, study)
   claim if succeeds { result.is_for(study) and identical(result.sheet, old sheet) }
 
   (new_speakers, new_forms) = (study.new_speakers(sheet.cells), study.new_forms(sheet.cells))

@@ -29,6 +29,18 @@ pub type Comparison {
   claim @real == searched_exceptions(@grid.value)
   claim @shuffled.size <= shuffle_count
 
+  // **One series for each kind.** The nth shuffle goes by the marks and the kind alone, and not by
+  // when it's dealt or what has happened meanwhile.
+  claim identical(@rng, rng_after(@grid.value, @kind, @shuffled.size))
+  claim every index, exceptions in @shuffled {
+    exceptions == next_trial(@grid.value, @kind, rng_after(@grid.value, @kind, index)).exceptions
+  }
+
+spec fn rng_after(grid: [List<Mark>], kind: Kind, trials: Int) -> random.Rng {
+  if trials <= 0 { return random.new(seed) }
+  next_trial(grid, kind, rng_after(grid, kind, trials - 1)).rng
+}
+
 pub fn Comparison.new(study: Study, kind: Kind) -> Comparison {
   claim result.is_for(study, kind)
 
@@ -111,12 +123,28 @@ pub fn Comparison.advance(edit self) {
   forms = @grid.value.first()?.size else 0
   work = 1 + @grid.value.size * forms * forms
   for _ in 0..min(max(300_000 / work, 1), shuffle_count - @shuffled.size) {
-    @shuffled.push(searched_exceptions(shuffle(@grid.value, @kind, edit @rng)))
+    trial = next_trial(@grid.value, @kind, @rng)
+    @shuffled.push(trial.exceptions)
+    @rng = trial.rng
   }
+}
+
+// The exceptions that the search leaves in one shuffled table, and the generator for the next.
+data Trial { exceptions: Int, rng: random.Rng }
+
+fn next_trial(grid: [List<Mark>], kind: Kind, take rng: random.Rng) -> Trial {
+  var dealer = rng
+  exceptions = searched_exceptions(shuffle(grid, kind, edit dealer))
+  Trial { exceptions, rng: dealer }
 }
 
 // By form, each form stays as common as it was. By speaker, each speaker stays as advanced.
 fn shuffle(grid: [List<Mark>], kind: Kind, edit rng: random.Rng) -> List<List<Mark>> {
+  claim result.size == grid.size
+  claim if kind == :by_speaker {
+    every index, row in grid { is_dealt_again(row, result[index]) }
+  }
+
   var shuffled = copy grid
   match kind {
     :by_form => for column in ordering.as_given(grid) {
@@ -130,12 +158,33 @@ fn shuffle(grid: [List<Mark>], kind: Kind, edit rng: random.Rng) -> List<List<Ma
   shuffled
 }
 
+// The same marks, with the unknown ones in the same places.
+spec fn is_dealt_again(before: [Mark], after: [Mark]) -> Bool {
+  after.size == before.size
+    and every index, mark in before { (after[index] == :unknown) == (mark == :unknown) }
+    and every mark: Mark { after.count_of(mark) == before.count_of(mark) }
+}
+
 // Deals the known marks out again among the known cells. Unknown cells stay where they are.
 fn deal_again(edit marks: [Mark], edit rng: random.Rng) {
+  claim is_dealt_again(old marks, marks)
+
   var known = marks.filter(mark => mark != :unknown)
   rng.shuffle(edit known)
-  for edit mark in marks {
-    if mark != :unknown { mark = known.pop() else panic("each has a mark") }
+  for index in 0..marks.size {
+    // Each known mark has been dealt, or is still in hand.
+    invariant marks[index..] == (old marks)[index..]
+    invariant known.size == (old marks)[index..].count(mark => mark != :unknown)
+    invariant every mark: Mark {
+      marks[..index].count_of(mark) + known.count_of(mark)
+        == if mark == :unknown {
+          (old marks)[..index].count_of(mark)
+        } else {
+          (old marks).count_of(mark)
+        }
+    }
+
+    if marks[index] != :unknown { marks[index] = known.pop() else panic("each has a mark") }
   }
 }
 
