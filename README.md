@@ -5,7 +5,7 @@ A full-screen terminal table of speakers against speech forms. You enter how oft
     cp examples/city.json /tmp/city.json    # made-up data
     tmp/main /tmp/city.json
 
-Press `r` to find the staircase, and Tab for the shuffles and the questions. `?` lists the keys, and `q` quits.
+Press `r` to find the staircase, and Tab for the shuffles and the questions. On the Shuffles page, `o` switches between two kinds of shuffle. `?` lists the keys, and `q` quits.
 
 To start your own study, name a file that doesn't exist yet. Add forms with `f` and speakers with `n`, and type counts such as `3/10` and Enter. Changes are saved as you go, in JSON. Try an order of your own with `<` and `>`.
 
@@ -28,6 +28,8 @@ On the Table page, `i` reads counts from a .csv file in the folder that you ran 
 
 The headings may be in any order and case, and other columns are ignored. Rows for the same speaker and form are summed. One bad row refuses the whole file, and you're told its line.
 
+A file is also refused if its new speakers would take the study past 10,000 speakers, or its new forms would take it past 1,000 forms. A name that's only in uncoded rows isn't counted. Nothing else is limited.
+
 Before anything changes, you're shown the file's totals and every new speaker and form, so look for misspellings. The arrows, `j` and `k` scroll. Then `a` adds the counts to the study's, for a follow-up, `r` replaces the counts of the cells that the file gives, for a recoding, and Esc changes nothing. One `u` takes it back.
 
 `e` writes the table, as it's arranged, to the first free one of table-1.csv, table-2.csv and so on, in the same folder. An exception is in brackets, and a cell that wasn't asked is empty. A name such as -ing gets a `'`, so that a spreadsheet won't run it as a formula.
@@ -45,8 +47,10 @@ Before anything changes, you're shown the file's totals and every new speaker an
     S8         2~          ●       ◐   ┃   ?       ○       ○       ○       ○
 
 - **Table.** A row should read used `●`, then variable `◐`, then absent `○`. The step is how many forms the speaker has taken up, and `~` means that another step fits as well. Brackets mark an exception. `?` had too few chances, and `·` wasn't asked. `t` sets the cutoffs. The fit is the share of known cells that aren't exceptions.
-- **Shuffles.** Each form's known marks are dealt out again among the same speakers, 999 times, and each such table gets its own search. A small p says that the forms hang together more than chance would have them. It doesn't say that your order is the only good one.
-- **The verdict.** Up to p = 0.030, chance would seldom make such a ladder, and from 0.070 it could well. In between, it's too close to 0.05 to call. That's because 999 shuffles only estimate p: near 0.05, it's within about 0.014 of the exact value 19 times in 20, and it's never below 0.001. Speakers' codes and the table's arrangement have no effect on the shuffles. Renaming a form may deal other shuffles, which can move p and so the verdict.
+- **Shuffles.** The known marks are dealt out again 999 times, and each such table gets its own search. Unknown cells stay where they are. There are two kinds, each with its own p, and **a fixed order needs a small p from both.** Neither says that your order is the only good one. The program starts by form, and `o` switches.
+  - **By form** deals each form's marks among the speakers, so each form stays as common as it was. A small p says that the forms hang together: some speakers are further along than others. It can be small just because some use everything and others nothing, even if those in between agree on no order.
+  - **By speaker** deals each speaker's marks among the forms, so each speaker stays as advanced as they were. A small p says that speakers agree on which forms come first. It can be small just because one form is commoner than another, even if all speakers are alike.
+- **The verdict.** Up to p = 0.030, chance would seldom make such a ladder, or such agreement on an order, and from 0.070 it could well. In between, it's too close to 0.05 to call. That's because 999 shuffles only estimate p: near 0.05, it's within about 0.014 of the exact value 19 times in 20, and it's never below 0.001. Speakers' codes and the table's arrangement have no effect on the shuffles. Renaming a form may deal other shuffles, which can move p and so the verdict.
 - **Questions.** A mark is possible for an unknown cell if adding exactly the chances that it needs could give that mark. The cell tests the order if a possible mark would be an exception, but would fit a rival order in which that form is moved. The cells where the order's lead over such a rival is least come first. “The order predicts” lists every mark that would fit, or says “nothing” if no possible mark would be an exception. Enter takes the new uses and chances, and adds them to the cell's count. To correct a slip, press `u`, or type the whole count on the Table page, where it replaces the old one.
 
 ## What's proved
@@ -59,19 +63,21 @@ These hold for every study. They don't say that a call never panics, or that it 
 - **Edits.** Setting or clearing a count changes that cell and no other. A question's answer goes to that question's cell, which then has exactly the uses and chances that it had plus the new ones, and no other cell changes. Adding, renaming or removing a speaker or a form, or setting the cutoffs, leaves every other count as it was. Counts follow a new name, and never come back with an old one. An answer that's refused leaves the study as it was. Reading what's typed, and accepting every valid answer, are only tested.
 - **A spreadsheet's rows.** Counting a coded row adds exactly its uses and chances to its own cell, and changes no other. An uncoded row changes no cell, and is counted as skipped. Splitting the file into rows, counting each of them once, what their values mean, and which files are refused, are only tested.
 - **Bringing it in.** `a` adds exactly the counts on show to their cells, unless a sum is too large to keep, and then it changes nothing. `r` gives those cells exactly those counts. Every other cell and the cutoffs stay. The new names on show are just those that the study lacks, and they go last, with nothing else moved. Their order among themselves, and the totals on show, are only tested.
+- **A spreadsheet's limits.** A file that has been read is shown exactly when its new names keep to the limits, and otherwise nothing changes. `a` and `r` never take a study past a limit, or further past one. The reason's wording is only tested.
 - **The written table.** A cell's text is its own mark, in brackets exactly when it breaks the speaker's step, or is empty if it wasn't asked. Where that text lands in the file, the other columns, and that no name runs as a formula, are only tested. The table is only written by the library's call that refuses a name that's taken. On a disk that has no hard links, such as some shared folders, that call may miss a file that's created in the same instant.
 - **Undo.** Every change keeps the study that it replaces, up to 1,000 of them, and `u` brings back the latest one exactly.
 - **Questions.** While their page is open, the list is the one for the present study and order, whatever has just changed. It has each unknown cell once and no other, with the chances that it still needs. The answer that a question's rival rests on is one that those chances could give. What the order predicts, its lead, the ranking, and that no rival is missed, are only tested.
-- **Shuffles.** They're dealt from the present study's marks, whatever has just changed. Rearranging the table or renaming a speaker leaves them just as they were. That the right marks are gathered, and how they're dealt, are only tested. A shuffled table that fits as well as the displayed order, or as well as what the search finds in the real table, counts against the ladder.
+- **Shuffles.** They're dealt from the present study's marks, whatever has just changed. Rearranging the table or renaming a speaker leaves them just as they were. By speaker, each speaker keeps just the marks that they had, with their unknown cells in place. That the right marks are gathered, the dealing by form, and that every deal is equally likely, are only tested. A shuffled table that fits as well as the displayed order, or as well as what the search finds in the real table, counts against the ladder.
+- **Switching.** The shuffles that the page is given are all of the chosen kind. Each one's result goes only by the marks, the kind and its place in the series, so it's the same whenever and however often you've switched. `o` changes nothing else, so there's nothing to save or undo, and no other action changes the kind. The page's words for each kind are only tested.
 - **Saving.** Every change is flagged as unsaved, and a save only clears that flag if it wrote the present study. The file is only ever written by a call that first checks it against what this program last read or tried to write. That call is the library's, and can miss another program's write in the instant after its check. That the flag leads to a save or a warning, and that the JSON reads back the same, are only tested.
 
 The proofs start at the action that a key calls. Which key calls which action, and on which cell, is only tested.
 
 ## What's only tested
 - The drawn table. After random keys, at random sizes, it's read back from the screen and compared with a slow model: the headings, cells, colors, bars, Step and Exc. columns and totals. The other pages, and names that are long or not ASCII, are tested by examples. So are the prompts and the warning about saving, down to a screen of 40 by 10.
-- Spreadsheets. Random files of both kinds, with random quoting, spaces, separators and line endings, are compared with the rows that they were made from. The written table is compared with the same slow model as the drawn one. Files of 200,000 rows go through the built program, with two seconds for each step.
+- Spreadsheets. Random files of both kinds, with random quoting, spaces, separators and line endings, are compared with the rows that they were made from. The written table is compared with the same slow model as the drawn one. Files of 200,000 rows go through the built program, with two seconds for each step, up to a table of 10,000 speakers by 1,000 forms.
 - The search. It finds an order with no exceptions whenever there is one, but otherwise isn't sure to find the best of all orders. It's tested on perfect ladders with unknown cells, against trying every order on small tables, and on a planted ladder of 1,000 speakers and 60 forms.
 - The order that the speakers are sorted into.
-- The dealing of the shuffles, that each gets the real table's search, the p-value and its verdict, including that noise seldom passes for a ladder.
+- For both kinds of shuffle, that the dealing is fair, that each gets the real table's search, and the p-value and its verdict. That includes that noise seldom passes for a ladder, nor speakers with orders of their own for agreeing on one. That the results by form are still what they were is tested on two studies.
 - Each question's prediction and lead, against trying every possible answer and every move, and their ranking.
 - Loading and saving, including each kind of change, a failing or full disk, a kill, Ctrl-Z, an edit by hand, two copies of the program on one file, and the copy that's kept when saving fails.
