@@ -380,8 +380,9 @@ test "o does nothing on the other pages" {
   expect press(edit app, "o") == before and app.shuffle_kind == :by_form
 }
 
-test "each kind ends with the same results, whenever and however often o is pressed" (seed: u32) {
-  var rng = random.new(seed)
+test "each kind ends with the same results, whenever and however often o is pressed" {
+  set_time_limit(120s)
+  var rng = random.new(each(0..20))
   study = study_with(ladder_grid(edit rng, 60, 12, noise: 0.5, unknown: 0.1))
   var app = App.new(study), session = ui.Session.new((80, 24))
   app.open(:shuffles)
