@@ -54,28 +54,27 @@ Before anything changes, you're shown the file's totals and every new speaker an
 - **Questions.** A mark is possible for an unknown cell if adding exactly the chances that it needs could give that mark. The cell tests the order if a possible mark would be an exception, but would fit a rival order in which that form is moved. The cells where the order's lead over such a rival is least come first. “The order predicts” lists every mark that would fit, or says “nothing” if no possible mark would be an exception. Enter takes the new uses and chances, and adds them to the cell's count. To correct a slip, press `u`, or type the whole count on the Table page, where it replaces the old one.
 
 ## What's proved
-These hold for every study. They don't say that a call never panics, or that it ends.
+These hold for every study. They don't say that the program never crashes, or how long it takes. Each proof starts at the action that a key calls, and stops before the screen. So which key calls which action, on which cell, and how the result is drawn, are only tested.
+
 - **Marks.** A cell is unknown exactly when it has too few chances, and an unknown cell is never an exception. Any other is absent, variable or used just as the cutoffs say, with no rounding.
 - **Steps.** No step has fewer exceptions than the one that a speaker is placed on, for the displayed order. A tie goes to the lowest step, and then to the reading that expects the fewest used forms.
-- **The table's text.** A cell has its own mark or count, in brackets exactly when it breaks the speaker's step. Step is that step, with `~` exactly when another ties. Exc. is the number of the row's cells in brackets, counting those that have scrolled off. The bar comes after as many forms as the step has taken up. A speaker with no known cell has `?` and no bar. The proof stops at these pieces of text: where they land on the screen, and which symbol stands for which mark, are only tested.
+- **The table's text.** A cell has its own mark or count, in brackets exactly when it breaks the speaker's step. Step is that step, with `~` exactly when another ties. Exc. is the number of the row's cells in brackets, counting those that have scrolled off. The bar comes after as many forms as the step has taken up. A speaker with no known cell has `?` and no bar. Which symbol stands for which mark is only tested.
 - **Rearranging.** `r`, `s`, `<` and `>` change no count or cutoff, and drop or repeat no speaker or form.
-- **A better order.** `r` never leaves more exceptions, and only moves forms if that leaves fewer. The search isn't proved, so its order is checked on every call, by counting the exceptions afresh. The proof covers that check and all that follows it, including the sorting of the speakers.
+- **A better order.** `r` never leaves more exceptions, and only moves forms if that leaves fewer. That's checked on every call, by counting the exceptions in the order that the search found. How good an order it finds is only tested.
 - **Edits.** Setting or clearing a count changes that cell and no other. A question's answer goes to that question's cell, which then has exactly the uses and chances that it had plus the new ones, and no other cell changes. Adding, renaming or removing a speaker or a form, or setting the cutoffs, leaves every other count as it was. Counts follow a new name, and never come back with an old one. An answer that's refused leaves the study as it was. Reading what's typed, and accepting every valid answer, are only tested.
 - **A spreadsheet's rows.** Counting a coded row adds exactly its uses and chances to its own cell, and changes no other. An uncoded row changes no cell, and is counted as skipped. Splitting the file into rows, counting each of them once, what their values mean, and which files are refused, are only tested.
-- **Bringing it in.** `a` adds exactly the counts on show to their cells, unless a sum is too large to keep, and then it changes nothing. `r` gives those cells exactly those counts. Every other cell and the cutoffs stay. The new names on show are just those that the study lacks, and they go last, with nothing else moved. Their order among themselves, and the totals on show, are only tested.
+- **Bringing it in.** `a` adds exactly the counts that were read for the preview to their cells, unless a sum is too large to keep, and then it changes nothing. `r` gives those cells exactly those counts. Every other cell and the cutoffs stay. The new names on show are just those that the study lacks, and they go last, with nothing else moved. Their order among themselves, and the totals on show, are only tested.
 - **A spreadsheet's limits.** A file that has been read is shown exactly when its new names keep to the limits, and otherwise nothing changes. `a` and `r` never take a study past a limit, or further past one. The reason's wording is only tested.
 - **The written table.** A cell's text is its own mark, in brackets exactly when it breaks the speaker's step, or is empty if it wasn't asked. Where that text lands in the file, the other columns, and that no name runs as a formula, are only tested. The table is only written by the library's call that refuses a name that's taken. On a disk that has no hard links, such as some shared folders, that call may miss a file that's created in the same instant.
 - **Undo.** Every change keeps the study that it replaces, up to 1,000 of them, and `u` brings back the latest one exactly.
 - **Questions.** While their page is open, the list is the one for the present study and order, whatever has just changed. It has each unknown cell once and no other, with the chances that it still needs. The answer that a question's rival rests on is one that those chances could give. What the order predicts, its lead, the ranking, and that no rival is missed, are only tested.
-- **Shuffles.** They're dealt from the present study's marks, whatever has just changed. Rearranging the table or renaming a speaker leaves them just as they were. By speaker, each speaker keeps just the marks that they had, with their unknown cells in place. That the right marks are gathered, the dealing by form, and that every deal is equally likely, are only tested. A shuffled table that fits as well as the displayed order, or as well as what the search finds in the real table, counts against the ladder.
-- **Switching.** The shuffles that the page is given are all of the chosen kind. Each one's result goes only by the marks, the kind and its place in the series, so it's the same whenever and however often you've switched. `o` changes nothing else, so there's nothing to save or undo, and no other action changes the kind. The page's words for each kind are only tested.
-- **Saving.** Every change is flagged as unsaved, and a save only clears that flag if it wrote the present study. The file is only ever written by a call that first checks it against what this program last read or tried to write. That call is the library's, and can miss another program's write in the instant after its check. That the flag leads to a save or a warning, and that the JSON reads back the same, are only tested.
-
-The proofs start at the action that a key calls. Which key calls which action, and on which cell, is only tested.
+- **Shuffles.** They're never left over from other counts or cutoffs. Rearranging the table or renaming a speaker leaves the shuffled tables as they were. But p is for the displayed order, so moving a form can change it. A shuffled table counts against the ladder if it fits as well as the displayed order, or as well as the order that the search finds in your table. A deal by speaker leaves each speaker just the marks that they had, with their unknown cells in place. That the right marks are gathered, the deal by form, and that every deal is equally likely, are only tested.
+- **Switching.** Results from the two kinds are never mixed, and each kind's are the same whenever and however often you've switched. `o` changes nothing else, so there's nothing to save or undo, and no other action changes the kind. That each kind uses its own deal, and not the other's, is only tested.
+- **Saving.** Every change counts as unsaved until the study has been written with it. The file is only written after a check that it still holds what this program last read or tried to write. Another program's write in the instant after that check can be missed. That an unsaved change does get saved or warned of, and that the file reads back the same, are only tested. In a very large study the save can wait for a long calculation, and closing the terminal meanwhile loses the change (see REVIEWS.md).
 
 ## What's only tested
 - The drawn table. After random keys, at random sizes, it's read back from the screen and compared with a slow model: the headings, cells, colors, bars, Step and Exc. columns and totals. The other pages, and names that are long or not ASCII, are tested by examples. So are the prompts and the warning about saving, down to a screen of 40 by 10.
-- Spreadsheets. Random files of both kinds, with random quoting, spaces, separators and line endings, are compared with the rows that they were made from. The written table is compared with the same slow model as the drawn one. Files of 200,000 rows go through the built program, with two seconds for each step, up to a table of 10,000 speakers by 1,000 forms.
+- Spreadsheets. Random files of both kinds, with random quoting, spaces, separators and line endings, are compared with the rows that they were made from. The written table is compared with the same slow model as the drawn one. Files of 200,000 rows go through the built program, with two seconds each to read them, bring them in and write the table, up to 10,000 speakers by 1,000 forms. Searching, shuffling and listing questions take far longer at that size.
 - The search. It finds an order with no exceptions whenever there is one, but otherwise isn't sure to find the best of all orders. It's tested on perfect ladders with unknown cells, against trying every order on small tables, and on a planted ladder of 1,000 speakers and 60 forms.
 - The order that the speakers are sorted into.
 - For both kinds of shuffle, that the dealing is fair, that each gets the real table's search, and the p-value and its verdict. That includes that noise seldom passes for a ladder, nor speakers with orders of their own for agreeing on one. That the results by form are still what they were is tested on two studies.
