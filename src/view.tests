@@ -357,6 +357,61 @@ test "speakers who use everything or nothing are no evidence of an order" {
   expect by_speaker.contains("have 0.0 on average. 999 of 999 fit as well or better: p = 1.000.")
 }
 
+const caution_for_10_to_40 = "Unequal chances (10 to 40 a cell) can make p small by themselves."
+
+// Each of five steps has four speakers. The cursor is on the last speaker's first form.
+fn app_with_five_steps() -> App {
+  var app = app_of(repeated(4, ["0000", "1000", "1100", "1110", "1111"]))
+  app.move_cursor(19, 0)
+  app
+}
+
+test "unequal chances bring a caution and leave p alone, and u takes the caution away" {
+  var app = app_with_five_steps()
+  equal = both_kinds(edit app)
+  for page in [equal.0, equal.1] {
+    expect page.contains("p = 0.001. Chance alone would seldom") and not page.contains("Unequal")
+  }
+
+  _ = press(edit app, "o\x1b40/40\r")
+  unequal = both_kinds(edit app)
+  for page in [unequal.0, unequal.1] {
+    expect page.contains("p = 0.001. Chance alone would seldom")
+    expect page.contains(caution_for_10_to_40)
+  }
+
+  _ = press(edit app, "uo\x1b")
+  expect both_kinds(edit app) == equal
+}
+
+test "a cell that's unknown brings no caution" {
+  var app = app_with_five_steps()
+  _ = press(edit app, "1/2\r")
+  (by_form, by_speaker) = both_kinds(edit app)
+  for page in [by_form, by_speaker] {
+    expect page.contains("would seldom") and not page.contains("Unequal")
+  }
+}
+
+test "only the verdict that chance would seldom do it gets the caution" {
+  var app = app_of(repeated(8, ["111", "000"]))
+  _ = press(edit app, "40/40\r")
+  (by_form, by_speaker) = both_kinds(edit app)
+  expect by_form.contains("p = 0.001.") and by_form.contains(caution_for_10_to_40)
+  expect by_speaker.contains("p = 1.000.") and not by_speaker.contains("Unequal")
+}
+
+test "at 80 by 12, the kind, p, verdict and caution are all in view" {
+  var app = app_with_five_steps(), session = ui.Session.new((80, 12))
+  (keys, kind) = each(("", "Shuffles by form."), ("o", "Shuffles by speaker."))
+  _ = press(edit app, "40/40\r\t{keys}")
+  _ = wait_for_shuffles(edit app)
+  screen = render(edit session, edit app).text()
+  for wanted in [kind, "p = 0.001.", "would seldom", caution_for_10_to_40] {
+    expect screen.contains(wanted)
+  }
+}
+
 test "a change starts both kinds again, and u takes back the change and not the choice" {
   var app = app_of(repeated(14, ["1x"]))
   (by_form, by_speaker) = both_kinds(edit app)
