@@ -412,6 +412,52 @@ test "at 80 by 12, the kind, p, verdict and caution are all in view" {
   }
 }
 
+// Read from the counts alone, a cell at a time.
+fn expected_caution(study: Study) -> Text? {
+  chances = study.speakers
+    .flat_map(speaker => study.forms.map(form => study.count_so_far(speaker, form).chances))
+    .filter(cell => cell >= study.cutoffs.min_chances)
+  (fewest, most) = (try chances.min(), try chances.max())
+  if fewest == most { return none }
+  "Unequal chances ({fewest} to {most} a cell) can make p small by themselves."
+}
+
+// They make chances unequal, move them across the cutoff for unknown, and take them away.
+const changes_to_chances: [Str] = [
+  "40/40\r", "0/5\r", "0/4\r", "0/10\r", "0/9223372036854775807\r", "\x1b[3~", "t\x154 10 90\r",
+  "t\x156 10 90\r", "dy", "Dy", "r", "u",
+]
+
+test "from 80 by 12 up, the verdict is in view, with the caution that the present counts call for" {
+  set_time_limit(120s)
+  var rng = random.new(each(0..25))
+  var app = App.new(study_with(ladder_grid(edit rng, 16, 4, noise: 0.1, unknown: 0.1)))
+  for _ in 0..5 {
+    change = changes_to_chances[rng.below(changes_to_chances.size)]
+    _ = press(edit app, "\x1b{change}\t{["", "o", "r", "u"][rng.below(4)]}")
+    roomy = unwrapped(wait_for_shuffles(edit app))
+    result = roomy.cut_text(" fit as well or better: ").1 else panic("there's a p")
+    verdict = result.words().list().first_items(8).join(" ")
+    caution = if verdict.contains("would seldom") {
+      expected_caution(app.ladder.study)
+    } else {
+      none
+    }
+
+    for rows in 12..18 {
+      var session = ui.Session.new((80 + rng.below(2) * rng.below(40), rows))
+      screen = unwrapped(render(edit session, edit app).text())
+      expect screen.contains("Shuffles {app.shuffle_kind.name.replace("_", " ")}.")
+      expect screen.contains(verdict)
+      expect if caution is some(text) {
+        screen.contains(text)
+      } else {
+        not screen.contains("Unequal")
+      }
+    }
+  }
+}
+
 test "a change starts both kinds again, and u takes back the change and not the choice" {
   var app = app_of(repeated(14, ["1x"]))
   (by_form, by_speaker) = both_kinds(edit app)
