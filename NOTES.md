@@ -8,7 +8,7 @@ None.
 2. Each speaker is placed at the step with the fewest exceptions for the displayed order, and the cells that are marked are those exceptions.
 3. Rearranging the table never changes anyone's counts, and never drops or repeats a speaker or a form.
 4. Asking for a better order never gives me one with more exceptions.
-5. The shuffled tables get as good a search as mine, so noise doesn't pass for a ladder.
+5. The shuffled tables get as good a search as mine, so noise doesn't pass for a ladder. Where unequal chances could make it pass, I'm cautioned.
 6. I'm only told to ask about what's still unknown, and about all of it.
 7. What I entered is saved, or I'm told that it isn't. A file that can't be read, or that someone else has changed, is never overwritten.
 8. An edit changes only the counts that it's about, and undo brings back the study just as it was.
@@ -23,6 +23,7 @@ None.
 17. The results on show come from one kind of shuffle alone, and are the same whenever and however often I've switched.
 18. Switching the kind of shuffle never changes the study.
 19. A spreadsheet never brings a study's 10,001st speaker or its 1,001st form, or any after those. Nothing else is limited.
+20. I'm never shown a caution or a list of questions that's left over from an earlier state of the study.
 
 ## Other rules
 - Each study has its own cutoffs, which start as: known from 5 chances, absent up to 10%, and used from 90%.
@@ -44,7 +45,7 @@ None.
 - Among questions with the same lead, those that fewer answers would fit come first, and then those that need fewer chances. That counts every mark that would fit, possible or not, as “The order predicts” does. Questions with no lead come last, with those that need fewest chances first.
 - While a question is being answered, the selection stays on it.
 - A cell, a number or a name that the screen's edge cuts short in the table ends in `…`.
-- On a small screen the page gives up its room first, so the prompt and the warning about saving stay in view. At 80 columns, the table and the list of questions need 12 rows.
+- On a small screen the page gives up its room first, so the prompt and the warning about saving stay in view. At 80 columns, the table and the list of questions need 12 rows. From 80 by 12 up, with no warning about saving, the Shuffles page keeps its kind, p, verdict and caution in view.
 - A change is saved within about a quarter of a second, and when the program ends or Ctrl-Z suspends it. If saving fails, a warning stays up and it's tried again. If it still fails at the end, the study is printed, and copied to the first free one of unsaved-1.json, unsaved-2.json and so on in the working folder, since the program may write nowhere else. The exit code is then 1, unless a signal ended the program.
 - A file with a field that the program doesn't know is refused, since saving would drop it.
 - A spreadsheet's name has to end in `.csv`, in lower case, and can't have a slash.

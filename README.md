@@ -51,6 +51,7 @@ Before anything changes, you're shown the file's totals and every new speaker an
   - **By form** deals each form's marks among the speakers, so each form stays as common as it was. A small p says that the forms hang together: some speakers are further along than others. It can be small just because some use everything and others nothing, even if those in between agree on no order.
   - **By speaker** deals each speaker's marks among the forms, so each speaker stays as advanced as they were. A small p says that speakers agree on which forms come first. It can be small just because one form is commoner than another, even if all speakers are alike.
 - **The verdict.** Up to p = 0.030, chance would seldom make such a ladder, or such agreement on an order, and from 0.070 it could well. In between, it's too close to 0.05 to call. That's because 999 shuffles only estimate p: near 0.05, it's within about 0.014 of the exact value 19 times in 20, and it's never below 0.001. Speakers' codes and the table's arrangement have no effect on the shuffles. Renaming a form may deal other shuffles, which can move p and so the verdict.
+- **Unequal chances.** The shuffles deal marks, and take no account of how many chances each one rests on. But a cell with few chances is likelier to read absent or used, and one with many to read variable. So if some speakers talk more, or some forms come up more, the marks can form a ladder though everyone uses every form at the same rate. That can make **both** kinds of p small: in made-up studies of 100 speakers and 10 forms, all at 15% with 5 to 125 chances a cell, both said “would seldom” in 8 of 20. Even 10 to 19 chances misled the shuffles by speaker in 9 of 20. So that verdict comes with a caution whenever the known cells don't all have the same number of chances, which gives their fewest and most. It doesn't say how far p is off. To rule this out, count the same number of chances in every cell.
 - **Questions.** A mark is possible for an unknown cell if adding exactly the chances that it needs could give that mark. The cell tests the order if a possible mark would be an exception, but would fit a rival order in which that form is moved. The cells where the order's lead over such a rival is least come first. “The order predicts” lists every mark that would fit, or says “nothing” if no possible mark would be an exception. Enter takes the new uses and chances, and adds them to the cell's count. To correct a slip, press `u`, or type the whole count on the Table page, where it replaces the old one.
 
 ## What's proved
@@ -69,6 +70,7 @@ These hold for every study. They don't say that the program never crashes, or ho
 - **Undo.** Every change keeps the study that it replaces, up to 1,000 of them, and `u` brings back the latest one exactly.
 - **Questions.** While their page is open, the list is the one for the present study and order, whatever has just changed. It has each unknown cell once and no other, with the chances that it still needs. The answer that a question's rival rests on is one that those chances could give. What the order predicts, its lead, the ranking, and that no rival is missed, are only tested.
 - **Shuffles.** They're never left over from other counts or cutoffs. Rearranging the table or renaming a speaker leaves the shuffled tables as they were. But p is for the displayed order, so moving a form can change it. A shuffled table counts against the ladder if it fits as well as the displayed order, or as well as the order that the search finds in your table. A deal by speaker leaves each speaker just the marks that they had, with their unknown cells in place. That the right marks are gathered, the deal by form, and that every deal is equally likely, are only tested.
+- **The caution.** Its two numbers are the fewest and the most chances among the known cells, and there are none exactly when all of those have the same. That it's shown with just that verdict, for the present study, and stays in view, are only tested.
 - **Switching.** Results from the two kinds are never mixed, and each kind's are the same whenever and however often you've switched. `o` changes nothing else, so there's nothing to save or undo, and no other action changes the kind. That each kind uses its own deal, and not the other's, is only tested.
 - **Saving.** Every change counts as unsaved until the study has been written with it. The file is only written after a check that it still holds what this program last read or tried to write. Another program's write in the instant after that check can be missed. That an unsaved change does get saved or warned of, and that the file reads back the same, are only tested. In a very large study the save can wait for a long calculation, and closing the terminal meanwhile loses the change (see REVIEWS.md).
 

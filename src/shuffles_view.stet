@@ -1,7 +1,9 @@
 // The page that compares the fit with shuffled tables.
 import extra/term_ui as ui
 import extra/tui { Frame, Run, Style }
+import ./ladder { Ladder }
 import ./shuffles { Comparison, Kind, shuffle_count }
+import ./study { Study }
 import ./wording
 
 // The shuffles can't tell a p between these two from 0.05.
@@ -13,21 +15,23 @@ const axis_rows = 3
 const eighths: [Str; 9] = [" ", "▁", "▂", "▃", "▄", "▅", "▆", "▇", "█"]
 const own_style = Style { color: :yellow, bold: true }
 
-// `displayed` is the number of exceptions in the displayed order. `started` is none until the first
-// shuffles of this kind have been dealt.
-pub fn show(kind: Kind, started: Comparison?, displayed: Int) {
-  ui.column(height: :fill, gap: 1, () => {
-    ui.styled_text(heading(kind))
-    comparison = started else return ui.spacer()
-    ui.canvas(
-      (edit frame) => draw_histogram(edit frame, comparison.shuffled, comparison.score(displayed))
-    )
-    if comparison.is_finished() {
-      verdict(comparison, displayed)
-    } else {
-      ui.label("Shuffled {comparison.shuffled.size} of {shuffle_count} times…")
-    }
+// `started` is none until the first shuffles of this kind have been dealt.
+pub fn show(kind: Kind, started: Comparison?, ladder: Ladder) {
+  ui.styled_text(heading(kind))
+  comparison = started else return ui.spacer()
+  displayed = ladder.exceptions()
+
+  // On a low screen the histogram gives up its room first, then the details, and never the verdict.
+  ui.with_size((_, _) => {
+    ui.with_size((_, _) => histogram(comparison.shuffled, comparison.score(displayed)))
+    if comparison.is_finished() { details(comparison, displayed) }
   })
+
+  if comparison.is_finished() {
+    verdict(comparison, displayed, ladder.study)
+  } else {
+    ui.label("Shuffled {comparison.shuffled.size} of {shuffle_count} times…")
+  }
 }
 
 fn heading(kind: Kind) -> List<Run> {
@@ -45,27 +49,43 @@ fn heading(kind: Kind) -> List<Run> {
   ]
 }
 
-fn verdict(comparison: Comparison, displayed: Int) {
-  mean = F64(comparison.shuffled.sum()) / F64(shuffle_count)
-  p_value = comparison.p_value(displayed)
-  ui.column(() => {
-    ui.text(
-      "This order has {wording.exceptions(displayed)}. Shuffled tables have {mean.to_fixed(1)} on average."
-    )
-    if comparison.real < displayed {
-      ui.text("The search finds an order with {comparison.real}. Press r to rearrange.")
-    } else if comparison.real > displayed {
-      ui.text(
-        "It's counted as {comparison.real}, which is what the shuffles' search finds in your table."
-      )
-    }
-
-    ui.text(
-      "{comparison.fit_as_well(displayed)} of {shuffle_count} fit as well or better: p = {p_value.to_fixed(3)}."
-    )
-    ui.text(conclusion(comparison.kind, p_value), style: Style { bold: true })
+fn histogram(shuffled: [Int], own: Int) {
+  ui.column(height: :fill, padding: (0, 1), () => {
+    ui.canvas((edit frame) => draw_histogram(edit frame, shuffled, own))
   })
 }
+
+fn details(comparison: Comparison, displayed: Int) {
+  mean = F64(comparison.shuffled.sum()) / F64(shuffle_count)
+  ui.text(
+    "This order has {wording.exceptions(displayed)}. Shuffled tables have {mean.to_fixed(1)} on average."
+  )
+  if comparison.real < displayed {
+    ui.text("The search finds an order with {comparison.real}. Press r to rearrange.")
+  } else if comparison.real > displayed {
+    ui.text(
+      "It's counted as {comparison.real}, which is what the shuffles' search finds in your table."
+    )
+  }
+}
+
+fn verdict(comparison: Comparison, displayed: Int, study: Study) {
+  p_value = comparison.p_value(displayed)
+  ui.text(
+    "{comparison.fit_as_well(displayed)} of {shuffle_count} fit as well or better: p = {p_value.to_fixed(3)}."
+  )
+  ui.text(conclusion(comparison.kind, p_value), style: Style { bold: true })
+
+  // The shuffles deal marks as if any cell could get any, but a mark depends on its cell's chances.
+  if is_seldom(p_value) and study.unequal_chances() is some((fewest, most)) {
+    ui.text(
+      "Unequal chances ({fewest} to {most} a cell) can make p small by themselves.",
+      style: Style { color: :yellow },
+    )
+  }
+}
+
+fn is_seldom(p_value: F64) -> Bool { p_value <= max_seldom_p }
 
 fn conclusion(kind: Kind, p_value: F64) -> Text {
   outcome = match kind {
@@ -73,7 +93,7 @@ fn conclusion(kind: Kind, p_value: F64) -> Text {
     :by_speaker => "speakers agree this well on an order"
   }
 
-  if p_value <= max_seldom_p {
+  if is_seldom(p_value) {
     "Chance alone would seldom make {outcome}."
   } else if p_value >= min_could_well_p {
     "Chance alone could well make {outcome}."

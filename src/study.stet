@@ -48,6 +48,33 @@ pub fn Study.count_so_far(self, speaker: Name, form: Name) -> Count {
 
 pub fn Study.mark(self, speaker: Name, form: Name) -> Mark { @cutoffs.mark(@count(speaker, form)) }
 
+// Returns the fewest and the most chances among the known cells, or none if they all have the same.
+pub fn Study.unequal_chances(self) -> (Int, Int)? {
+  claim if result is some((fewest, most)) {
+    fewest < most and @has_known_cell(fewest) and @has_known_cell(most) and every chances: Int {
+      if @has_known_cell(chances) { fewest <= chances <= most }
+    }
+  } else {
+    every first: Int, second: Int {
+      if @has_known_cell(first) and @has_known_cell(second) { first == second }
+    }
+  }
+
+  known = @counts.values()
+    .flat_map(counts => counts.value.values())
+    .filter(count => @cutoffs.mark(count) != :unknown)
+    .map(count => count.chances)
+  prove every chances: Int { known.has(chances) == @has_known_cell(chances) }
+  (fewest, most) = (try known.min(), try known.max())
+  if fewest < most { (fewest, most) } else { none }
+}
+
+spec fn Study.has_known_cell(self, chances: Int) -> Bool {
+  chances >= @cutoffs.min_chances and any _, counts in @counts {
+    any _, count in counts.value { count.chances == chances }
+  }
+}
+
 // Each of these says all that one edit does, so **every other count stays as it was.**
 
 pub spec fn is_speaker_added(before: Study, after: Study, added: Name) -> Bool {

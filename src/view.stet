@@ -80,7 +80,7 @@ fn shuffles_page(edit app: App) {
   if app.has_shuffles_left() and ui.every("shuffle", shuffle_interval) { app.shuffle_more() }
   if ui.is_pressed(:char('o'), help: "other kind") { app.switch_shuffles() }
   ui.separator()
-  shuffles_view.show(app.shuffle_kind, app.comparison, app.ladder.value.exceptions())
+  shuffles_view.show(app.shuffle_kind, app.comparison, app.ladder.value)
 }
 
 fn questions_page(edit app: App) {

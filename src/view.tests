@@ -407,7 +407,13 @@ test "at 80 by 12, the kind, p, verdict and caution are all in view" {
   _ = press(edit app, "40/40\r\t{keys}")
   _ = wait_for_shuffles(edit app)
   screen = render(edit session, edit app).text()
-  for wanted in [kind, "p = 0.001.", "would seldom", caution_for_10_to_40] {
+  for wanted in [
+    kind,
+    "This order has 0 exceptions.",
+    "p = 0.001.",
+    "would seldom",
+    caution_for_10_to_40,
+  ] {
     expect screen.contains(wanted)
   }
 }
