@@ -16,7 +16,13 @@ class Program:
     def __init__(self, study, columns, rows):
         self.keyboard, terminal = pty.openpty()
         fcntl.ioctl(terminal, termios.TIOCSWINSZ, struct.pack("4H", rows, columns, 0, 0))
-        self.process = subprocess.Popen([os.environ["PROGRAM"], study], stdin=terminal, stdout=terminal)
+        self.process = subprocess.Popen(
+            [os.environ["PROGRAM"], study],
+            stdin=terminal,
+            stdout=terminal,
+            start_new_session=True,
+            preexec_fn=lambda: fcntl.ioctl(0, termios.TIOCSCTTY, 0),
+        )
         os.close(terminal)
 
     def __enter__(self):
@@ -24,6 +30,23 @@ class Program:
 
     def __exit__(self, *_):
         self.process.kill()
+        self.process.wait()
+
+    def type(self, keys, seconds=0):
+        """Types the keys, and then discards the output for that long."""
+        os.write(self.keyboard, keys.encode())
+        end = time.monotonic() + seconds
+        while (left := end - time.monotonic()) > 0:
+            if select.select([self.keyboard], [], [], left)[0]:
+                os.read(self.keyboard, 65536)
+
+    def stop(self, signal=None):
+        """Sends the signal, or else closes the terminal, and waits for the program to end."""
+        if signal is None:
+            os.close(self.keyboard)
+        else:
+            self.process.send_signal(signal)
+        self.process.wait(60)
 
     def press(self, keys, expected, seconds=60):
         """Returns the words that are drawn up to the end of a frame with the expected text."""

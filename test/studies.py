@@ -1,0 +1,36 @@
+"""Writes and reads study files for the scripts."""
+import json
+import random
+
+ENTERED = {"uses": 3, "chances": 7}
+
+
+def write(name, forms, rows):
+    """Each row maps a form to its uses, out of ten chances."""
+    speakers = [
+        {"code": f"S{number}", "counts": {form: {"uses": uses, "chances": 10} for form, uses in row.items()}}
+        for number, row in enumerate(rows)
+    ]
+    with open(name, "w") as file:
+        file.write(json.dumps({"forms": forms, "speakers": speakers}))
+
+
+def write_noise(name):
+    """Each search of this study takes many seconds."""
+    rng = random.Random(1)
+    forms = [f"form{number}" for number in range(1000)]
+    write(name, forms, [{form: rng.choice([0, 5, 10]) for form in forms} for _ in range(200)])
+
+
+def contents(name):
+    with open(name, "rb") as file:
+        return file.read()
+
+
+def read(name):
+    return json.loads(contents(name))
+
+
+def first_cell(name):
+    study = read(name)
+    return study["speakers"][0]["counts"].get(study["forms"][0])
