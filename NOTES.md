@@ -46,7 +46,7 @@ None.
 - While a question is being answered, the selection stays on it.
 - A cell, a number or a name that the screen's edge cuts short in the table ends in `…`.
 - On a small screen the page gives up its room first, so the prompt and the warning about saving stay in view. At 80 columns, the table and the list of questions need 12 rows. From 80 by 12 up, with no warning about saving, the Shuffles page keeps its kind, p, verdict and caution in view.
-- A change is saved within about a quarter of a second, and when the program ends or Ctrl-Z suspends it. If saving fails, a warning stays up and it's tried again. If it still fails at the end, the study is printed, and copied to the first free one of unsaved-1.json, unsaved-2.json and so on in the working folder, since the program may write nowhere else. The exit code is then 1, unless a signal ended the program.
+- A change is saved within about a quarter of a second, plus the time to write it, whatever is pressed next. The program waits for that before it ends or Ctrl-Z suspends it, but for no more than five seconds after a signal. If saving fails, a warning stays up and it's tried again. If it still fails at the end, the study is printed, and copied to the first free one of unsaved-1.json, unsaved-2.json and so on in the working folder, since the program may write nowhere else. The exit code is then 1, unless a signal ended the program.
 - A file with a field that the program doesn't know is refused, since saving would drop it.
 - A spreadsheet's name has to end in `.csv`, in lower case, and can't have a slash.
 - A spreadsheet has the headings of both kinds only if it has all of `used`, `uses` and `chances`. Beside `used`, one of the other two is just another column.

@@ -3,13 +3,17 @@
 // Shows speakers against speech forms, and looks for a ladder in which using one form implies using
 // the ones before it.
 import cli
+import cores
 import file_changes
 import io
 import screen_io { ScreenIo }
+import system
+import tasks
 import terminal
 import extra/term_ui as ui
 import extra/tui { Style }
 import ./app { App }
+import ./saver { Handover, Saves }
 import ./sheet_files
 import ./study { Study }
 import ./study_file { StudyFile }
@@ -24,8 +28,6 @@ Options is cli.Cli { file as "FILE" }
 // How long the program has to finish after a signal such as SIGTERM.
 const time_to_stop = 5s
 
-const save_interval = 250ms
-
 // The only way that this program replaces a file is one that checks for other people's changes.
 // A table is only ever written under a name that's free.
 claim never uses files except [
@@ -38,55 +40,56 @@ claim never uses files except [
 claim never uses io.save_new except [sheet_files.write_table]
 claim never uses file_changes.Snapshot.replace_if_unchanged except [StudyFile.save]
 
-type State { app: App, file: StudyFile, saved_revision: Int = 0, save_failure: Text? = none }
+locked port SavingThread = cores.Crew<StudyFile>
 
-fn State.is_saved(self) -> Bool { @saved_revision == @app.revision }
+fn autosave(app: App) {
+  Saves.offer(app.revision, app.ladder)
 
-fn State.save(edit self, path: Path) {
-  // **Saved, or not called saved.** Only a write of the present study can clear the warning.
-  claim if succeeds {
-    @saved_revision == @app.revision
-      and last StudyFile.save(study: written) returned _
-      and identical(written, @app.ladder.study)
-  } else {
-    @saved_revision == old @saved_revision and @save_failure == old @save_failure
-  }
+  // Ctrl-Z goes on to suspend the program, and the saver with it.
+  ui.intercept_keys(event => {
+    if event is :key(:char('z'), :ctrl) { saver.flush() }
+    false
+  })
 
-  @file.save(path, @app.ladder.study)
-  (@saved_revision, @save_failure) = (@app.revision, none)
-}
-
-fn State.save_or_warn(edit self, path: Path) {
-  @save(path) catch e { @save_failure = "{e}" }
-}
-
-// An interview can't be repeated, so work goes on after a failure, and the save is tried again.
-fn autosave(edit state: State, path: Path) {
-  if not state.is_saved() {
-    if ui.every("save", save_interval) { state.save_or_warn(path) }
-
-    // Ctrl-Z goes on to suspend the program, and its timers with it.
-    ui.intercept_keys(event => {
-      if event is :key(:char('z'), :ctrl) { state.save_or_warn(path) }
-      false
-    })
-  }
-
-  if state.save_failure is some(reason) {
+  if Saves.failure() is some(reason) {
     warning = "Not saved: {reason}. If that lasts, the study is printed when you quit, and copied "
       + "to unsaved-N.json if the disk allows."
     ui.text(warning, style: Style { color: :red, bold: true })
   }
 }
 
-// Takes over the terminal, runs the view until it ends, and then puts the terminal back.
-fn run_on_screen(edit state: State, path: Path) -> ui.Ending {
-  options = ui.Options { uses_mouse: false, uses_alt: false }
-  (ending, received) = terminal.full_screen(time_to_stop, screen => with ScreenIo = screen.io() {
-    ui.run(edit state, options, (edit draft, edit provider) => with ui.View = edit provider {
-      view.show(edit draft.app)
-      autosave(edit draft, path)
+// Runs the view until it ends, and then lets the saver finish.
+fn run_view(take opened: App, screen: terminal.Screen) -> (App, ui.Ending) {
+  var app = opened
+  options = ui.Options { uses_mouse: false, uses_alt: false, redraw_on: saver.attempt_ended }
+  ending = with ScreenIo = screen.io() {
+    ui.run(edit app, options, (edit draft, edit provider) => with ui.View = edit provider {
+      view.show(edit draft)
+      autosave(draft)
     })
+  }
+
+  Saves.offer(app.revision, app.ladder)
+  Saves.close()
+  (app, ending)
+}
+
+// Takes over the terminal, runs the view and the saver, and then puts the terminal back.
+fn run_on_screen(edit app: App, file: StudyFile, path: Path) -> ui.Ending {
+  (ending, received) = terminal.full_screen(time_to_stop, screen => {
+    (ended, why) = with SavingThread = cores.Crew<StudyFile>.new(1) {
+      cores.with_threads(
+        SavingThread,
+        () => {
+          if not SavingThread.start(file) { panic("can't start the thread that saves the study") }
+          run_view(copy app, screen)
+        },
+        opened => tasks.uncanceled(forever, () => saver.run(opened, path)),
+      )
+    }
+
+    app = ended
+    why
   })
 
   // If a signal stopped the program, it exits by that signal once main has returned.
@@ -101,21 +104,22 @@ fn main() -> u8 {
     return io.report(1, "whosays: can't open the study: {e}")
   }
 
-  var state = State { app: App.new(study), file }
-  exit_code: u8 = match run_on_screen(edit state, path) {
-    :quit => 0
-    :interrupted => 130  // as a shell reports Ctrl-C
-  } catch e {
-    io.report(1, "whosays: can't use the terminal: {e}")
-  }
+  var app = App.new(study)
+  with Saves = Handover.new(app.ladder) {
+    exit_code: u8 = match run_on_screen(edit app, file, path) {
+      :quit => 0
+      :interrupted => 130  // as a shell reports Ctrl-C
+    } catch e {
+      io.report(1, "whosays: can't use the terminal: {e}")
+    }
 
-  if state.is_saved() { return exit_code }
-  state.save(path) catch e {
-    rescue(state.app.ladder.study)
-    return io.report(1, "whosays: can't save the study, so it's printed above: {e}")
+    reason = Saves.failure() else return exit_code
+    rescue(app.ladder.study)
+    io.report(
+      1,
+      "whosays: can't save the study, so it's printed above: {system.unquoted_line(reason)}",
+    )
   }
-
-  exit_code
 }
 
 // A terminal may have closed, or may keep too few lines, so the copy comes first. A disk may be

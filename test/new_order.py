@@ -18,6 +18,7 @@ with Program("study.json", 120, 24) as program:
     program.type("", 1)
     program.stop()
 
-exceptions = notice.split()[2].rstrip(".")
+exceptions = int(notice.split()[2].rstrip("."))
 with Program("study.json", 120, 24) as program:
-    assert f" {exceptions} exceptions in" in program.press("", "speakers"), notice
+    shown = program.press("", "speakers")
+    assert f" {exceptions:,} exceptions in" in shown, (notice, shown[:150])

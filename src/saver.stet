@@ -1,0 +1,106 @@
+// Saves the study on a thread of its own, so that nothing that holds up the screen can hold up a
+// save. The screen's thread hands it each change.
+import tasks
+import ./ladder { Ladder }
+import ./study_file { StudyFile }
+
+// An interview can't be repeated, so work goes on after a failure, and the save is tried again.
+const retry_interval = 250ms
+
+const work_added = tasks.Notify.new()
+pub const attempt_ended = tasks.Notify.new()
+
+pub locked port Saves = Handover { offer, retry, close, has_work, begin, end, is_idle, failure }
+
+pub type Handover {
+  // The latest study, and its App's revision.
+  ladder: Frozen<Ladder>,
+  revision: Int = 0,
+  is_due: Bool = false,
+  is_saving: Bool = false,
+  is_closed: Bool = false,
+  last_failure: Text? = none,
+}
+  // **No change is passed over.** It stays due until a save of it begins.
+  claim every method except [begin] {
+    if old @is_due { @is_due }
+  }
+
+  // Only the end of a save can clear the warning.
+  claim every method except [end] { @last_failure == old @last_failure }
+
+pub fn Handover.new(take ladder: Frozen<Ladder>) -> Handover { Handover { ladder } }
+
+// Does nothing if this revision was the last to be offered.
+pub fn Handover.offer(edit self, revision: Int, take ladder: Frozen<Ladder>) {
+  claim if revision != old @revision { @is_due and identical(@ladder, old ladder) }
+
+  if revision == @revision { return }
+  (@revision, @ladder, @is_due) = (revision, ladder, true)
+  work_added.wake_all()
+}
+
+fn Handover.retry(edit self) {
+  if @last_failure is none { return }
+  @is_due = true
+  work_added.wake_all()
+}
+
+// The saver ends once it has saved what's left, or made a last attempt.
+pub fn Handover.close(edit self) {
+  @retry()
+  @is_closed = true
+  work_added.wake_all()
+}
+
+fn Handover.has_work(self) -> Bool { @is_due or @is_closed }
+
+// Returns the study to save, or none if none is due.
+fn Handover.begin(edit self) -> Frozen<Ladder>? {
+  claim (result is not none) == old @is_due
+  claim if result is some(ladder) { @is_saving and identical(ladder, @ladder) }
+
+  if not @is_due { return none }
+  (@is_due, @is_saving) = (false, true)
+  @ladder
+}
+
+fn Handover.end(edit self, take failure: Text?) {
+  claim @last_failure == old failure
+
+  (@is_saving, @last_failure) = (false, failure)
+  attempt_ended.wake_all()
+}
+
+fn Handover.is_idle(self) -> Bool { not @is_due and not @is_saving }
+
+// Why the last save failed, if it did.
+pub fn Handover.failure(self) -> Text? { @last_failure }
+
+// Saves each study that's offered, until `Saves.close`. Those that come during a save make one.
+pub fn run(take opened: StudyFile, path: Path) {
+  var file = opened
+  loop {
+    timeout = if Saves.failure() is none { forever } else { retry_interval }
+    if not work_added.wait_until(timeout, () => Saves.has_work()) { Saves.retry() }
+    ladder = Saves.begin() else return
+    save(edit file, path, ladder.value)
+  }
+}
+
+fn save(edit file: StudyFile, path: Path, ladder: Ladder) {
+  // **Saved, or not called saved.** Only a write of this study can clear the warning.
+  claim before Saves.end(failure) {
+    failure is not none
+      or (last StudyFile.save(study: written) returned _ and identical(written, ladder.study))
+  }
+
+  file.save(path, ladder.study) catch e { return Saves.end("{e}") }
+  Saves.end(none)
+}
+
+// Waits until all that's been offered is saved, or a new attempt has failed.
+pub fn flush() {
+  Saves.retry()
+  _ = attempt_ended.wait_until(() => Saves.is_idle())
+}
