@@ -1,4 +1,5 @@
 // These tests run the real main on a simulated machine, where it can be killed or run twice.
+import random
 import tasks
 import unix { SignalKind }
 import server/scenarios { main_host, read_file, write_file }
@@ -241,5 +242,43 @@ test "while the disk has room, each run's work ends up in a file, and no file is
     }
 
     expect copies().map(study => study.forms.join(" ")).sorted() == ["first", "second"]
+  })
+}
+
+// A kill stands for anything that keeps the program from reaching its end.
+test "whatever others do, my work is in the file or in one copy, even if the program never ends"
+    with scenarios {
+  set_time_limit(120s)
+  scenarios.run(main.main, autostart: false, () => {
+    var rng = random.new(each(0..30))
+    earlier = study_file.encode(study_of(["1"]))
+    write_file("unsaved-1.json", earlier)
+    var last_saved = study_file.encode(study_of([])), forms = List<Text>()
+    write_file("study.json", last_saved)
+    app = start()
+    for step in 0..6 {
+      is_taken = rng.chance(0.6)
+      write_file("study.json", if is_taken { "a colleague's notes" } else { last_saved })
+      if rng.chance(0.2) {
+        main_host().edit_disk(disk => disk.files.retain((name, _) => name != "unsaved-2.json"))
+      }
+
+      forms.push("form{step}")
+      app.type_text("fform{step}\r")
+      _ = tasks.sleep(330ms)
+      expect read_file("unsaved-1.json") == earlier
+      if is_taken {
+        expect read_file("study.json") == "a colleague's notes"
+        expect copies().map(study => study.forms.join(" ")).sorted() == ["a", forms.join(" ")]
+      } else {
+        expect saved_forms() == forms.join(" ") and copies().size == 1
+        last_saved = read_file("study.json") else ""
+      }
+    }
+
+    before = copies()
+    app.signal(each(:kill, :term))
+    _ = app.wait_for_exit(5s)
+    expect copies() == before
   })
 }

@@ -24,6 +24,22 @@ def freeze(program):
         time.sleep(0.05)
 
 
+def freeze_and_quit(program):
+    freeze(program)
+    program.type("q")
+    time.sleep(1)
+
+
+def freeze_and_suspend(program):
+    freeze(program)
+    program.type("\x1a")
+    time.sleep(1)
+
+
+def search(program):
+    program.type("r", 1)
+
+
 def check(write_study, get_stuck, ending):
     os.chdir(tempfile.mkdtemp(dir=FOLDER))
     write_study("study.json")
@@ -41,7 +57,13 @@ def check(write_study, get_stuck, ending):
 
 
 FOLDER = os.getcwd()
-cases = [(copy_example, freeze, signal.SIGTERM), (copy_example, freeze, signal.SIGHUP)]
+cases = [
+    (copy_example, freeze, signal.SIGTERM),
+    (copy_example, freeze, signal.SIGHUP),
+    (copy_example, freeze_and_quit, signal.SIGTERM),
+    (copy_example, freeze_and_suspend, signal.SIGHUP),
+    (studies.write_noise, search, signal.SIGTERM),
+]
 
 # Each case mostly waits, so they run side by side.
 if __name__ == "__main__":
