@@ -24,6 +24,7 @@ None.
 18. Switching the kind of shuffle never changes the study.
 19. A spreadsheet never brings a study's 10,001st speaker or its 1,001st form, or any after those. Nothing else is limited.
 20. I'm never shown a caution or a list of questions that's left over from an earlier state of the study.
+21. What I entered is in the study's file or its copy, even if the terminal closes or freezes, or a signal comes while the program is busy. A run leaves one copy at most, and never overwrites or removes another run's.
 
 ## Other rules
 - Each study has its own cutoffs, which start as: known from 5 chances, absent up to 10%, and used from 90%.
@@ -46,7 +47,9 @@ None.
 - While a question is being answered, the selection stays on it.
 - A cell, a number or a name that the screen's edge cuts short in the table ends in `…`.
 - On a small screen the page gives up its room first, so the prompt and the warning about saving stay in view. At 80 columns, the table and the list of questions need 12 rows. From 80 by 12 up, with no warning about saving, the Shuffles page keeps its kind, p, verdict and caution in view.
-- A change is saved within about a quarter of a second, plus the time to write it, whatever is pressed next. The program waits for that before it ends or Ctrl-Z suspends it, but for no more than five seconds after a signal. If saving fails, a warning stays up and it's tried again. If it still fails at the end, the study is printed, and copied to the first free one of unsaved-1.json, unsaved-2.json and so on in the working folder, since the program may write nowhere else. The exit code is then 1, unless a signal ended the program.
+- A change is saved within about a quarter of a second, plus the time to write it, whatever is pressed next. The program waits for that before it ends or Ctrl-Z suspends it, but for no more than five seconds after a signal. If saving fails, a warning stays up and it's tried again. If it still fails at the end, the study is printed, and the exit code is 1, unless a signal ended the program.
+- As soon as a save fails, the study is copied to the first free one of unsaved-1.json, unsaved-2.json and so on in the working folder, since the program may write nowhere else. That copy follows each change, and is removed once a save succeeds. If someone edits or removes it, it's no longer this run's, and another is made.
+- Keys that are typed while `r` is searching wait for it. If the program is stopped meanwhile, they haven't been entered, and the search is lost.
 - A file with a field that the program doesn't know is refused, since saving would drop it.
 - A spreadsheet's name has to end in `.csv`, in lower case, and can't have a slash.
 - A spreadsheet has the headings of both kinds only if it has all of `used`, `uses` and `chances`. Beside `used`, one of the other two is just another column.

@@ -9,7 +9,7 @@ Press `r` to find the staircase, and Tab for the shuffles and the questions. On 
 
 To start your own study, name a file that doesn't exist yet. Add forms with `f` and speakers with `n`, and type counts such as `3/10` and Enter. Changes are saved as you go, in JSON. Try an order of your own with `<` and `>`.
 
-If your changes can't be saved, as when someone else has changed the file, a warning says so. When the program ends, it then copies the study to a new file such as unsaved-1.json, in the folder that you ran it from, and prints it too.
+If your changes can't be saved, as when someone else has changed the file, a warning says so. The program then keeps the study up to date in a new file such as unsaved-1.json, in the folder that you ran it from, and removes that copy if saving works again. If it still doesn't when the program ends, the copy stays, and the study is printed too.
 
 ## Spreadsheets
 On the Table page, `i` reads counts from a .csv file in the folder that you ran the program from. Save it as UTF-8, with commas or semicolons. It may have one row for each chance to use a form:
@@ -72,7 +72,7 @@ These hold for every study. They don't say that the program never crashes, or ho
 - **Shuffles.** They're never left over from other counts or cutoffs. Rearranging the table or renaming a speaker leaves the shuffled tables as they were. But p is for the displayed order, so moving a form can change it. A shuffled table counts against the ladder if it fits as well as the displayed order, or as well as the order that the search finds in your table. A deal by speaker leaves each speaker just the marks that they had, with their unknown cells in place. That the right marks are gathered, the deal by form, and that every deal is equally likely, are only tested.
 - **The caution.** Its two numbers are the fewest and the most chances among the known cells, and there are none exactly when all of those have the same. That it's shown with just that verdict, for the present study, and stays in view, are only tested.
 - **Switching.** Results from the two kinds are never mixed, and each kind's are the same whenever and however often you've switched. `o` changes nothing else, so there's nothing to save or undo, and no other action changes the kind. That each kind uses its own deal, and not the other's, is only tested.
-- **Saving.** A change that's handed over for saving stays due until a save begins, which takes the latest study. A save only counts as done, and clears the warning, if that study was written. The file is only written after a check that it still holds what this program last read or tried to write. Another program's write in the instant after that check can be missed. That each change is handed over, that it does get saved or warned of, and that the file reads back the same, are only tested.
+- **Saving.** A change that's handed over for saving stays due until a save begins, which takes the latest study. A save only counts as done, and clears the warning, if that study was written. The file is only written after a check that it still holds what this program last read or tried to write. Another program's write in the instant after that check can be missed. A save that fails always goes on to try the copy. The copy is only removed after a save has succeeded, and after a check that it still holds what this run wrote. That each change is handed over, that it does get saved or warned of, what the copy holds, and that the file reads back the same, are only tested.
 
 ## What's only tested
 - The drawn table. After random keys, at random sizes, it's read back from the screen and compared with a slow model: the headings, cells, colors, bars, Step and Exc. columns and totals. The other pages, and names that are long or not ASCII, are tested by examples. So are the prompts and the warning about saving, down to a screen of 40 by 10.
@@ -81,4 +81,4 @@ These hold for every study. They don't say that the program never crashes, or ho
 - The order that the speakers are sorted into.
 - For both kinds of shuffle, that the dealing is fair, that each gets the real table's search, and the p-value and its verdict. That includes that noise seldom passes for a ladder, nor speakers with orders of their own for agreeing on one. That the results by form are still what they were is tested on two studies.
 - Each question's prediction and lead, against trying every possible answer and every move, and their ranking.
-- Loading and saving, including each kind of change, a long calculation just after one, a failing or full disk, a kill, Ctrl-Z, an edit by hand, two copies of the program on one file, and the copy that's kept when saving fails.
+- Loading and saving, including each kind of change, a long calculation just after one, a failing or full disk, a kill, a frozen terminal, Ctrl-Z, an edit by hand, two copies of the program on one file, and the copy that's kept when saving fails.

@@ -7,7 +7,6 @@ import cores
 import file_changes
 import io
 import screen_io { ScreenIo }
-import system
 import tasks
 import terminal
 import extra/term_ui as ui
@@ -15,8 +14,7 @@ import extra/tui { Style }
 import ./app { App }
 import ./saver { Handover, Saves }
 import ./sheet_files
-import ./study { Study }
-import ./study_file { StudyFile }
+import ./study_file { StudyFile, UnsavedCopy }
 import ./view
 
 // Looks for the order in which speakers adopt speech forms. The study is kept in FILE, which is
@@ -28,17 +26,20 @@ Options is cli.Cli { file as "FILE" }
 // How long the program has to finish after a signal such as SIGTERM.
 const time_to_stop = 5s
 
-// The only way that this program replaces a file is one that checks for other people's changes.
-// A table is only ever written under a name that's free.
+// The only way that this program replaces or removes a file is one that checks for other people's
+// changes. A table is only ever written under a name that's free.
 claim never uses files except [
   file_changes.snapshot,
   file_changes.Snapshot.replace_if_unchanged,
+  file_changes.Snapshot.remove_if_unchanged,
+  io.is_same_file,
   io.read,
   io.save_new,
 ]
 
 claim never uses io.save_new except [sheet_files.write_table]
 claim never uses file_changes.Snapshot.replace_if_unchanged except [StudyFile.save]
+claim never uses file_changes.Snapshot.remove_if_unchanged except [UnsavedCopy.discard]
 
 locked port SavingThread = cores.Crew<StudyFile>
 
@@ -51,9 +52,10 @@ fn autosave(app: App) {
     false
   })
 
-  if Saves.failure() is some(reason) {
-    warning = "Not saved: {reason}. If that lasts, the study is printed when you quit, and copied "
-      + "to unsaved-N.json if the disk allows."
+  if Saves.failure() is some(failure) {
+    warning =
+      "Not saved: {failure.reason}. If that lasts, the study is printed when you quit, and copied "
+        + "to unsaved-N.json if the disk allows."
     ui.text(warning, style: Style { color: :red, bold: true })
   }
 }
@@ -113,22 +115,10 @@ fn main() -> u8 {
       io.report(1, "whosays: can't use the terminal: {e}")
     }
 
-    reason = Saves.failure() else return exit_code
-    rescue(app.ladder.study)
-    io.report(
-      1,
-      "whosays: can't save the study, so it's printed above: {system.unquoted_line(reason)}",
-    )
+    // A disk may be too full for the copy, so the study is printed too.
+    failure = Saves.failure() else return exit_code
+    Console.print(study_file.encode(app.ladder.study).trim_end())
+    Log.line("whosays: {failure.copied}")
+    io.report(1, "whosays: can't save the study, so it's printed above: {failure.reason}")
   }
-}
-
-// A terminal may have closed, or may keep too few lines, so the copy comes first. A disk may be
-// full, so the study is printed too.
-fn rescue(study: Study) {
-  copied: LogLine = "kept a copy in {study_file.save_copy(study)}" catch e {
-    "can't keep a copy: {e}"
-  }
-
-  Console.print(study_file.encode(study).trim_end())
-  Log.line("whosays: {copied}")
 }

@@ -1,8 +1,11 @@
 // Saves the study on a thread of its own, so that nothing that holds up the screen can hold up a
 // save. The screen's thread hands it each change.
+//
+// A program that's stuck when a signal comes is killed before it reaches its end, so nothing is
+// left until then. If a save fails, the copy is made at once.
 import tasks
 import ./ladder { Ladder }
-import ./study_file { StudyFile }
+import ./study_file { StudyFile, UnsavedCopy }
 
 // An interview can't be repeated, so work goes on after a failure, and the save is tried again.
 const retry_interval = 250ms
@@ -12,6 +15,9 @@ pub const attempt_ended = tasks.Notify.new()
 
 pub locked port Saves = Handover { offer, retry, close, has_work, begin, end, is_idle, failure }
 
+// Why a save failed, and what became of the copy.
+pub data Failure { reason: LogLine, copied: LogLine }
+
 pub type Handover {
   // The latest study, and its App's revision.
   ladder: Frozen<Ladder>,
@@ -19,7 +25,7 @@ pub type Handover {
   is_due: Bool = false,
   is_saving: Bool = false,
   is_closed: Bool = false,
-  last_failure: Text? = none,
+  last_failure: Failure? = none,
 }
   // **No change is passed over.** It stays due until a save of it begins.
   claim every method except [begin] {
@@ -65,7 +71,7 @@ fn Handover.begin(edit self) -> Frozen<Ladder>? {
   @ladder
 }
 
-fn Handover.end(edit self, take failure: Text?) {
+fn Handover.end(edit self, take failure: Failure?) {
   claim @last_failure == old failure
 
   (@is_saving, @last_failure) = (false, failure)
@@ -74,28 +80,41 @@ fn Handover.end(edit self, take failure: Text?) {
 
 fn Handover.is_idle(self) -> Bool { not @is_due and not @is_saving }
 
-// Why the last save failed, if it did.
-pub fn Handover.failure(self) -> Text? { @last_failure }
+// Returns none unless the last save failed.
+pub fn Handover.failure(self) -> Failure? { @last_failure }
 
 // Saves each study that's offered, until `Saves.close`. Those that come during a save make one.
 pub fn run(take opened: StudyFile, path: Path) {
-  var file = opened
+  var file = opened, unsaved = UnsavedCopy.new()
   loop {
     timeout = if Saves.failure() is none { forever } else { retry_interval }
     if not work_added.wait_until(timeout, () => Saves.has_work()) { Saves.retry() }
     ladder = Saves.begin() else return
-    save(edit file, path, ladder.value)
+    save(edit file, edit unsaved, path, ladder.value)
   }
 }
 
-fn save(edit file: StudyFile, path: Path, ladder: Ladder) {
+fn save(edit file: StudyFile, edit unsaved: UnsavedCopy, path: Path, ladder: Ladder) {
   // **Saved, or not called saved.** Only a write of this study can clear the warning.
   claim before Saves.end(failure) {
     failure is not none
       or (last StudyFile.save(study: written) returned _ and identical(written, ladder.study))
   }
 
-  file.save(path, ladder.study) catch e { return Saves.end("{e}") }
+  // **The file or its copy.** The copy is only given up for a study that's been saved.
+  claim before Saves.end(failure) { failure is none or UnsavedCopy.keep called }
+  claim before UnsavedCopy.discard(_, _) { last StudyFile.save returned _ }
+
+  file.save(path, ladder.study) catch e {
+    copied: LogLine = "kept a copy in {unsaved.keep(ladder.study)}" catch refusal {
+      "can't keep a copy: {refusal}"
+    }
+
+    return Saves.end(Failure { reason: "{e}", copied })
+  }
+
+  // A copy that's left behind loses nothing, and the next save tries again.
+  unsaved.discard(path) catch _ {}
   Saves.end(none)
 }
 

@@ -282,3 +282,47 @@ test "whatever others do, my work is in the file or in one copy, even if the pro
     expect copies() == before
   })
 }
+
+test "another run's copy is left alone, even if it had just the same work" with scenarios {
+  scenarios.run(main.main, autostart: false, () => {
+    runs = [start(), start()]
+    write_file("study.json", "a colleague's notes")
+    runs[0].type_text("finnit\r")
+    _ = tasks.sleep(each(0ms, 1s))
+    runs[1].type_text("finnit\rq")
+    expect runs[1].wait_for_exit(5s) == 1
+    runs[0].type_text("fbe like\rq")
+    expect runs[0].wait_for_exit(5s) == 1
+    expect copies().map(study => study.forms.join(" ")).sorted() == ["innit", "innit be like"]
+  })
+}
+
+test "a copy that someone has edited is neither replaced nor removed" with scenarios {
+  scenarios.run(main.main, autostart: false, () => {
+    write_file("study.json", study_file.encode(study_of([])))
+    app = start()
+    write_file("study.json", "a colleague's notes")
+    app.type_text("finnit\r")
+    _ = tasks.sleep(1s)
+    write_file("unsaved-1.json", "my notes")
+    _ = tasks.sleep(each(0ms, 1s))
+    write_file("study.json", study_file.encode(study_of([])))
+    app.type_text("q")
+    expect app.wait_for_exit(5s) == 0 and saved_forms() == "innit"
+    expect read_file("unsaved-1.json") == "my notes" and read_file("unsaved-2.json") is none
+  })
+}
+
+test "a study that has the copy's own name isn't removed as a copy" with scenarios {
+  scenarios.run(main.main, autostart: false, () => {
+    write_file("unsaved-1.json", study_file.encode(study_of([])))
+    app = scenarios.start_command("unsaved-1.json", has_terminal: true)
+    _ = tasks.sleep(1s)
+    main_host().edit_disk(disk => disk.files.retain((name, _) => name != "unsaved-1.json"))
+    app.type_text("finnit\r")
+    _ = tasks.sleep(1s)
+    app.type_text("q")
+    expect app.wait_for_exit(5s) == 0
+    expect copies().map(study => study.forms.join(" ")) == ["innit"]
+  })
+}

@@ -63,16 +63,58 @@ pub fn StudyFile.save(edit self, path: Path, study: Study) {
   (@contents, @unconfirmed) = (written, none)
 }
 
-// Writes the study to a new file in the working folder, and returns that file's name.
-pub fn save_copy(study: Study) -> Text {
+// This run's one copy, in the working folder, of a study that can't be saved.
+pub type UnsavedCopy { kept: CopyFile? = none }
+
+type CopyFile { name: Text, file: StudyFile, written: Study? = none }
+
+pub fn UnsavedCopy.new() -> UnsavedCopy { UnsavedCopy {} }
+
+// Brings the copy up to date, or makes it under the first free name, and returns its name.
+pub fn UnsavedCopy.keep(edit self, study: Study) -> Text {
   var number = 0
   loop {
+    if @update(study) is some(name) { return name }
     number += 1
-    name = "unsaved-{number}.json"
-    var missing = StudyFile { contents: Frozen.of(Snapshot { bytes: none }) }
-    missing.save("./{name}", study) catch io.Error { reason: :changed, .. } { continue }
-    return name
+    name: Text = "unsaved-{number}.json"
+
+    // A save that failed could take another run's copy for its own, if they had the same study.
+    if file_changes.snapshot("./{name}").bytes is none {
+      @kept = CopyFile { name, file: StudyFile { contents: Frozen.of(Snapshot { bytes: none }) } }
+    }
   }
+}
+
+// Returns none if this run has no copy, or someone else has changed or removed it.
+fn UnsavedCopy.update(edit self, study: Study) -> Text? {
+  edit kept = @kept else return none
+  path: Path = "./{kept.name}"
+  if kept.written == study and file_changes.snapshot(path).bytes == kept.file.contents.bytes {
+    return kept.name
+  }
+
+  kept.file.save(path, study) catch io.Error { reason: :changed, .. } {
+    @kept = none
+    return none
+  }
+
+  kept.written = study
+  kept.name
+}
+
+// Removes the copy, now that the study has been saved at `saved_at`.
+pub fn UnsavedCopy.discard(edit self, saved_at: Path) {
+  // It only removes what this run wrote.
+  claim before Snapshot.remove_if_unchanged(expected, _) {
+    old @kept is some(kept) and kept.file.is_own(expected)
+  }
+
+  kept = @kept else return
+  path: Path = "./{kept.name}"
+
+  // A study that was itself opened from unsaved-1.json, and then deleted, has its copy there.
+  if not io.is_same_file(path, saved_at) { kept.file.contents.value.remove_if_unchanged(path) }
+  @kept = none
 }
 
 pub fn encode(study: Study) -> Text {
