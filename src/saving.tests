@@ -76,6 +76,30 @@ test "each kind of change is saved within a third of a second, and so is its und
   })
 }
 
+test "a stray u says what it did, and U brings back each change to the file" with scenarios {
+  scenarios.run(main.main, autostart: false, () => {
+    var before = study_of(["01", "11"])
+    before.set_count("S1", "a", Count { uses: 0, chances: 19 })
+    write_file("study.json", study_file.encode(before))
+    app = start()
+    undid = "Undid the last change. U brings it back."
+    steps: List<(Str, Str, Count)> = [
+      ("3/7\rh4/8\r?u", undid, Count { uses: 3, chances: 7 }),
+      ("u", undid, Count { uses: 0, chances: 19 }),
+      ("U", "Brought the change back.", Count { uses: 3, chances: 7 }),
+      ("U", "Brought the change back.", Count { uses: 4, chances: 8 }),
+      ("U", "There's nothing to bring back.", Count { uses: 4, chances: 8 }),
+      ("\x1bu5/9\rU", "There's nothing to bring back.", Count { uses: 5, chances: 9 }),
+      ("u", undid, Count { uses: 3, chances: 7 }),
+    ]
+    for (keys, notice, count) in steps {
+      app.type_text(keys)
+      _ = tasks.sleep(330ms)
+      expect screen(app).contains(notice) and saved().count("S1", "a") == count
+    }
+  })
+}
+
 test "the file gets the sum of a question's answer and the count before it" with scenarios {
   scenarios.run(main.main, autostart: false, () => {
     write_file("study.json", study_file.encode(partly_asked_study()))
