@@ -52,13 +52,16 @@ pub fn StudyFile.save(edit self, path: Path, study: Study) {
       and contents == encode(study).bytes
   }
 
-  if @unconfirmed is some(tried) and file_changes.snapshot(path).bytes == tried.bytes {
-    @contents = tried
-  }
+  found = file_changes.snapshot(path)
+  if @unconfirmed is some(tried) and found.bytes == tried.bytes { @contents = tried }
 
   bytes = encode(study).into_bytes()
   written = Frozen.of(Snapshot { bytes })
   @unconfirmed = written
+
+  // Replacing writes a temporary file before it checks, and a kill would leave that behind. A
+  // missing file still goes on to that, which can tell whether its folder is missing too.
+  if found.bytes is not none and found.bytes != @contents.bytes { fail io.error(path, :changed) }
   @contents.value.replace_if_unchanged(path, bytes)
   (@contents, @unconfirmed) = (written, none)
 }
