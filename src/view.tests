@@ -164,6 +164,41 @@ test "u goes back 1,000 changes, and no further" {
   expect app.ladder.study.count("S1", "a") == Count { uses: 0, chances: 2 }
 }
 
+// The last four are entries that change nothing, or that are refused.
+const entries: [Str] = [
+  "3/7\r", "0/1\r", "\x1b[3~", "n\r", "fz\r\x1b", "N2\r\x1b", "F2\r\x1b", "dy", "Dy", "r", "s", ">",
+  "t\x151 0 50\r", "\t\t\r0/0\r\x1b\x1b", "\r\r\x1b", "t\r", "N\r\x1b", "9/1\r\x1b",
+]
+
+// The model is every version of the study in a line, and a position on that line.
+test "on every page, u and U go back and forth through the changes, and say so" (seed: u32) {
+  var rng = random.new(seed)
+  var app = app_of(["1x0?", "01?1", "??10"])
+  var versions: List<Study> = [app.ladder.study], position = 0
+  for _ in 0..25 {
+    if rng.chance(0.4) {
+      revision = app.revision
+      _ = press(edit app, "\x1b{entries[rng.below(entries.size)]}\x1b")
+      if app.revision == revision { continue }
+      position += 1
+      versions = versions[..position] + [app.ladder.study]
+      continue
+    }
+
+    (key, wanted, done, refused) = if rng.chance(0.5) {
+      ("u", position - 1, "Undid the last change. U brings it back.", "There's nothing to undo.")
+    } else {
+      ("U", position + 1, "Brought the change back.", "There's nothing to bring back.")
+    }
+
+    screen = press(edit app, "\x1b{"\t".repeat(rng.below(Page.all.size))}{key}")
+    is_possible = 0 <= wanted < versions.size
+    if is_possible { position = wanted }
+    expect screen.contains(if is_possible { done } else { refused })
+    expect app.ladder.study == versions[position]
+  }
+}
+
 test "moving a form takes its counts and the cursor along, and places the speakers again" {
   var app = app_of(["01", "0x"])
   screen = press(edit app, "<>")
