@@ -11,7 +11,7 @@ None.
 5. The shuffled tables get as good a search as mine, so noise doesn't pass for a ladder. Where unequal chances could make it pass, I'm cautioned.
 6. I'm only told to ask about what's still unknown, and about all of it.
 7. What I entered is saved, or I'm told that it isn't. A file that can't be read, or that someone else has changed, is never overwritten.
-8. An edit changes only the counts that it's about, and undo brings back the study just as it was.
+8. An edit changes only the counts that it's about, and undo brings back the study just as it was. `u` and then `U` leave the study exactly as it was.
 9. Answering a question adds exactly what I typed to that one cell, and loses nothing that it had.
 10. A question is only ranked or explained by an answer that the chances it asks for could give.
 11. Renaming speakers or rearranging the table never changes the shuffles, of either kind.
@@ -38,6 +38,7 @@ None.
 - A question's answer has to be a valid count by itself, and is refused if the sum is too large to keep. Its prompt starts empty and shows the count so far, and the new count and its mark are shown afterwards.
 - A speaker who's given no code gets a free one, such as S7. Codes and names are compared exactly, apart from the spaces around what's typed.
 - Undo goes back up to 1,000 changes, in this run only. Each answer to a question is one of them, even 0/0. Any other entry that changes nothing isn't.
+- `u` and `U` both say what they did, on every page, and put the cursor where the change was made.
 - A percentage is shown rounded down, but a mark goes by the exact count. So 21/209 shows as 10.0%, and is variable.
 - The shuffles judge the displayed order. If that beats what the search finds, it's counted as the search's, since the shuffled tables had no help by hand.
 - By speaker, as by form, only known marks are dealt, and unknown cells stay where they are.

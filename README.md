@@ -7,7 +7,7 @@ A full-screen terminal table of speakers against speech forms. You enter how oft
 
 Press `r` to find the staircase, and Tab for the shuffles and the questions. On the Shuffles page, `o` switches between two kinds of shuffle. `?` lists the keys, and `q` quits.
 
-To start your own study, name a file that doesn't exist yet. Add forms with `f` and speakers with `n`, and type counts such as `3/10` and Enter. Changes are saved as you go, in JSON. Try an order of your own with `<` and `>`.
+To start your own study, name a file that doesn't exist yet. Add forms with `f` and speakers with `n`, and type counts such as `3/10` and Enter. Changes are saved as you go, in JSON. Try an order of your own with `<` and `>`. `u` undoes a change, and `U` brings undone changes back one by one, until you make a new one.
 
 If your changes can't be saved, as when someone else has changed the file, a warning says so. The program then keeps the study up to date in a new file such as unsaved-1.json, in the folder that you ran it from, and removes that copy if saving works again. If it still doesn't when the program ends, the copy stays, and the study is printed too.
 
@@ -67,7 +67,7 @@ These hold for every study. They don't say that the program never crashes, or ho
 - **Bringing it in.** `a` adds exactly the counts that were read for the preview to their cells, unless a sum is too large to keep, and then it changes nothing. `r` gives those cells exactly those counts. Every other cell and the cutoffs stay. The new names on show are just those that the study lacks, and they go last, with nothing else moved. Their order among themselves, and the totals on show, are only tested.
 - **A spreadsheet's limits.** A file that has been read is shown exactly when its new names keep to the limits, and otherwise nothing changes. `a` and `r` never take a study past a limit, or further past one. The reason's wording is only tested.
 - **The written table.** A cell's text is its own mark, in brackets exactly when it breaks the speaker's step, or is empty if it wasn't asked. Where that text lands in the file, the other columns, and that no name runs as a formula, are only tested. The table is only written by the library's call that refuses a name that's taken. On a disk that has no hard links, such as some shared folders, that call may miss a file that's created in the same instant.
-- **Undo.** Every change keeps the study that it replaces, up to 1,000 of them, and `u` brings back the latest one exactly.
+- **Undo.** Every change keeps the study that it replaces, up to 1,000 of them, and `u` brings back the latest one exactly. `u` in turn keeps the study that it replaces, and `U` brings back the latest of those exactly, as a change that can be undone again. A new change drops them, and nothing else does.
 - **Questions.** While their page is open, the list is the one for the present study and order, whatever has just changed. It has each unknown cell once and no other, with the chances that it still needs. The answer that a question's rival rests on is one that those chances could give. What the order predicts, its lead, the ranking, and that no rival is missed, are only tested.
 - **Shuffles.** They're never left over from other counts or cutoffs. Rearranging the table or renaming a speaker leaves the shuffled tables as they were. But p is for the displayed order, so moving a form can change it. A shuffled table counts against the ladder if it fits as well as the displayed order, or as well as the order that the search finds in your table. A deal by speaker leaves each speaker just the marks that they had, with their unknown cells in place. That the right marks are gathered, the deal by form, and that every deal is equally likely, are only tested.
 - **The caution.** Its two numbers are the fewest and the most chances among the known cells, and there are none exactly when all of those have the same. That it's shown with just that verdict, for the present study, and stays in view, are only tested.

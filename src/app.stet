@@ -37,6 +37,7 @@ pub type Prompt =
 // shows, so the file isn't read again.
 pub type Intake = asking_for_name | previewing(Frozen<Preview>)
 
+// `cursor` is where the change was made.
 data Version { study: Frozen<Study>, cursor: Cell }
 
 pub type App {
@@ -61,6 +62,8 @@ pub type App {
   pub shows_counts: Bool = false,
   // How things stood before each change, the oldest first.
   history: List<Version> = [],
+  // The study after each change that's been undone, the last undone last.
+  undone: List<Version> = [],
 }
   // **The questions on show** are those for the present study, in the displayed order.
   claim if @page == :questions { @questions.value == questions.ranked(@ladder.value) }
@@ -73,7 +76,7 @@ pub type App {
   // Nor is a preview, so what it says is true of the study that its counts would go into.
   claim if @intake is some(:previewing(preview)) { preview.value.is_for(@ladder.study) }
 
-  claim @history.size <= max_undo_steps
+  claim @history.size + @undone.size <= max_undo_steps
 
   // My choice of shuffles stays until I switch, whatever is changed or undone.
   claim every method except [switch_shuffles] { @shuffle_kind == old @shuffle_kind }
@@ -85,6 +88,11 @@ pub type App {
     } else {
       @revision > old @revision and is_recorded(old @ladder.study, old @history, @history)
     }
+  }
+
+  // A new change ends what can be brought back, and nothing else does.
+  claim every method except [undo, redo, show] {
+    if @revision == old @revision { identical(@undone, old @undone) } else { @undone.is_empty() }
   }
 
 // The study is now the newest version, and only the oldest of 1,000 can have made way for it.
@@ -472,8 +480,9 @@ fn App.change<E>(edit self, apply: fn(edit Study) fails E) {
   if changed != @ladder.study { @record(changed) }
 }
 
-// Every change to the study comes through here.
+// Every new change to the study comes through here.
 fn App.record(edit self, take changed: Study) {
+  @undone.clear()
   if @history.size == max_undo_steps { @history.remove(0) }
   @history.push(Version { study: Frozen.of(@ladder.study), cursor: @cursor })
   @show(changed)
@@ -491,9 +500,37 @@ pub fn App.undo(edit self) {
       and @revision == old @revision
   }
 
+  // **Nothing is dropped for good.** The study that it replaces is the next to be brought back.
+  claim if (old @history).is_empty() {
+    identical(@undone, old @undone)
+  } else {
+    @undone.last() is some(last)
+      and identical(last.study.value, old @ladder.study)
+      and identical(@undone[..@undone.size - 1], (old @undone)[..])
+  }
+
   version = @history.pop() else return @notice.add("There's nothing to undo.")
+  @undone.push(Version { study: Frozen.of(@ladder.study), cursor: version.cursor })
   @cursor = version.cursor
   @show(version.study.value)
+  @notice = "Undid the last change. U brings it back."
+}
+
+pub fn App.redo(edit self) {
+  // **Redo** brings back the whole study as it stood before the last undo.
+  claim if (old @undone).last() is some(last) {
+    identical(@ladder.study, last.study.value)
+      and identical(@undone[..], (old @undone)[..(old @undone).size - 1])
+      and @revision > old @revision
+  } else {
+    @undone.is_empty() and @revision == old @revision
+  }
+
+  version = @undone.pop() else return @notice.add("There's nothing to bring back.")
+  @history.push(Version { study: Frozen.of(@ladder.study), cursor: version.cursor })
+  @cursor = version.cursor
+  @show(version.study.value)
+  @notice = "Brought the change back."
 }
 
 fn App.show(edit self, take study: Study) {

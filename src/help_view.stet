@@ -15,7 +15,7 @@ const keys: [(Str, Str)] = [
   ("s", "sort the speakers by step, and leave the forms"),
   ("i", "read counts from a .csv file, to add or to replace"),
   ("e", "write the table to a new .csv file, for a spreadsheet"),
-  ("u", "undo"),
+  ("u  U", "undo a change, or bring back the last one undone"),
   ("Tab", "go on to the shuffles, and then the questions"),
   ("o", "on the Shuffles page, switch between by form and by speaker"),
   ("q", "quit; every change is saved as you go"),

@@ -46,7 +46,9 @@ test "i shows what a file has, Esc changes nothing, a adds it and u takes it bac
     expect press(app, "itokens.csv\ra").contains("Added 5 chances to 3 cells.")
     expect counts_of(saved()) == ["a b -ing", "S1 10/10 0/6 -", "S2 2/2 1/1 -", "S3 - - 1/2"]
     expect press(app, "\t\t").cut_text("Its lead").1?.cut_text("─").0.count(" chance") == 7
-    expect press(app, "\x1bu") == before and saved() == first_study()
+    expect press(app, "\x1bu")
+      == before.replace("enter count", "Undid the last change. U brings it back. enter count")
+    expect saved() == first_study()
     expect read_file("tokens.csv") == tokens_csv
   })
 }

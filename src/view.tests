@@ -162,6 +162,18 @@ test "u goes back 1,000 changes, and no further" {
 
   expect press(edit app, "u").contains("There's nothing to undo.")
   expect app.ladder.study.count("S1", "a") == Count { uses: 0, chances: 2 }
+
+  for chances in 3..=1002 {
+    app.redo()
+    expect app.ladder.study.count("S1", "a") == Count { uses: 0, chances }
+  }
+}
+
+test "U returns to the change's cell, and is just a letter at a prompt" {
+  var app = app_of(["10", "x?"])
+  expect press(edit app, "l3/7\rujhU").contains("S1, “b”: 3 of 7")
+  expect press(edit app, "unU").contains("code: U") and app.ladder.study == study_of(["10", "x?"])
+  expect unwrapped(press(edit app, "\x1b?")).contains("u U undo a change, or bring back")
 }
 
 // The last four are entries that change nothing, or that are refused.
@@ -466,7 +478,7 @@ fn expected_caution(study: Study) -> Text? {
 // They make chances unequal, move them across the cutoff for unknown, and take them away.
 const changes_to_chances: [Str] = [
   "40/40\r", "0/5\r", "0/4\r", "0/10\r", "0/9223372036854775807\r", "\x1b[3~", "t\x154 10 90\r",
-  "t\x156 10 90\r", "dy", "Dy", "r", "u",
+  "t\x156 10 90\r", "dy", "Dy", "r", "u", "uU",
 ]
 
 test "from 80 by 12 up, the verdict is in view, with the caution that the present counts call for" {
@@ -506,7 +518,8 @@ test "a change starts both kinds again, and u takes back the change and not the 
   changed = wait_for_shuffles(edit app)
   expect changed.contains("by speaker") and changed.contains("p = 1.000.")
   _ = press(edit app, "u")
-  expect unwrapped(wait_for_shuffles(edit app)) == by_speaker
+  expect unwrapped(wait_for_shuffles(edit app))
+    == by_speaker.replace("o other kind", "Undid the last change. U brings it back. o other kind")
   expect app.ladder.study == study_of(repeated(14, ["1x"]))
 
   // This time, the shuffles by speaker are out of sight when the cutoff changes.
@@ -767,7 +780,7 @@ test "h, j, k and l do just what the arrows do, on every page" {
 
 // Whole commands, so that a short list of them gets past the prompts.
 const commands: [Str] = [
-  "j", "k", "h", "l", "\x1b[B", "\r", "\x1b", "\t", "?", "v", "r", "s", "<", ">", "u", "n\r",
+  "j", "k", "h", "l", "\x1b[B", "\r", "\x1b", "\t", "?", "v", "r", "s", "<", ">", "u", "U", "n\r",
   "fz\r", "N2\r", "F2\r", "dy", "Dy", "0/9\r", "4/9\r", "9/9\r", "0/1\r", "\x1b[3~",
   "t\x151 0 50\r", "o",
 ]
