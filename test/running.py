@@ -59,11 +59,19 @@ class Program:
         print(f"{keys!r}: {time.monotonic() - start:.2f} s")
         return " ".join(re.sub(r"\x1b\[[0-9;?]*[a-zA-Z]", " ", output.decode()).split()) + " "
 
-    def quit(self, keys="q"):
+    def leave(self, keys, seconds):
+        """Types keys that end the program, and returns its exit code."""
+        end = time.monotonic() + seconds
         os.write(self.keyboard, keys.encode())
         try:
-            while os.read(self.keyboard, 65536):
-                pass
+            while True:
+                assert select.select([self.keyboard], [], [], max(end - time.monotonic(), 0))[0], "it didn't end"
+                if not os.read(self.keyboard, 65536):
+                    break
         except OSError:
             pass  # On Linux, this is how a read says that the program has closed the terminal.
-        assert self.process.wait() == 0
+        assert time.monotonic() < end, "it ended late"
+        return self.process.wait()
+
+    def quit(self, keys="q"):
+        assert self.leave(keys, 60) == 0

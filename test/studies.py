@@ -22,6 +22,13 @@ def write_noise(name):
     write(name, forms, [{form: rng.choice([0, 5, 10]) for form in forms} for _ in range(200)])
 
 
+def write_sparse(name, speakers):
+    """Each speaker has counts for 20 of 1,000 forms."""
+    rng = random.Random(1)
+    forms = [f"form{number}" for number in range(1000)]
+    write(name, forms, [{form: rng.choice([0, 5, 10]) for form in rng.sample(forms, 20)} for _ in range(speakers)])
+
+
 def contents(name):
     with open(name, "rb") as file:
         return file.read()
