@@ -43,7 +43,7 @@ None.
 - The shuffles judge the displayed order. If that beats what the search finds, it's counted as the search's, since the shuffled tables had no help by hand.
 - By speaker, as by form, only known marks are dealt, and unknown cells stay where they are.
 - Only the kind on show is being shuffled. The other keeps what it has so far, until the study changes.
-- Keys are read between shuffles. With 1,000 forms one shuffle can take many seconds, and a key waits for it.
+- No key waits for a shuffle. With 1,000 forms one can take many seconds, and it starts again if the page is left or the kind is switched meanwhile.
 - Among questions with the same lead, those that fewer answers would fit come first, and then those that need fewer chances. That counts every mark that would fit, possible or not, as “The order predicts” does. Questions with no lead come last, with those that need fewest chances first.
 - While a question is being answered, the selection stays on it.
 - A cell, a number or a name that the screen's edge cuts short in the table ends in `…`.

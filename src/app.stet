@@ -1,4 +1,5 @@
 // The state of the interface, and what the researcher can do to it. There are no ports here.
+import ./job { Job, Shuffling }
 import ./ladder { Ladder }
 import ./marks { Count }
 import ./preview { Preview }
@@ -150,12 +151,24 @@ pub fn App.answer_question(edit self) {
 
 pub fn App.open_next_page(edit self) { @open(Page.all[(Int(@page) + 1) % Page.all.size]) }
 
-pub fn App.has_shuffles_left(self) -> Bool { not (@comparison?.is_finished() else false) }
+// Returns the work that the open page is waiting for, if there's any left.
+pub fn App.job(self) -> Job? {
+  started: Job = match @page {
+    :shuffles => :shuffles(Shuffling.new(@ladder, @shuffle_kind, @comparison))
+    :ladder | :questions | :help => return none
+  }
 
-// Does a little of the comparison at a time, so that keys still work meanwhile.
-pub fn App.shuffle_more(edit self) {
-  if @comparison is none { @comparison = Comparison.new(@ladder.study, @shuffle_kind) }
-  if edit @comparison is some(comparison) { comparison.advance() }
+  if started.is_finished() { none } else { started }
+}
+
+// Takes what a job has come to, unless it's for another study or another kind of shuffle.
+pub fn App.accept(edit self, progress: Job) {
+  match progress {
+    :shuffles(shuffling) => if shuffling.kind == @shuffle_kind and shuffling.ladder == @ladder {
+      proof shuffles.equal_studies_share_shuffles(shuffling.ladder.study, @ladder.study)
+      @comparison = shuffling.comparison
+    }
+  }
 }
 
 // Each kind has its own random numbers, so it goes on later from just where it was.

@@ -12,6 +12,7 @@ import terminal
 import extra/term_ui as ui
 import extra/tui { Style }
 import ./app { App }
+import ./background { Desk, Jobs }
 import ./saver { Handover, Saves }
 import ./sheet_files
 import ./study_file { StudyFile, UnsavedCopy }
@@ -64,11 +65,15 @@ fn autosave(app: App) {
 fn run_view(take opened: App, screen: terminal.Screen) -> (App, ui.Ending) {
   var app = opened
   options = ui.Options { uses_mouse: false, uses_alt: false, redraw_on: saver.attempt_ended }
-  ending = with ScreenIo = screen.io() {
-    ui.run(edit app, options, (edit draft, edit provider) => with ui.View = edit provider {
-      view.show(edit draft)
-      autosave(draft)
-    })
+  ending = with ScreenIo = screen.io(), Jobs = Desk.new() {
+    tasks.cancel_when(
+      () => ui.run(edit app, options, (edit draft, edit provider) => with ui.View = edit provider {
+        view.show(edit draft)
+        autosave(draft)
+        background.follow(edit draft)
+      }),
+      () => background.run(),
+    )
   }
 
   Saves.offer(app.revision, app.ladder)

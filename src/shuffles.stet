@@ -108,6 +108,14 @@ pub proof fn recoding_keeps_the_shuffles(
   prove sorted_grid(before) == sorted_grid(after)
 }
 
+// Equal studies may keep their counts in different orders.
+pub proof fn equal_studies_share_shuffles(first: Study, second: Study) {
+  require first == second
+  claim sorted_grid(first) == sorted_grid(second)
+
+  prove every speaker: Name, form: Name { first.mark(speaker, form) == second.mark(speaker, form) }
+}
+
 fn searched_exceptions(grid: [List<Mark>]) -> Int {
   ordering.exceptions(grid, ordering.search(grid))
 }

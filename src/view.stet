@@ -18,8 +18,6 @@ import ./wording
 
 const notice_style = Style { color: :yellow, bold: true }
 
-const shuffle_interval = 10ms
-
 // Page Up and Page Down move this many speakers.
 const page_rows = 10
 
@@ -77,7 +75,6 @@ fn title_line(current: Page) {
 }
 
 fn shuffles_page(edit app: App) {
-  if app.has_shuffles_left() and ui.every("shuffle", shuffle_interval) { app.shuffle_more() }
   if ui.is_pressed(:char('o'), help: "other kind") { app.switch_shuffles() }
   ui.separator()
   shuffles_view.show(app.shuffle_kind, app.comparison, app.ladder.value)

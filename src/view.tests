@@ -270,13 +270,15 @@ test "r never adds exceptions, and leaves no move that would remove one" (rows: 
   expect ordering.improve(grid, ordering.as_given(grid)) == ordering.as_given(grid)
 }
 
+// Stands in for the task that works in the background.
+fn do_one_step(edit app: App) {
+  if app.job() is some(job) { app.accept(job.advanced()) }
+}
+
 // Returns the screen once the shuffles have finished.
 fn wait_for_shuffles(edit app: App) -> Text {
-  var session = ui.Session.new((80, 24))
-  loop {
-    screen = render(edit session, edit app).text()
-    session.advance(session.next_timeout() else return screen)
-  }
+  while app.job() is not none { do_one_step(edit app) }
+  press(edit app, "")
 }
 
 test "the shuffles judge the displayed order, and say when there's a better one" {
@@ -529,6 +531,15 @@ test "a change starts both kinds again, and u takes back the change and not the 
   expect wait_for_shuffles(edit app) == changed
 }
 
+test "shuffles that come back after a change or a switch aren't shown" {
+  var app = app_of(["11", "11", "00", "00"])
+  _ = press(edit app, "\t")
+  late = app.job()?.advanced() else panic("there are shuffles to do")
+  _ = press(edit app, each("o", "\x1b0/9\r\t"))
+  app.accept(late)
+  expect app.comparison is none
+}
+
 test "o does nothing on the other pages" {
   var app = app_of(["1?", "x0"])
   before = press(edit app, each("", "\t\t", "?"))
@@ -543,8 +554,8 @@ test "each kind ends with the same results, whenever and however often o is pres
   app.open(:shuffles)
   for _ in 0..12 {
     if rng.chance(0.5) { session.send_keys("o", uses_alt: false) }
-    session.advance(shuffle_interval)
     _ = render(edit session, edit app)
+    do_one_step(edit app)
     shown = app.comparison else continue
     var undisturbed = Comparison.new(study, app.shuffle_kind)
     while undisturbed.shuffled.size < shown.shuffled.size { undisturbed.advance() }
@@ -794,7 +805,7 @@ test "no keys break the screen or take the cursor off the table" (
   var session = ui.Session.new((Int(columns) % 100, Int(rows) % 40))
   for choice in choices.first_items(30) {
     session.send_keys(commands[Int(choice) % commands.size], uses_alt: false)
-    session.advance(shuffle_interval)
+    do_one_step(edit app)
     _ = render(edit session, edit app)
     expect (app.speaker() is none) == app.ladder.study.speakers.is_empty()
     expect (app.form() is none) == app.ladder.study.forms.is_empty()

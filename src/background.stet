@@ -1,0 +1,75 @@
+// Does the App's job beside the screen, so that no key has to wait for it. One step can take
+// minutes, so a job that's no longer wanted is dropped in the middle of one.
+import cores
+import tasks
+import extra/term_ui as ui
+import ./app { App, Page }
+import ./job { Job }
+import ./shuffles { Kind }
+
+const progress_interval = 50ms
+
+const job_replaced = tasks.Notify.new()
+
+// A job goes on for as long as these stay the same.
+data Topic { revision: Int, page: Page, kind: Kind }
+
+pub shared port Jobs = Desk { want, is_replaced, take_wanted, report, take_progress }
+
+pub type Desk {
+  topic: Topic? = none,
+  // The job that's to take the place of the one in hand, if `has_replacement`.
+  wanted: Job? = none,
+  has_replacement: Bool = false,
+  progress: Job? = none,
+}
+
+pub fn Desk.new() -> Desk { Desk {} }
+
+fn Desk.want(edit self, topic: Topic, take wanted: Job?) {
+  if @topic == topic { return }
+  self = Desk { topic, wanted, has_replacement: true }
+  job_replaced.wake_all()
+}
+
+fn Desk.is_replaced(self) -> Bool { @has_replacement }
+
+fn Desk.take_wanted(edit self) -> Job? {
+  @has_replacement = false
+  @wanted.take()
+}
+
+fn Desk.report(edit self, take progress: Job) {
+  if not @has_replacement { @progress = progress }
+}
+
+fn Desk.take_progress(edit self) -> Job? { @progress.take() }
+
+// The view calls this in every pass, to hand over the App's job and bring back its progress.
+pub fn follow(edit app: App) {
+  wanted = app.job()
+  is_waiting = wanted is not none
+  Jobs.want(Topic { revision: app.revision, page: app.page, kind: app.shuffle_kind }, wanted)
+  if is_waiting and ui.every("progress", progress_interval) {
+    if Jobs.take_progress() is some(progress) { app.accept(progress) }
+  }
+}
+
+// Runs until it's canceled.
+pub fn run() {
+  while wait_for_replacement() {
+    wanted = Jobs.take_wanted() else continue
+    tasks.cancel_when(() => work_on(wanted), () => { _ = wait_for_replacement() })
+  }
+}
+
+// Returns false if the wait is canceled.
+fn wait_for_replacement() -> Bool { job_replaced.wait_until(() => Jobs.is_replaced()) }
+
+fn work_on(start: Job) {
+  var current = copy start
+  while not current.is_finished() {
+    current = cores.compute(() => current.advanced()) else return
+    Jobs.report(current)
+  }
+}

@@ -1,0 +1,37 @@
+// These tests run the real main on a simulated machine.
+import random
+import tasks
+import server/scenarios { HostProcess, becomes_true, write_file }
+import ./helpers { ladder_grid, screen, start, study_with }
+import ./main
+import ./study_file
+
+// The result is the same however the work was interrupted, so a new start can check it.
+fn expect_same_as_a_new_start(app: HostProcess, keys: Str, finished: Str) {
+  expect becomes_true(60s, () => screen(app).contains(finished))
+  _ = tasks.sleep(330ms)
+  fresh = start()
+  fresh.type_text(keys)
+  expect becomes_true(60s, () => screen(fresh).contains(finished))
+  expect screen(fresh) == screen(app)
+}
+
+test "the shuffles finish, for the present study and kind, whatever keys come meanwhile"
+    with scenarios {
+  set_time_limit(120s)
+  scenarios.run(main.main, autostart: false, () => {
+    var rng = random.new(each(0..10))
+    study = study_with(ladder_grid(edit rng, 20, 6, noise: 0.5, unknown: 0.1))
+    write_file("study.json", study_file.encode(study))
+    app = start()
+    app.type_text("\t")
+    for _ in 0..6 {
+      _ = tasks.sleep(Duration.from_ms(rng.below(80)))
+      app.type_text(["oo", "r", "u", "U", "\x1b0/9\r\t", "\t\t\t\t"][rng.below(6)])
+    }
+
+    app.type_text("o")
+    _ = tasks.sleep(100ms)
+    expect_same_as_a_new_start(app, "\to", "p = ")
+  })
+}
