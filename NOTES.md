@@ -45,6 +45,7 @@ None.
 - Only the kind on show is being shuffled. The other keeps what it has so far, until the study changes.
 - No key waits for a shuffle. With 1,000 forms one can take many seconds, and it starts again if the page is left or the kind is switched meanwhile.
 - Among questions with the same lead, those that fewer answers would fit come first, and then those that need fewer chances. That counts every mark that would fit, possible or not, as “The order predicts” does. Questions with no lead come last, with those that need fewest chances first.
+- The list of questions comes at once if speakers × forms × (forms + 50) is at most 30 million, as at 10,000 by 30 or 200 by 300. Otherwise the page shows how many forms it has checked, and no question can be selected or answered until the list is whole. Leaving the page or changing the study starts it again.
 - While a question is being answered, the selection stays on it.
 - A cell, a number or a name that the screen's edge cuts short in the table ends in `…`.
 - On a small screen the page gives up its room first, so the prompt and the warning about saving stay in view. At 80 columns, the table and the list of questions need 12 rows. From 80 by 12 up, with no warning about saving, the Shuffles page keeps its kind, p, verdict and caution in view.

@@ -52,7 +52,7 @@ Before anything changes, you're shown the file's totals and every new speaker an
   - **By speaker** deals each speaker's marks among the forms, so each speaker stays as advanced as they were. A small p says that speakers agree on which forms come first. It can be small just because one form is commoner than another, even if all speakers are alike.
 - **The verdict.** Up to p = 0.030, chance would seldom make such a ladder, or such agreement on an order, and from 0.070 it could well. In between, it's too close to 0.05 to call. That's because 999 shuffles only estimate p: near 0.05, it's within about 0.014 of the exact value 19 times in 20, and it's never below 0.001. Speakers' codes and the table's arrangement have no effect on the shuffles. Renaming a form may deal other shuffles, which can move p and so the verdict.
 - **Unequal chances.** The shuffles deal marks, and take no account of how many chances each one rests on. But a cell with few chances is likelier to read absent or used, and one with many to read variable. So if some speakers talk more, or some forms come up more, the marks can form a ladder though everyone uses every form at the same rate. That can make **both** kinds of p small: in made-up studies of 100 speakers and 10 forms, all at 15% with 5 to 125 chances a cell, both said “would seldom” in 8 of 20. Even 10 to 19 chances misled the shuffles by speaker in 9 of 20. So that verdict comes with a caution whenever the known cells don't all have the same number of chances, which gives their fewest and most. It doesn't say how far p is off. To rule this out, count the same number of chances in every cell.
-- **Questions.** A mark is possible for an unknown cell if adding exactly the chances that it needs could give that mark. The cell tests the order if a possible mark would be an exception, but would fit a rival order in which that form is moved. The cells where the order's lead over such a rival is least come first. “The order predicts” lists every mark that would fit, or says “nothing” if no possible mark would be an exception. Enter takes the new uses and chances, and adds them to the cell's count. To correct a slip, press `u`, or type the whole count on the Table page, where it replaces the old one.
+- **Questions.** A mark is possible for an unknown cell if adding exactly the chances that it needs could give that mark. The cell tests the order if a possible mark would be an exception, but would fit a rival order in which that form is moved. The cells where the order's lead over such a rival is least come first. “The order predicts” lists every mark that would fit, or says “nothing” if no possible mark would be an exception. Enter takes the new uses and chances, and adds them to the cell's count. To correct a slip, press `u`, or type the whole count on the Table page, where it replaces the old one. In a very large study the list takes a while, up to a few minutes at the limits, and again after each answer. The page then shows how far it has got, and you can leave it or quit.
 
 ## What's proved
 These hold for every study. They don't say that the program never crashes, or how long it takes. Each proof starts at the action that a key calls, and stops before the screen. So which key calls which action, on which cell, and how the result is drawn, are only tested.
@@ -68,7 +68,7 @@ These hold for every study. They don't say that the program never crashes, or ho
 - **A spreadsheet's limits.** A file that has been read is shown exactly when its new names keep to the limits, and otherwise nothing changes. `a` and `r` never take a study past a limit, or further past one. The reason's wording is only tested.
 - **The written table.** A cell's text is its own mark, in brackets exactly when it breaks the speaker's step, or is empty if it wasn't asked. Where that text lands in the file, the other columns, and that no name runs as a formula, are only tested. The table is only written by the library's call that refuses a name that's taken. On a disk that has no hard links, such as some shared folders, that call may miss a file that's created in the same instant.
 - **Undo.** Every change keeps the study that it replaces, up to 1,000 of them, and `u` brings back the latest one exactly. `u` in turn keeps the study that it replaces, and `U` brings back the latest of those exactly, as a change that can be undone again. A new change drops them, and nothing else does.
-- **Questions.** While their page is open, the list is the one for the present study and order, whatever has just changed. It has each unknown cell once and no other, with the chances that it still needs. The answer that a question's rival rests on is one that those chances could give. What the order predicts, its lead, the ranking, and that no rival is missed, are only tested.
+- **Questions.** Once their page shows a list, it's the one for the present study and order, whatever has just changed, and whether it came at once or in steps. It has each unknown cell once and no other, with the chances that it still needs. The answer that a question's rival rests on is one that those chances could give. What the order predicts, its lead, the ranking, that no rival is missed, and that the work gets done, are only tested.
 - **Shuffles.** They're never left over from other counts or cutoffs. Rearranging the table or renaming a speaker leaves the shuffled tables as they were. But p is for the displayed order, so moving a form can change it. A shuffled table counts against the ladder if it fits as well as the displayed order, or as well as the order that the search finds in your table. A deal by speaker leaves each speaker just the marks that they had, with their unknown cells in place. That the right marks are gathered, the deal by form, and that every deal is equally likely, are only tested.
 - **The caution.** Its two numbers are the fewest and the most chances among the known cells, and there are none exactly when all of those have the same. That it's shown with just that verdict, for the present study, and stays in view, are only tested.
 - **Switching.** Results from the two kinds are never mixed, and each kind's are the same whenever and however often you've switched. `o` changes nothing else, so there's nothing to save or undo, and no other action changes the kind. That each kind uses its own deal, and not the other's, is only tested.
@@ -77,8 +77,10 @@ These hold for every study. They don't say that the program never crashes, or ho
 ## What's only tested
 - The drawn table. After random keys, at random sizes, it's read back from the screen and compared with a slow model: the headings, cells, colors, bars, Step and Exc. columns and totals. The other pages, and names that are long or not ASCII, are tested by examples. So are the prompts and the warning about saving, down to a screen of 40 by 10.
 - Spreadsheets. Random files of both kinds, with random quoting, spaces, separators and line endings, are compared with the rows that they were made from. The written table is compared with the same slow model as the drawn one. Files of 200,000 rows go through the built program, with two seconds each to read them, bring them in and write the table, up to 10,000 speakers by 1,000 forms. Searching, shuffling and listing questions take far longer at that size.
+- That keys work while shuffles or questions are being worked out. In the built program each has five seconds, up to 10,000 speakers by 1,000 forms. Only `r` holds keys up for the whole of its search.
 - The search. It finds an order with no exceptions whenever there is one, but otherwise isn't sure to find the best of all orders. It's tested on perfect ladders with unknown cells, against trying every order on small tables, and on a planted ladder of 1,000 speakers and 60 forms.
 - The order that the speakers are sorted into.
 - For both kinds of shuffle, that the dealing is fair, that each gets the real table's search, and the p-value and its verdict. That includes that noise seldom passes for a ladder, nor speakers with orders of their own for agreeing on one. That the results by form are still what they were is tested on two studies.
+- The caution and the verdict, after random edits, on screens from 80 by 12 up.
 - Each question's prediction and lead, against trying every possible answer and every move, and their ranking.
 - Loading and saving, including each kind of change, a long calculation just after one, a failing or full disk, a kill, a frozen terminal, Ctrl-Z, an edit by hand, two copies of the program on one file, and the copy that's kept when saving fails.

@@ -3,7 +3,7 @@ import ./job { Job, Shuffling }
 import ./ladder { Ladder }
 import ./marks { Count }
 import ./preview { Preview }
-import ./questions { Question }
+import ./questions { Listing, Question }
 import ./sheet { Sheet }
 import ./shuffles { Comparison, Kind }
 import ./study { Name, Study, is_rearranged }
@@ -50,7 +50,7 @@ pub type App {
   pub readonly shuffle_kind: Kind = :by_form,
   // These two are only worked out while their pages are open.
   pub readonly comparison: Comparison? = none,
-  pub readonly questions: Frozen<List<Question>> = Frozen.of([]),
+  pub readonly listing: Listing? = none,
   pub selected_question: Size = 0,
   // What the other kind of shuffle had come to when it was last on show.
   other_comparison: Comparison? = none,
@@ -65,10 +65,12 @@ pub type App {
   history: List<Version> = [],
   // The study after each change that's been undone, the last undone last.
   undone: List<Version> = [],
+  // Tests lower this, so that a small study's questions come in steps too.
+  max_quick_work: Int,
 }
   // **The questions on show** are those for the present study, in the displayed order.
-  claim if @page == :questions { @questions.value == questions.ranked(@ladder.value) }
-  claim if @page == :questions { questions.lists_the_unknown(@ladder.value, @questions.value) }
+  claim (@listing is not none) == (@page == :questions)
+  claim if @listing is some(listing) { listing.ladder == @ladder }
 
   // Shuffles are never left over from other counts or cutoffs, or from the other kind.
   claim if @comparison is some(comparison) { comparison.is_for(@ladder.study, @shuffle_kind) }
@@ -103,7 +105,9 @@ spec fn is_recorded(study: Study, before: [Version], after: [Version]) -> Bool {
     and identical(after[..after.size - 1], before[before.size + 1 - after.size..])
 }
 
-pub fn App.new(take study: Study) -> App { App { ladder: Frozen.of(Ladder.of(study)) } }
+pub fn App.new(take study: Study, max_quick_work: Int = questions.default_max_quick_work) -> App {
+  App { ladder: Frozen.of(Ladder.of(study)), max_quick_work }
+}
 
 // Returns the code of the speaker that the cursor is on, or none if there are no speakers.
 pub fn App.speaker(self) -> Name? { try @ladder.study.speakers.get(@cursor.row) }
@@ -122,29 +126,34 @@ fn nearest_index(wanted: Int, size: Size) -> Size { wanted.clamp(0, max(size - 1
 
 pub fn App.open(edit self, page: Page) {
   @page = page
-  (@questions, @selected_question) = (questions_for(page, @ladder.value), 0)
+  (@listing, @selected_question) = (listing_for(page, @ladder, @max_quick_work), 0)
 }
 
-fn questions_for(page: Page, ladder: Ladder) -> Frozen<List<Question>> {
-  Frozen.of(if page == :questions { questions.ranked(ladder) } else { [] })
+fn listing_for(page: Page, ladder: Frozen<Ladder>, max_quick_work: Int) -> Listing? {
+  if page == :questions { Listing.new(ladder, max_quick_work) } else { none }
+}
+
+// There are none on show until their list is finished.
+pub fn App.questions(self) -> [Question] {
+  if @listing is some(listing) and listing.ranked is some(ranked) { ranked.value } else { [] }
 }
 
 // The selection stops at the ends of the list of questions.
 pub fn App.move_selection(edit self, rows: Int) {
-  @selected_question = nearest_index(@selected_question + rows, @questions.value.size)
+  @selected_question = nearest_index(@selected_question + rows, @questions().size)
 }
 
 // Asks for the selected question's new uses and chances, and leaves the table's cursor on its cell.
 pub fn App.answer_question(edit self) {
   // The answer will be added, and to the cell that the question is about.
-  claim if @questions.value.get(@selected_question) is some(question) {
+  claim if @questions().get(@selected_question) is some(question) {
     @prompt is some(:added_count(speaker, form))
       and speaker == @ladder.study.speakers[question.row]
       and form == @ladder.study.forms[question.column]
       and @input.is_empty()
   }
 
-  question = @questions.value.get(@selected_question) else return
+  question = @questions().get(@selected_question) else return
   @cursor = Cell { row: question.row, column: question.column }
   @ask(:added_count(@ladder.study.speakers[question.row], @ladder.study.forms[question.column]))
 }
@@ -155,18 +164,22 @@ pub fn App.open_next_page(edit self) { @open(Page.all[(Int(@page) + 1) % Page.al
 pub fn App.job(self) -> Job? {
   started: Job = match @page {
     :shuffles => :shuffles(Shuffling.new(@ladder, @shuffle_kind, @comparison))
-    :ladder | :questions | :help => return none
+    :questions => :questions(try @listing)
+    :ladder | :help => return none
   }
 
   if started.is_finished() { none } else { started }
 }
 
-// Takes what a job has come to, unless it's for another study or another kind of shuffle.
+// Takes what a job has come to, unless it's for another study, page or kind of shuffle.
 pub fn App.accept(edit self, progress: Job) {
   match progress {
     :shuffles(shuffling) => if shuffling.kind == @shuffle_kind and shuffling.ladder == @ladder {
       proof shuffles.equal_studies_share_shuffles(shuffling.ladder.study, @ladder.study)
       @comparison = shuffling.comparison
+    }
+    :questions(listing) => if @page == :questions and listing.ladder == @ladder {
+      @listing = listing
     }
   }
 }
@@ -550,17 +563,17 @@ fn App.show(edit self, take study: Study) {
   @ladder = Frozen.of(Ladder.of(study))
   @revision += 1
   (@comparison, @other_comparison, @intake) = (none, none, none)
-  (@questions, @selected_question) = (questions_for(@page, @ladder.value), 0)
+  (@listing, @selected_question) = (listing_for(@page, @ladder, @max_quick_work), 0)
   @move_cursor(0, 0)  // The table may have shrunk.
 }
 
-// On the questions page, **a cell is listed exactly when it has too few chances now.**
+// Once the list is on show, **a cell is listed exactly when it has too few chances now.**
 pub proof fn questions_are_up_to_date(app: App, row: Size, column: Size) {
-  require app.page == :questions
+  require app.listing?.ranked is not none
   require row < app.ladder.study.speakers.size, column < app.ladder.study.forms.size
 
   spec study = app.ladder.study
   spec count = study.count(study.speakers[row], study.forms[column])
-  claim questions.asks_about(app.questions.value, row, column)
+  claim questions.asks_about(app.questions(), row, column)
     == ((count?.chances else 0) < study.cutoffs.min_chances)
 }

@@ -35,3 +35,19 @@ test "the shuffles finish, for the present study and kind, whatever keys come me
     expect_same_as_a_new_start(app, "\to", "p = ")
   })
 }
+
+test "a list that's too slow to come at once is finished, for the present study" with scenarios {
+  set_time_limit(120s)
+  scenarios.run(main.main, autostart: false, () => {
+    var rng = random.new(1)
+    var study = study_with(ladder_grid(edit rng, 30, 6, noise: 0.2, unknown: 0.2))
+    for form in 0..1000 { study.add_form("form{form}") }
+    write_file("study.json", study_file.encode(study))
+    app = start()
+    app.type_text("\t\t")
+    expect becomes_true(1s, () => app.terminal_output().contains("Checked 0 of 1,006 forms"))
+    app.type_text("\x1b5/10\r\t\t")
+    _ = tasks.sleep(100ms)
+    expect_same_as_a_new_start(app, "\t\t", "Its lead")
+  })
+}

@@ -1,9 +1,10 @@
 // The work that a page is waiting for. It's done a step at a time, away from the App, and each
 // job holds the ladder that it's for, so that the App can tell one that's out of date.
 import ./ladder { Ladder }
+import ./questions { Listing }
 import ./shuffles { Comparison, Kind }
 
-pub type Job = shuffles(Shuffling)
+pub type Job = shuffles(Shuffling) | questions(Listing)
 
 pub type Shuffling {
   pub readonly ladder: Frozen<Ladder>,
@@ -31,6 +32,7 @@ fn Shuffling.advance(edit self) {
 pub fn Job.is_finished(self) -> Bool {
   match self {
     :shuffles(shuffling) => shuffling.comparison?.is_finished() else false
+    :questions(listing) => listing.ranked is not none
   }
 }
 
@@ -38,6 +40,7 @@ pub fn Job.advanced(self) -> Job {
   var next = self
   match edit next {
     :shuffles(shuffling) => shuffling.advance()
+    :questions(listing) => listing.advance()
   }
 
   next

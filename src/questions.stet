@@ -29,78 +29,77 @@ pub data Question {
   rival: Rival?,
 }
 
-// Returns a question for each unknown cell, with the best tests first.
-pub fn ranked(ladder: Ladder) -> List<Question> {
+// A question for each unknown cell of one ladder, which is worked out a form at a time.
+pub type Listing {
+  pub readonly ladder: Frozen<Ladder>,
+  // The questions about the forms that have been checked, until they're ranked.
+  by_form: List<Frozen<List<Question>>> = [],
+  // The whole list, with the best tests first.
+  pub readonly ranked: Frozen<List<Question>>? = none,
+}
+  claim @by_form.size <= forms_to_check(@ladder.value)
+  claim every column, asked in @by_form {
+    asked.value == about_form(@ladder.value, column)
+      and covers_form(@ladder.value, column, asked.value)
+  }
+
   // **Only what's unknown** is asked, and all of it, once.
-  claim lists_the_unknown(ladder, result)
-  claim result.all_distinct(question => (question.row, question.column))
+  claim if @ranked is some(questions) {
+    lists_the_unknown(@ladder.value, questions.value)
+      and questions.value.all_distinct(question => (question.row, question.column))
+  }
+
+  // Each question is just as it's worked out for this ladder.
+  claim if @ranked is some(questions) {
+    every question in questions.value { about_form(@ladder.value, question.column).has(question) }
+  }
 
   // Nobody is sent to get chances that they already have, or too few to settle the cell.
-  claim every question in result { needs_the_rest(ladder.study, question) }
+  claim if @ranked is some(questions) {
+    every question in questions.value { needs_the_rest(@ladder.study, question) }
+  }
 
   // **No empty promise.** A rival's answer is one that those chances could give.
-  claim every question in result { promises_the_possible(ladder.study, question) }
-
-  study = ladder.study
-  grid = ladder.grid()
-  order = ordering.as_given(grid)
-  var questions = List<Question>()
-  for column in 0..order.size {
-    invariant every question in questions { question.column < column }
-    invariant every question in questions {
-      is_unknown(ladder, question)
-        and needs_the_rest(study, question)
-        and promises_the_possible(study, question)
-    }
-
-    invariant questions.all_distinct(question => (question.row, question.column))
-    invariant every row, placed in ladder.rows {
-      every done in 0..column {
-        placed.marks[done] != :unknown or asks_about(questions, row, done)
-      }
-    }
-
-    margins = ordering.move_costs(grid, order, column)
-    var gaps = Gaps.without(order, column)
-    for row, placed in ladder.rows {
-      invariant every question in questions {
-        question.column < column or (question.column == column and question.row < row)
-      }
-
-      invariant every question in questions {
-        is_unknown(ladder, question)
-          and needs_the_rest(study, question)
-          and promises_the_possible(study, question)
-      }
-
-      invariant questions.all_distinct(question => (question.row, question.column))
-      invariant every other, earlier in ladder.rows {
-        every done in 0..column {
-          earlier.marks[done] != :unknown or asks_about(questions, other, done)
-        }
-      }
-
-      invariant every done in 0..row {
-        ladder.rows[done].marks[column] != :unknown or asks_about(questions, done, column)
-      }
-
-      if placed.marks[column] != :unknown { continue }
-      gaps.measure(placed.marks)
-      count = study.count_so_far(study.speakers[row], study.forms[column])
-      possible = answers.filter(answer => study.cutoffs.can_give(count, answer))
-      questions.push(Question {
-        row,
-        column,
-        chances_needed: study.cutoffs.min_chances - count.chances,
-        fitting: answers.filter(answer => fits(gaps, column, answer)),
-        rival: closest_rival(gaps, column, possible, margins),
-      })
-    }
+  claim if @ranked is some(questions) {
+    every question in questions.value { promises_the_possible(@ladder.study, question) }
   }
+
+// A cell takes a sweep along its row, and its question as long as a sweep of this many forms.
+const work_per_question = 50
+
+// This much work takes about a third of a second.
+pub const default_max_quick_work = 30_000_000
+
+// The list is finished at once if that's little enough work, so that answers can be typed ahead.
+pub fn Listing.new(take ladder: Frozen<Ladder>, max_quick_work: Int) -> Listing {
+  claim identical(result.ladder, old ladder)
+
+  forms = i128(forms_to_check(ladder.value))
+  is_quick = ladder.rows.size * forms * (forms + work_per_question) <= max_quick_work
+  var listing = Listing { ladder }
+  while is_quick and listing.ranked is none { listing.advance() }
+  listing
+}
+
+// How many forms have been checked, while the list isn't finished.
+pub fn Listing.checked_forms(self) -> Size { @by_form.size }
+
+// Checks the next form, or ranks the questions if there are no more.
+pub fn Listing.advance(edit self) {
+  require @ranked is none
+  claim identical(@ladder, old @ladder)
+  claim @ranked is not none or @by_form.size == (old @by_form).size + 1
+
+  if @by_form.size < forms_to_check(@ladder.value) {
+    @by_form.push(Frozen.of(about_form(@ladder.value, @by_form.size)))
+    return
+  }
+
+  var questions = joined(@by_form)
 
   // Between equally close rivals, prefer the sharper prediction, and then the cheaper question.
   // One with no rival predicts nothing, however few answers fit.
-  questions.sorted_by(
+  questions.sort_by(
     question => (
       question.rival is none,
       question.rival?.margin else 0,
@@ -108,6 +107,94 @@ pub fn ranked(ladder: Ladder) -> List<Question> {
       question.chances_needed,
     )
   )
+  (@ranked, @by_form) = (Frozen.of(questions), [])
+}
+
+fn joined(by_form: [Frozen<List<Question>>]) -> List<Question> {
+  proved require every column, asked in by_form {
+    asked.value.all_distinct(question => (question.row, question.column))
+      and every question in asked.value { question.column == column }
+  }
+
+  claim result.all_distinct(question => (question.row, question.column))
+  claim every question in result {
+    question.column < by_form.size and by_form[question.column].value.has(question)
+  }
+
+  claim every asked in by_form {
+    every question in asked.value { result.has(question) }
+  }
+
+  var questions = List<Question>()
+  for column, asked in by_form {
+    invariant questions.all_distinct(question => (question.row, question.column))
+    invariant every question in questions {
+      question.column < column and by_form[question.column].value.has(question)
+    }
+
+    invariant every earlier in by_form[..column] {
+      every question in earlier.value { questions.has(question) }
+    }
+
+    questions.extend(asked.value)
+  }
+
+  questions
+}
+
+// A table with no speakers has no cells to ask about.
+fn forms_to_check(ladder: Ladder) -> Size { ladder.rows.first()?.marks.size else 0 }
+
+// Returns a question for each unknown cell of one form, from the top.
+fn about_form(ladder: Ladder, column: Size) -> List<Question> {
+  require column < forms_to_check(ladder)
+  claim covers_form(ladder, column, result)
+
+  study = ladder.study
+  grid = ladder.grid()
+  order = ordering.as_given(grid)
+  margins = ordering.move_costs(grid, order, column)
+  var questions = List<Question>(), gaps = Gaps.without(order, column)
+  for row, placed in ladder.rows {
+    invariant every question in questions { question.column == column and question.row < row }
+    invariant every question in questions {
+      is_unknown(ladder, question)
+        and needs_the_rest(study, question)
+        and promises_the_possible(study, question)
+    }
+
+    invariant questions.all_distinct(question => (question.row, question.column))
+    invariant every done in 0..row {
+      ladder.rows[done].marks[column] != :unknown or asks_about(questions, done, column)
+    }
+
+    if placed.marks[column] != :unknown { continue }
+    gaps.measure(placed.marks)
+    count = study.count_so_far(study.speakers[row], study.forms[column])
+    possible = answers.filter(answer => study.cutoffs.can_give(count, answer))
+    questions.push(Question {
+      row,
+      column,
+      chances_needed: study.cutoffs.min_chances - count.chances,
+      fitting: answers.filter(answer => fits(gaps, column, answer)),
+      rival: closest_rival(gaps, column, possible, margins),
+    })
+  }
+
+  questions
+}
+
+spec fn covers_form(ladder: Ladder, column: Size, questions: [Question]) -> Bool {
+  (every question in questions {
+    question.column == column
+      and is_unknown(ladder, question)
+      and needs_the_rest(ladder.study, question)
+      and promises_the_possible(ladder.study, question)
+  })
+    and questions.all_distinct(question => (question.row, question.column))
+    and every row, placed in ladder.rows {
+      placed.marks.get(column) != :unknown or asks_about(questions, row, column)
+    }
 }
 
 pub spec fn lists_the_unknown(ladder: Ladder, questions: [Question]) -> Bool {

@@ -2,6 +2,11 @@ import random
 import ./helpers { grid_of, ladder_grid, study_of, study_with, unfinished_study }
 import ./marks { Count, Cutoffs }
 
+fn ranked(ladder: Ladder) -> List<Question> {
+  listing = Listing.new(Frozen.of(ladder), default_max_quick_work)
+  listing.ranked?.value else panic("a small table's list comes at once")
+}
+
 fn cells(questions: [Question]) -> List<(Int, Int)> {
   questions.map(question => (Int(question.row), Int(question.column)))
 }

@@ -15,6 +15,15 @@ const columns = [
 // The explanation always has this many rows, so that the list doesn't jump.
 const explanation_rows = 3
 
+pub fn show_progress(checked_forms: Size, forms: Size) {
+  stage = if checked_forms < forms { "Listing" } else { "Ranking" }
+  ui.spinner(
+    title: "{stage} the questions. Checked {checked_forms.with_commas()} of {forms.with_noun("form")}…"
+  )
+  ui.progress_bar(checked_forms, forms)
+  ui.spacer()
+}
+
 // Returns the position of the question that's now selected.
 pub fn show(study: Study, questions: [Question], selected: Size) -> Size {
   if questions.is_empty() {

@@ -82,7 +82,11 @@ fn shuffles_page(edit app: App) {
 
 fn questions_page(edit app: App) {
   ui.separator()
-  selected = questions_view.show(app.ladder.study, app.questions.value, app.selected_question)
+  if app.listing is some(listing) and listing.ranked is none {
+    return questions_view.show_progress(listing.checked_forms(), app.ladder.study.forms.size)
+  }
+
+  selected = questions_view.show(app.ladder.study, app.questions(), app.selected_question)
 
   // While a count is being typed, the selection stays on the question that it will answer.
   if app.prompt is not none { return }

@@ -4,6 +4,7 @@ import system { FakeDisk }
 import ./helpers {
   grid_of, ladder_grid, partly_asked_study, study_of, study_with, unfinished_study,
 }
+import ./job { Job }
 import ./marks { Count, Mark }
 import ./ordering
 import ./shuffles { Comparison }
@@ -275,8 +276,8 @@ fn do_one_step(edit app: App) {
   if app.job() is some(job) { app.accept(job.advanced()) }
 }
 
-// Returns the screen once the shuffles have finished.
-fn wait_for_shuffles(edit app: App) -> Text {
+// Returns the screen once the shuffles or the list of questions have finished.
+fn finish_job(edit app: App) -> Text {
   while app.job() is not none { do_one_step(edit app) }
   press(edit app, "")
 }
@@ -284,12 +285,12 @@ fn wait_for_shuffles(edit app: App) -> Text {
 test "the shuffles judge the displayed order, and say when there's a better one" {
   var app = app_of(["1111", "0111", "0011", "0001", "0000"].flat_map(row => [row, row, row]))
   _ = press(edit app, "\t")
-  backward = wait_for_shuffles(edit app)
+  backward = finish_job(edit app)
   expect backward.contains("This order has 12 exceptions.") and backward.contains("could well")
   expect backward.contains("The search finds an order with 0.")
 
   _ = press(edit app, "r")
-  forward = wait_for_shuffles(edit app)
+  forward = finish_job(edit app)
   expect forward.contains("0 of 999 fit as well or better: p = 0.001.")
   expect forward.contains("would seldom") and not forward.contains("The search finds")
 }
@@ -311,7 +312,7 @@ fn app_that_beats_the_search() -> App {
 test "an order that beats the search is judged as the search's" {
   var app = app_that_beats_the_search()
   _ = press(edit app, "\t")
-  screen = wait_for_shuffles(edit app)
+  screen = finish_job(edit app)
   comparison = app.comparison else panic("the shuffles have run")
   as_good = comparison.shuffled.count(exceptions => exceptions <= comparison.real)
   expect screen.contains("This order has {app.ladder.value.exceptions()} exceptions.")
@@ -330,16 +331,16 @@ test "each of the three verdicts is given to a study whose p is known" {
   )
   var app = app_of(List.filled(half, "11"[..]) + List.filled(half, "00"[..]))
   _ = press(edit app, "\t")
-  expect wait_for_shuffles(edit app).contains(verdict)
+  expect finish_job(edit app).contains(verdict)
 }
 
 test "recoding a speaker leaves the shuffles page just as it was" {
   var app = app_of(["11", "11", "11", "00", "00", "00"])
   _ = press(edit app, "\t")
-  before = wait_for_shuffles(edit app)
+  before = finish_job(edit app)
   for keys in ["N\x15S7\r", "jjjN\x15S0\r"] {
     _ = press(edit app, "\x1b{keys}\t")
-    expect wait_for_shuffles(edit app) == before
+    expect finish_job(edit app) == before
   }
 
   expect app.ladder.study.speakers == ["S7", "S2", "S3", "S0", "S5", "S6"]
@@ -348,9 +349,9 @@ test "recoding a speaker leaves the shuffles page just as it was" {
 test "the shuffles start again when a count changes" {
   var app = app_of(["11", "11", "00", "00"])
   _ = press(edit app, "\t")
-  expect not wait_for_shuffles(edit app).contains("p = 1.000")
+  expect not finish_job(edit app).contains("p = 1.000")
   _ = press(edit app, "\x1b0/9\r0/9\r0/9\r0/9\r\t")
-  expect wait_for_shuffles(edit app).contains("p = 1.000")
+  expect finish_job(edit app).contains("p = 1.000")
 }
 
 // Each of the rows, that many times.
@@ -359,9 +360,9 @@ fn repeated(times: Size, rows: [Str]) -> List<Str> { rows.flat_map(row => List.f
 // Returns the finished Shuffles page by form, and then by speaker.
 fn both_kinds(edit app: App) -> (Text, Text) {
   _ = press(edit app, "\t")
-  by_form = unwrapped(wait_for_shuffles(edit app))
+  by_form = unwrapped(finish_job(edit app))
   _ = press(edit app, "o")
-  (by_form, unwrapped(wait_for_shuffles(edit app)))
+  (by_form, unwrapped(finish_job(edit app)))
 }
 
 test "the page names each kind, says what it deals and offers o, even before the first shuffle" {
@@ -454,7 +455,7 @@ test "at 80 by 12, the kind, p, verdict and caution are all in view" {
   var app = app_with_five_steps(), session = ui.Session.new((80, 12))
   (keys, kind) = each(("", "Shuffles by form."), ("o", "Shuffles by speaker."))
   _ = press(edit app, "40/40\r\t{keys}")
-  _ = wait_for_shuffles(edit app)
+  _ = finish_job(edit app)
   screen = render(edit session, edit app).text()
   for wanted in [
     kind,
@@ -490,7 +491,7 @@ test "from 80 by 12 up, the verdict is in view, with the caution that the presen
   for _ in 0..5 {
     change = changes_to_chances[rng.below(changes_to_chances.size)]
     _ = press(edit app, "\x1b{change}\t{["", "o", "r", "u"][rng.below(4)]}")
-    roomy = unwrapped(wait_for_shuffles(edit app))
+    roomy = unwrapped(finish_job(edit app))
     result = roomy.cut_text(" fit as well or better: ").1 else panic("there's a p")
     verdict = result.words().list().first_items(8).join(" ")
     caution = if verdict.contains("would seldom") {
@@ -517,18 +518,18 @@ test "a change starts both kinds again, and u takes back the change and not the 
   var app = app_of(repeated(14, ["1x"]))
   (by_form, by_speaker) = both_kinds(edit app)
   _ = press(edit app, "\x1bot\x155 10 50\r\t")
-  changed = wait_for_shuffles(edit app)
+  changed = finish_job(edit app)
   expect changed.contains("by speaker") and changed.contains("p = 1.000.")
   _ = press(edit app, "u")
-  expect unwrapped(wait_for_shuffles(edit app))
+  expect unwrapped(finish_job(edit app))
     == by_speaker.replace("o other kind", "Undid the last change. U brings it back. o other kind")
   expect app.ladder.study == study_of(repeated(14, ["1x"]))
 
   // This time, the shuffles by speaker are out of sight when the cutoff changes.
   expect press(edit app, "ou").contains("There's nothing to undo.")
-  expect unwrapped(wait_for_shuffles(edit app)).replace("There's nothing to undo. ", "") == by_form
+  expect unwrapped(finish_job(edit app)).replace("There's nothing to undo. ", "") == by_form
   _ = press(edit app, "\x1bt\x155 10 50\r\to")
-  expect wait_for_shuffles(edit app) == changed
+  expect finish_job(edit app) == changed
 }
 
 test "shuffles that come back after a change or a switch aren't shown" {
@@ -574,7 +575,7 @@ test "a question is explained, and leaves the list once it's answered" {
   )
 
   expect press(edit app, "\x1b[B\r").contains("S2, a has 0/0 so far. Add uses/chances:")
-  expect press(edit app, "1/2\r").contains("3 chances") and app.questions.value.size == 3
+  expect press(edit app, "1/2\r").contains("3 chances") and app.questions().size == 3
   expect unwrapped(press(edit app, "\r0/5\r\r9/9\r")).contains(
     "The needed chances can't contradict the order, since any mark that they could give S1 on “b”"
   )
@@ -608,7 +609,7 @@ test "the one chance that a question asks for settles its cell, and u takes it b
   expect app.input == ""
   expect press(edit app, "0/1\r").contains("It's now 0 of 5, and absent (S3, “b”).")
   expect app.ladder.study.count("S3", "b") == Count { uses: 0, chances: 5 }
-  expect app.questions.value.size == 2
+  expect app.questions().size == 2
   expect listed(press(edit app, "u")) == before and app.ladder.study == partly_asked_study()
 }
 
@@ -636,7 +637,7 @@ test "u takes back just the last answer, even one that added nothing" {
 test "a cell that was cleared holds just its answer" {
   var app = App.new(partly_asked_study())
   _ = press(edit app, "ll\x1b[3~\t\t")
-  position = app.questions.value.find_where(question => question.row == 0) else panic("it's asked")
+  position = app.questions().find_where(question => question.row == 0) else panic("it's asked")
   expect press(edit app, "{"\x1b[B".repeat(position)}\r3/10\r").contains("3 of 10, and variable")
   expect app.ladder.study.count("S1", "c") == Count { uses: 3, chances: 10 }
 }
@@ -649,9 +650,9 @@ test "a study ends up with all that it had and all that was answered, and nothin
   var app = App.new(expected)
   _ = press(edit app, "\t\t")
   for _ in 0..6 {
-    if app.questions.value.is_empty() { return }
-    position = rng.below(app.questions.value.size)
-    question = copy app.questions.value[position]
+    if app.questions().is_empty() { return }
+    position = rng.below(app.questions().size)
+    question = copy app.questions()[position]
     (speaker, form) = (expected.speakers[question.row], expected.forms[question.column])
     had = expected.count(speaker, form) else Count { uses: 0, chances: 0 }
     chances = rng.below(6)
@@ -702,6 +703,46 @@ test "the highlighted question stays the one that's being answered" {
   expect frame.text().contains("S3, c has 0/0 so far. Add uses/chances:")
   expect frame.text().contains("If “c” turns out to be used for S3")
   expect app.selected_question == 0
+}
+
+test "a list that comes in steps shows how far it has got, and Enter answers nothing meanwhile" {
+  var app = App.new(partly_asked_study(), max_quick_work: 0)
+  expect press(edit app, "\t\t").contains("Checked 0 of 3 forms")
+  for checked in 1..=3 {
+    do_one_step(edit app)
+    expect press(edit app, "j\r3/4\r").contains("Checked {checked} of 3 forms")
+    expect app.prompt is none and app.ladder.study == partly_asked_study()
+  }
+
+  expect listed(finish_job(edit app))[0] == "S3 b 1 chance absent 1"
+  expect press(edit app, "\r0/1\r").contains("Checked 0 of 3 forms")
+  expect listed(finish_job(edit app)).size == 2
+}
+
+test "whenever progress comes back, the list on show is the one that a new start gives at once" (
+  seed: u32,
+) {
+  var rng = random.new(seed)
+  var app = App.new(unfinished_study(edit rng), max_quick_work: 0), late = List<Job>()
+  app.open(:questions)
+  for _ in 0..12 {
+    if app.job() is some(job) {
+      var progress = copy job
+      for _ in 0..rng.below(12) {
+        if not progress.is_finished() { progress = progress.advanced() }
+      }
+
+      late.push(progress)
+    }
+
+    keys = ["", "", "", "\r1/2\r", "u", "U", "r", "\x1b5/5\r\t\t", "\x1b>\t\t"][rng.below(9)]
+    _ = press(edit app, keys)
+    if rng.choice(late) is some(progress) { app.accept(progress) }
+    screen = press(edit app, "\x00")
+    if screen.contains("Checked") { continue }
+    var fresh = App.new(app.ladder.study)
+    expect screen == press(edit fresh, "\t\t") and app.questions() == fresh.questions()
+  }
 }
 
 test "? shows the keys, and Esc goes back" {
