@@ -85,6 +85,10 @@ pub fn Handover.failure(self) -> Failure? { @last_failure }
 
 // Saves each study that's offered, until `Saves.close`. Those that come during a save make one.
 pub fn run(take opened: StudyFile, path: Path) {
+  claim before save(_, _, _, saving) {
+    last Saves.begin returned some(begun) and identical(begun.value, saving)
+  }
+
   var file = opened, unsaved = UnsavedCopy.new()
   loop {
     timeout = if Saves.failure() is none { forever } else { retry_interval }
