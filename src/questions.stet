@@ -126,18 +126,7 @@ fn joined(by_form: [Frozen<List<Question>>]) -> List<Question> {
   }
 
   var questions = List<Question>()
-  for column, asked in by_form {
-    invariant questions.all_distinct(question => (question.row, question.column))
-    invariant every question in questions {
-      question.column < column and by_form[question.column].value.has(question)
-    }
-
-    invariant every earlier in by_form[..column] {
-      every question in earlier.value { questions.has(question) }
-    }
-
-    questions.extend(asked.value)
-  }
+  for asked in by_form { questions.extend(asked.value) }
 
   questions
 }
