@@ -161,6 +161,43 @@ test "I get what I was shown, and the rest of the study stays as I arranged it" 
   })
 }
 
+const follow_up_csv = "speaker,form,uses,chances\nS1,a,0,5\nS2,b,3,7\n"
+
+test "U does nothing while a file is on show, and still brings its change back after Esc"
+    with scenarios {
+  scenarios.run(main.main, autostart: false, () => {
+    write_file("t.csv", follow_up_csv)
+    app = start_with(study_of(["1"]))
+    shown = press(app, "it.csv\rauit.csv\r")
+    expect shown.contains("12 chances in 2 cells")
+    expect press(app, "U") == shown and saved() == study_of(["1"])
+    expect press(app, "\x1bU").contains("Brought the change back.")
+    expect counts_of(saved()) == ["a b", "S1 10/15 -", "S2 - 3/7"]
+  })
+}
+
+test "a name in capitals is refused, and none of it is left for the next prompt" with scenarios {
+  scenarios.run(main.main, autostart: false, () => {
+    write_file("T.CSV", follow_up_csv)
+    app = start_with(study_of(["1"]))
+    expect press(app, "iT.CSV\r").contains("Type the name of a .csv file in the working folder.")
+    _ = press(app, "\x1bn\r")
+    expect saved().speakers == ["S1", "S2"]
+  })
+}
+
+test "a file that breaks both limits is refused for its speakers" with scenarios {
+  set_time_limit(120s)
+  scenarios.run(main.main, autostart: false, () => {
+    rows = List.filled_by(10_000, number => "N{number},f{number % 1000},1\n")
+    write_file("t.csv", "speaker,form,used\n{rows.join("")}")
+    app = start_with(study_of(["1"]))
+    expect press(app, "it.csv\r")
+      .contains("Refused: the limit is 10,000 speakers, and the study would have 10,001.")
+    expect press(app, "\x1bu").contains("nothing to undo") and saved() == study_of(["1"])
+  })
+}
+
 test "i and e only work on the Table page" with scenarios {
   scenarios.run(main.main, autostart: false, () => {
     app = start_with(first_study())

@@ -43,6 +43,16 @@ test "the cell under the cursor is explained, and the cursor stops at the edges"
   expect press(edit app, "\x1b[D").contains("S2, “b”: 0 of 2, too few chances to tell.")
 }
 
+test "a percentage is rounded down, and the legend and the questions count chances alike" {
+  var study = study_of(["?"])
+  study.set_count("S1", "a", Count { uses: 21, chances: 209 })
+  var app = App.new(study)
+  expect press(edit app, "").contains("21 of 209 (10.0%), variable.")
+  expect press(edit app, "t\x151000 10 90\r").contains("under 1,000 chances")
+  expect press(edit app, "\t\t").contains("791 chances")
+  expect press(edit app, "\x1bt\x151 10 90\r").contains("under 1 chance ")
+}
+
 test "v shows the counts, and never cuts one short" {
   var study = study_of(["101"])
   study.set_count("S1", "a", Count { uses: 123_456_789, chances: 123_456_790 })
@@ -384,6 +394,21 @@ test "speakers who agree on no order pass by form, but not by speaker" {
   expect by_speaker.contains("by speaker") and by_speaker.contains("This order has 7 exceptions.")
   expect by_speaker.contains("Chance alone could well make speakers agree this well on an order.")
   expect unwrapped(press(edit app, "o")) == by_form
+}
+
+test "one form that nobody uses is enough for both kinds to give a small p" {
+  set_time_limit(120s)
+  pairs: List<Str> = ["11000", "10100", "10010", "01100", "01010", "00110"]
+  var app = app_of(repeated(9, ["11110", "00000"]) + pairs)
+  expect press(edit app, "r").contains("7 exceptions")
+  (by_form, by_speaker) = both_kinds(edit app)
+  expect by_form.contains("17.4 on average.") and by_form.contains("p = 0.001.")
+  expect by_speaker.contains("11.2 on average.") and by_speaker.contains("p = 0.004.")
+
+  _ = press(edit app, "o\x1b\x1b[FDy")
+  expect app.ladder.study.forms.sorted() == ["a", "b", "c", "d"]
+  (_, without_it) = both_kinds(edit app)
+  expect without_it.contains("4.2 on average.") and without_it.contains("p = 1.000.")
 }
 
 test "a fixed order passes both kinds, each in its own words" {
