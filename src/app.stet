@@ -1,4 +1,5 @@
 // The state of the interface, and what the researcher can do to it. There are no ports here.
+import ./history { Direction, History }
 import ./job { Job, Shuffling }
 import ./ladder { Ladder }
 import ./marks { Count }
@@ -9,11 +10,6 @@ import ./shuffles { Comparison, Kind }
 import ./study { Name, Study, is_rearranged }
 import ./typed
 import ./wording
-
-const max_undo_steps = 1000
-
-// A position in the displayed table.
-pub data Cell { row: Size = 0, column: Size = 0 }
 
 pub table Page | title: Str {
   ladder       | "Table"
@@ -38,9 +34,6 @@ pub type Prompt =
 // shows, so the file isn't read again.
 pub type Intake = asking_for_name | previewing(Frozen<Preview>)
 
-// `cursor` is where the change was made.
-data Version { study: Frozen<Study>, cursor: Cell }
-
 pub type App {
   // The whole App is copied at each key, so what's large is Frozen.
   pub readonly ladder: Frozen<Ladder>,
@@ -54,17 +47,14 @@ pub type App {
   pub selected_question: Size = 0,
   // What the other kind of shuffle had come to when it was last on show.
   other_comparison: Comparison? = none,
-  pub readonly cursor: Cell = Cell {},
+  pub readonly cursor: ladder.Cell = ladder.Cell {},
   pub readonly prompt: Prompt? = none,
   pub readonly intake: Intake? = none,
   pub input: Text = "",
   // What came of the last key, such as why an answer was refused.
   pub notice: Text = "",
   pub shows_counts: Bool = false,
-  // How things stood before each change, the oldest first.
-  history: List<Version> = [],
-  // The study after each change that's been undone, the last undone last.
-  undone: List<Version> = [],
+  history: History = History.new(),
   // Tests lower this, so that a small study's questions come in steps too.
   max_quick_work: Int,
 }
@@ -79,31 +69,17 @@ pub type App {
   // Nor is a preview, so what it says is true of the study that its counts would go into.
   claim if @intake is some(:previewing(preview)) { preview.value.is_for(@ladder.study) }
 
-  claim @history.size + @undone.size <= max_undo_steps
-
   // My choice of shuffles stays until I switch, whatever is changed or undone.
   claim every method except [switch_shuffles] { @shuffle_kind == old @shuffle_kind }
 
   // **Every change is flagged for saving and can be undone,** whichever method makes it.
-  claim every method except [undo, show] {
+  claim every method except [retrace, set_study] {
     if @revision == old @revision {
       identical(@ladder.study, old @ladder.study) and identical(@history, old @history)
     } else {
-      @revision > old @revision and is_recorded(old @ladder.study, old @history, @history)
+      @revision > old @revision and history.is_recorded(old @history, @history, old @ladder.study)
     }
   }
-
-  // A new change ends what can be brought back, and nothing else does.
-  claim every method except [undo, redo, show] {
-    if @revision == old @revision { identical(@undone, old @undone) } else { @undone.is_empty() }
-  }
-
-// The study is now the newest version, and only the oldest of 1,000 can have made way for it.
-spec fn is_recorded(study: Study, before: [Version], after: [Version]) -> Bool {
-  after.size == min(before.size + 1, 1000)
-    and identical(after[after.size - 1].study.value, study)
-    and identical(after[..after.size - 1], before[before.size + 1 - after.size..])
-}
 
 pub fn App.new(take study: Study, max_quick_work: Int = questions.default_max_quick_work) -> App {
   App { ladder: Frozen.of(Ladder.of(study)), max_quick_work }
@@ -116,7 +92,7 @@ pub fn App.form(self) -> Name? { try @ladder.study.forms.get(@cursor.column) }
 
 // The cursor stops at the table's edges.
 pub fn App.move_cursor(edit self, rows: Int, columns: Int) {
-  @cursor = Cell {
+  @cursor = ladder.Cell {
     row: nearest_index(@cursor.row + rows, @ladder.study.speakers.size),
     column: nearest_index(@cursor.column + columns, @ladder.study.forms.size),
   }
@@ -154,7 +130,7 @@ pub fn App.answer_question(edit self) {
   }
 
   question = @questions().get(@selected_question) else return
-  @cursor = Cell { row: question.row, column: question.column }
+  @cursor = ladder.Cell { row: question.row, column: question.column }
   @ask(:added_count(@ladder.study.speakers[question.row], @ladder.study.forms[question.column]))
 }
 
@@ -290,7 +266,7 @@ fn App.answer(edit self, prompt: Prompt) {
     :new_speaker => {
       speaker = if @input.is_blank() { @next_code() } else { typed.name(@input) }
       @change(study => study.add_speaker(speaker))
-      @cursor = Cell { row: @ladder.rows.size - 1, column: 0 }
+      @cursor = ladder.Cell { row: @ladder.rows.size - 1, column: 0 }
     }
     :new_form => {
       form = typed.name(@input)
@@ -464,7 +440,7 @@ pub fn App.rearrange(edit self) {
   ordered = @ladder.value.with_forms_ordered()
   @rearrange_to(ordered.with_speakers_sorted())
   proof ladder.same_forms_have_same_exceptions(ordered, @ladder.value)
-  @cursor = Cell {}  // This brings the top of the staircase into view.
+  @cursor = ladder.Cell {}  // This brings the top of the staircase into view.
 }
 
 // The cursor stays on the same speaker and form, wherever they go.
@@ -474,7 +450,7 @@ fn App.rearrange_to(edit self, take rearranged: Study) {
   claim @ladder.study.forms == (old rearranged).forms
   claim @ladder.study.speakers == (old rearranged).speakers
 
-  cursor = Cell {
+  cursor = ladder.Cell {
     row: new_index(@speaker(), rearranged.speakers),
     column: new_index(@form(), rearranged.forms),
   }
@@ -495,7 +471,7 @@ fn App.move_to_next_cell(edit self) {
   if @cursor.column + 1 < @ladder.study.forms.size {
     @cursor.column += 1
   } else if @cursor.row + 1 < @ladder.rows.size {
-    @cursor = Cell { row: @cursor.row + 1, column: 0 }
+    @cursor = ladder.Cell { row: @cursor.row + 1, column: 0 }
   }
 }
 
@@ -508,58 +484,36 @@ fn App.change<E>(edit self, apply: fn(edit Study) fails E) {
 
 // Every new change to the study comes through here.
 fn App.record(edit self, take changed: Study) {
-  @undone.clear()
-  if @history.size == max_undo_steps { @history.remove(0) }
-  @history.push(Version { study: Frozen.of(@ladder.study), cursor: @cursor })
-  @show(changed)
+  @history.record(@ladder.study, @cursor)
+  @set_study(changed)
 }
 
-pub fn App.undo(edit self) {
-  // **Undo** brings back the whole study as it stood before the last change.
-  claim if (old @history).last() is some(last) {
-    identical(@ladder.study, last.study.value)
-      and identical(@history[..], (old @history)[..(old @history).size - 1])
+// Undoes a change, or brings one back.
+pub fn App.retrace(edit self, direction: Direction) {
+  // **Undo** brings back the whole study as it stood before the last change, and **redo** as it
+  // stood before the last undo.
+  claim if (old @history).ahead(direction).last() is some(nearest) {
+    identical(@ladder.study, nearest.study.value)
+      and history.is_retraced(old @history, @history, direction, old @ladder.study)
       and @revision > old @revision
   } else {
     identical(@ladder.study, old @ladder.study)
-      and @history.is_empty()
+      and identical(@history, old @history)
       and @revision == old @revision
   }
 
-  // **Nothing is dropped for good.** The study that it replaces is the next to be brought back.
-  claim if (old @history).is_empty() {
-    identical(@undone, old @undone)
-  } else {
-    @undone.last() is some(last)
-      and identical(last.study.value, old @ladder.study)
-      and identical(@undone[..@undone.size - 1], (old @undone)[..])
+  version = @history.retrace(direction, @ladder.study) else {
+    @notice = direction.refusal
+    return
   }
 
-  version = @history.pop() else return @notice.add("There's nothing to undo.")
-  @undone.push(Version { study: Frozen.of(@ladder.study), cursor: version.cursor })
   @cursor = version.cursor
-  @show(version.study.value)
-  @notice = "Undid the last change. U brings it back."
+  @set_study(version.study.value)
+  @notice = direction.report
 }
 
-pub fn App.redo(edit self) {
-  // **Redo** brings back the whole study as it stood before the last undo.
-  claim if (old @undone).last() is some(last) {
-    identical(@ladder.study, last.study.value)
-      and identical(@undone[..], (old @undone)[..(old @undone).size - 1])
-      and @revision > old @revision
-  } else {
-    @undone.is_empty() and @revision == old @revision
-  }
-
-  version = @undone.pop() else return @notice.add("There's nothing to bring back.")
-  @history.push(Version { study: Frozen.of(@ladder.study), cursor: version.cursor })
-  @cursor = version.cursor
-  @show(version.study.value)
-  @notice = "Brought the change back."
-}
-
-fn App.show(edit self, take study: Study) {
+// Puts another study in place, and drops all that was worked out from the last one.
+fn App.set_study(edit self, take study: Study) {
   @ladder = Frozen.of(Ladder.of(study))
   @revision += 1
   (@comparison, @other_comparison, @intake) = (none, none, none)

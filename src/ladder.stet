@@ -4,6 +4,9 @@ import ./ordering
 import ./steps { Placement }
 import ./study { Name, Study }
 
+// A position in the displayed table.
+pub data Cell { row: Size = 0, column: Size = 0 }
+
 pub data Row { marks: List<Mark>, placement: Placement }
 
 pub fn Row.expects(self, column: Size) -> Mark { @placement.step.expects(column) }

@@ -208,8 +208,8 @@ fn entry_keys(edit app: App) {
 
 fn common_keys(edit app: App) {
   if ui.is_pressed(:char('r'), help: "rearrange") { app.rearrange() }
-  if ui.is_pressed(:char('u')) { app.undo() }
-  if ui.is_pressed(:char('U')) { app.redo() }
+  if ui.is_pressed(:char('u')) { app.retrace(:undo) }
+  if ui.is_pressed(:char('U')) { app.retrace(:redo) }
   if ui.is_pressed(:tab, help: "page") { app.open_next_page() }
   if ui.is_pressed(:char('?'), help: "help") { app.open(:help) }
   if ui.is_pressed(:char('q'), help: "quit") { ui.quit() }

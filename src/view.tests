@@ -167,7 +167,7 @@ test "u goes back 1,000 changes, and no further" {
   }
 
   for chances in reverse 2..1002 {
-    app.undo()
+    app.retrace(:undo)
     expect app.ladder.study.count("S1", "a") == Count { uses: 0, chances }
   }
 
@@ -175,7 +175,7 @@ test "u goes back 1,000 changes, and no further" {
   expect app.ladder.study.count("S1", "a") == Count { uses: 0, chances: 2 }
 
   for chances in 3..=1002 {
-    app.redo()
+    app.retrace(:redo)
     expect app.ladder.study.count("S1", "a") == Count { uses: 0, chances }
   }
 }
