@@ -1,7 +1,8 @@
 // The state of the interface, and what the researcher can do to it. There are no ports here.
+import ./entry { Entry }
 import ./history { Direction, History }
 import ./job { Job, Shuffling }
-import ./ladder { Ladder }
+import ./ladder { Cell, Ladder }
 import ./marks { Count }
 import ./preview { Preview }
 import ./questions { Listing, Question }
@@ -17,18 +18,6 @@ pub table Page | title: Str {
   questions    | "Questions"
   help         | "Help"
 }
-
-// What the line at the bottom of the screen is asking for.
-pub type Prompt =
-  | new_speaker
-  | new_form
-  | count(speaker: Name, form: Name)
-  | added_count(speaker: Name, form: Name)
-  | rename_speaker(row: Size)
-  | rename_form(column: Size)
-  | remove_speaker(row: Size)
-  | remove_form(column: Size)
-  | cutoffs
 
 // How far a spreadsheet has come on its way into the study. A preview holds the counts that it
 // shows, so the file isn't read again.
@@ -47,8 +36,8 @@ pub type App {
   pub selected_question: Size = 0,
   // What the other kind of shuffle had come to when it was last on show.
   other_comparison: Comparison? = none,
-  pub readonly cursor: ladder.Cell = ladder.Cell {},
-  pub readonly prompt: Prompt? = none,
+  pub readonly cursor: Cell = Cell {},
+  pub readonly prompt: Entry? = none,
   pub readonly intake: Intake? = none,
   pub input: Text = "",
   // What came of the last key, such as why an answer was refused.
@@ -92,7 +81,7 @@ pub fn App.form(self) -> Name? { try @ladder.study.forms.get(@cursor.column) }
 
 // The cursor stops at the table's edges.
 pub fn App.move_cursor(edit self, rows: Int, columns: Int) {
-  @cursor = ladder.Cell {
+  @cursor = Cell {
     row: nearest_index(@cursor.row + rows, @ladder.study.speakers.size),
     column: nearest_index(@cursor.column + columns, @ladder.study.forms.size),
   }
@@ -120,7 +109,7 @@ pub fn App.move_selection(edit self, rows: Int) {
 }
 
 // Asks for the selected question's new uses and chances, and leaves the table's cursor on its cell.
-pub fn App.answer_question(edit self) {
+pub fn App.ask_for_answer(edit self) {
   // The answer will be added, and to the cell that the question is about.
   claim if @questions().get(@selected_question) is some(question) {
     @prompt is some(:added_count(speaker, form))
@@ -130,7 +119,7 @@ pub fn App.answer_question(edit self) {
   }
 
   question = @questions().get(@selected_question) else return
-  @cursor = ladder.Cell { row: question.row, column: question.column }
+  @cursor = Cell { row: question.row, column: question.column }
   @ask(:added_count(@ladder.study.speakers[question.row], @ladder.study.forms[question.column]))
 }
 
@@ -174,7 +163,7 @@ pub fn App.switch_shuffles(edit self) {
   swap(edit @comparison, edit @other_comparison)
 }
 
-pub fn App.ask(edit self, take prompt: Prompt, take input: Text = "") {
+pub fn App.ask(edit self, take prompt: Entry, take input: Text = "") {
   (@prompt, @input) = (prompt, input)
 }
 
@@ -199,23 +188,16 @@ pub fn App.ask_for_cutoffs(edit self) {
   @ask(:cutoffs, "{cutoffs.min_chances} {cutoffs.absent_percent} {cutoffs.used_percent}")
 }
 
-// Speakers are anonymous, so one who isn't given a code gets this one.
-pub fn App.next_code(self) -> Name {
-  var number = @ladder.study.speakers.size + 1
-  while @ladder.study.speakers.has(Name("S{number}")) { number += 1 }
-  Name("S{number}")
-}
-
-// Acts on the answer to the prompt. One that's refused stays open, to be corrected.
-pub fn App.submit(edit self) {
-  claim if old @prompt is some(prompt) and @prompt is none {
-    is_answered(old self, prompt, @ladder.study)
+// Makes the edit that the prompt asked about. One that's refused stays open, to be corrected.
+pub fn App.submit_entry(edit self) {
+  claim if old @prompt is some(entry) and @prompt is none {
+    entry.is_applied(old @input, old @ladder.study, @ladder.study)
   } else {
     identical(@ladder.study, old @ladder.study)
   }
 
-  prompt = @prompt else return
-  @answer(prompt) catch e {
+  entry = @prompt else return
+  edited = entry.applied_to(@ladder.study, @input) catch e {
     @notice = match e {
       typed.Mistake(mistake) => mistake.message
       study.NameTaken(taken) => "“{taken.name}” is already in the table."
@@ -224,94 +206,27 @@ pub fn App.submit(edit self) {
     return
   }
 
+  // Even an answer of 0/0 is kept for undo, or undoing it would lose the answer before it.
+  if entry is :added_count(_, _) { @record(edited) } else { @change_to(edited) }
   @close_prompt()
+  @follow_up(entry)
 }
 
-// The study has had the one edit that the prompt asked about, with what was typed, and no other.
-spec fn is_answered(app: App, prompt: Prompt, after: Study) -> Bool {
-  before = app.ladder.study
-  match prompt {
-    :new_speaker => after.speakers.last() is some(added)
-      and (app.input.is_blank() or typed.name(app.input) returns code and code == added)
-      and study.is_speaker_added(before, after, added)
-    :new_form => typed.name(app.input) returns form and study.is_form_added(before, after, form)
-    :count(speaker, form) => typed.count(app.input) returns count
-      and study.is_count_set(before, after, speaker, form, count)
-    :added_count(speaker, form) => typed.count(app.input) returns added
-      and study.is_count_added(before, after, speaker, form, added)
-    :rename_speaker(row) => typed.name(app.input) returns speaker
-      and study.is_speaker_renamed(before, after, row, speaker)
-    :rename_form(column) =>
-      typed.name(app.input) returns form and study.is_form_renamed(before, after, column, form)
-    :remove_speaker(row) => study.is_speaker_removed(before, after, row)
-    :remove_form(column) => study.is_form_removed(before, after, column)
-    :cutoffs => typed.cutoffs(app.input) returns cutoffs
-      and after.cutoffs == cutoffs
-      and after.speakers == before.speakers
-      and after.forms == before.forms
-      and study.has_same_counts(before, after)
+// Moves on to what's likely to be entered next, or says what came of an answer.
+fn App.follow_up(edit self, entry: Entry) {
+  match entry {
+    :new_speaker => @cursor = Cell { row: @ladder.rows.size - 1, column: 0 }
+    :new_form => @cursor.column = @ladder.study.forms.size - 1
+    :count(_, _) => @move_to_next_cell()
+    :added_count(speaker, form) => {
+      Count { uses, chances } = @ladder.study.count_so_far(speaker, form)
+      mark = @ladder.study.mark(speaker, form)
+
+      // The names come last, since a long notice is cut short.
+      @notice = "It's now {uses} of {chances}, and {mark.name} ({speaker}, “{form}”)."
+    }
+    :rename_speaker(_) | :rename_form(_) | :remove_speaker(_) | :remove_form(_) | :cutoffs => {}
   }
-}
-
-fn App.answer(edit self, prompt: Prompt) {
-  claim if succeeds {
-    is_answered(old self, prompt, @ladder.study)
-  } else {
-    identical(@ladder.study, old @ladder.study)
-  }
-
-  claim @prompt == old @prompt
-
-  match prompt {
-    :new_speaker => {
-      speaker = if @input.is_blank() { @next_code() } else { typed.name(@input) }
-      @change(study => study.add_speaker(speaker))
-      @cursor = ladder.Cell { row: @ladder.rows.size - 1, column: 0 }
-    }
-    :new_form => {
-      form = typed.name(@input)
-      @change(study => study.add_form(form))
-      @cursor.column = @ladder.study.forms.size - 1
-    }
-    :count(speaker, form) => {
-      count = typed.count(@input)
-      @change(study => study.set_count(speaker, form, count))
-      @move_to_next_cell()
-    }
-    :added_count(speaker, form) => @add_count(speaker, form, typed.count(@input))
-    :rename_speaker(row) => {
-      speaker = typed.name(@input)
-      @change(study => study.rename_speaker(row, speaker))
-    }
-    :rename_form(column) => {
-      form = typed.name(@input)
-      @change(study => study.rename_form(column, form))
-    }
-    :remove_speaker(row) => @change(study => study.remove_speaker(row))
-    :remove_form(column) => @change(study => study.remove_form(column))
-    :cutoffs => {
-      cutoffs = typed.cutoffs(@input)
-      @change(study => study.cutoffs = cutoffs)
-    }
-  }
-}
-
-fn App.add_count(edit self, speaker: Name, form: Name, added: Count) {
-  // **Nothing is lost.** The cell has all that it had, and exactly what's added.
-  claim if succeeds {
-    study.is_count_added(old @ladder.study, @ladder.study, speaker, form, added)
-  } else {
-    identical(@ladder.study, old @ladder.study)
-  }
-
-  var answered = copy @ladder.study
-  sum = answered.count_so_far(speaker, form).plus(added) else fail typed.Mistake.sum_too_large
-  answered.set_count(speaker, form, sum)
-  mark = answered.mark(speaker, form)
-  @record(answered)  // Even for 0/0, or undoing that would lose the answer before it.
-
-  // The names come last, since a long notice is cut short.
-  @notice = "It's now {sum.uses} of {sum.chances}, and {mark.name} ({speaker}, “{form}”)."
 }
 
 pub fn App.ask_for_sheet(edit self) { (@intake, @input) = (:asking_for_name, "") }
@@ -347,14 +262,14 @@ pub fn App.add_sheet(edit self) {
   claim is_not_made_huge(old @ladder.study, @ladder.study)
 
   preview = @preview() else return
-  before = @revision
-  @change(study => study.add_counts(preview.sheet.cells)) catch e {
+  var edited = copy @ladder.study
+  edited.add_counts(preview.sheet.cells) catch e {
     @notice = "Nothing was added, since a sum is too large to keep ({e.speaker}, “{e.form}”)."
     return
   }
 
   cells = preview.sheet.cells.size.with_noun("cell")
-  @finish_sheet(before, "Added {wording.chances(preview.chances)} to {cells}.")
+  @finish_sheet(edited, "Added {wording.chances(preview.chances)} to {cells}.")
 }
 
 // Replaces the study's counts with those on show, in just the cells that have one.
@@ -368,10 +283,10 @@ pub fn App.replace_with_sheet(edit self) {
   claim is_not_made_huge(old @ladder.study, @ladder.study)
 
   preview = @preview() else return
-  before = @revision
-  @change(study => study.set_counts(preview.sheet.cells))
+  var edited = copy @ladder.study
+  edited.set_counts(preview.sheet.cells)
   cells = preview.sheet.cells.size.with_noun("cell")
-  @finish_sheet(before, "Replaced the counts of {cells} with the file's.")
+  @finish_sheet(edited, "Replaced the counts of {cells} with the file's.")
 }
 
 spec fn is_not_made_huge(before: Study, after: Study) -> Bool {
@@ -380,9 +295,11 @@ spec fn is_not_made_huge(before: Study, after: Study) -> Bool {
 }
 
 // If nothing changed, u would take back some earlier change, so it isn't offered.
-fn App.finish_sheet(edit self, revision_before: Int, report: Str) {
+fn App.finish_sheet(edit self, take edited: Study, report: Str) {
+  before = @revision
+  @change_to(edited)
   @close_sheet()
-  @notice = if @revision == revision_before {
+  @notice = if @revision == before {
     "The file's counts changed nothing."
   } else {
     "{report} Press u to undo."
@@ -399,7 +316,9 @@ pub fn App.clear_count(edit self) {
   speaker = @speaker() else return
   form = @form() else return
   count = @ladder.study.count(speaker, form) else return
-  @change(study => study.set_count(speaker, form, none))
+  var edited = copy @ladder.study
+  edited.set_count(speaker, form, none)
+  @change_to(edited)
   @notice = "Cleared {count.uses}/{count.chances}. Press u to undo."
 }
 
@@ -440,7 +359,7 @@ pub fn App.rearrange(edit self) {
   ordered = @ladder.value.with_forms_ordered()
   @rearrange_to(ordered.with_speakers_sorted())
   proof ladder.same_forms_have_same_exceptions(ordered, @ladder.value)
-  @cursor = ladder.Cell {}  // This brings the top of the staircase into view.
+  @cursor = Cell {}  // This brings the top of the staircase into view.
 }
 
 // The cursor stays on the same speaker and form, wherever they go.
@@ -450,13 +369,13 @@ fn App.rearrange_to(edit self, take rearranged: Study) {
   claim @ladder.study.forms == (old rearranged).forms
   claim @ladder.study.speakers == (old rearranged).speakers
 
-  cursor = ladder.Cell {
+  cursor = Cell {
     row: new_index(@speaker(), rearranged.speakers),
     column: new_index(@form(), rearranged.forms),
   }
 
   before = @ladder.value.exceptions()
-  @change(study => study = copy rearranged)
+  @change_to(rearranged)
   @cursor = cursor
 
   after = @ladder.value.exceptions()
@@ -471,19 +390,21 @@ fn App.move_to_next_cell(edit self) {
   if @cursor.column + 1 < @ladder.study.forms.size {
     @cursor.column += 1
   } else if @cursor.row + 1 < @ladder.rows.size {
-    @cursor = ladder.Cell { row: @cursor.row + 1, column: 0 }
+    @cursor = Cell { row: @cursor.row + 1, column: 0 }
   }
 }
 
-// An edit that fails changes nothing, and one that makes no difference isn't kept for undo.
-fn App.change<E>(edit self, apply: fn(edit Study) fails E) {
-  var changed = copy @ladder.study
-  apply(edit changed)
-  if changed != @ladder.study { @record(changed) }
+// An edit that makes no difference isn't kept for undo.
+fn App.change_to(edit self, take edited: Study) {
+  claim @ladder.study == old edited and study.has_same_counts(old edited, @ladder.study)
+
+  if edited != @ladder.study { @record(edited) }
 }
 
 // Every new change to the study comes through here.
 fn App.record(edit self, take changed: Study) {
+  claim identical(@ladder.study, old changed)
+
   @history.record(@ladder.study, @cursor)
   @set_study(changed)
 }

@@ -1,10 +1,10 @@
 // Explains the cell that the cursor is on, and its speaker's step, in words.
 import ./app
-import ./ladder { Ladder, Row }
+import ./ladder { Cell, Ladder, Row }
 import ./steps
 import ./wording
 
-pub fn of_cell(ladder: Ladder, cell: ladder.Cell) -> Text {
+pub fn of_cell(ladder: Ladder, cell: Cell) -> Text {
   speaker = ladder.study.speakers[cell.row]
   form = ladder.study.forms[cell.column]
   count = ladder.study.count(speaker, form) else return "{speaker}, “{form}”: not asked."

@@ -1,7 +1,7 @@
 // Turns the table into CSV, for a spreadsheet.
 import csv
 import ./app
-import ./ladder { Ladder }
+import ./ladder { Cell, Ladder }
 import ./table_view
 
 // Without this, a spreadsheet may misread accents.
@@ -17,7 +17,7 @@ pub fn encode(ladder: Ladder) -> Text {
     writer.write_cell(table_view.step_text(row).trim_end())
     writer.write_cell("{row.placement.exceptions}")
     for column in 0..row.marks.size {
-      writer.write_cell(cell_text(ladder, ladder.Cell { row: index, column }))
+      writer.write_cell(cell_text(ladder, Cell { row: index, column }))
     }
 
     writer.end_row()
@@ -26,7 +26,7 @@ pub fn encode(ladder: Ladder) -> Text {
   byte_order_mark + writer.take_text()
 }
 
-fn cell_text(ladder: Ladder, cell: ladder.Cell) -> Text {
+fn cell_text(ladder: Ladder, cell: Cell) -> Text {
   require cell.row < ladder.rows.size, cell.column < ladder.study.forms.size
 
   // **As on the screen,** a cell has its own mark, in brackets if it breaks the speaker's step.

@@ -1,7 +1,7 @@
 // Draws the table of speakers against forms, with the staircase shaded and the exceptions marked.
 import extra/tui { Frame, Run, Style }
 import ./app { App }
-import ./ladder { Ladder, Row }
+import ./ladder { Cell, Ladder, Row }
 import ./marks { Mark }
 import ./steps { Step }
 import ./study { Study }
@@ -138,7 +138,7 @@ fn draw_row(edit frame: Frame, app: App, layout: Layout, index: Size) {
   Window { first, end } = layout.columns
   frame.put(layout.left_of(first) - 1, y, edge_text(row, first), Style {})
   for column in first..end {
-    cell = ladder.Cell { row: index, column }
+    cell = Cell { row: index, column }
     zone = shade(row.expects(column))
     style = Style {
       ..(if row.is_exception(column) { exception_style } else { zone }),
@@ -207,7 +207,7 @@ fn edge_text(row: Row, forms: Size) -> Str {
   if forms == row.placement.step.reached and row.known_cells() > 0 { "┃" } else { " " }
 }
 
-fn cell_text(ladder: Ladder, cell: ladder.Cell, shows_counts: Bool) -> Text {
+fn cell_text(ladder: Ladder, cell: Cell, shows_counts: Bool) -> Text {
   require cell.row < ladder.rows.size, cell.column < ladder.study.forms.size
 
   // **The brackets** are around the cells that break the speaker's step, and no others.

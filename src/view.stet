@@ -2,8 +2,9 @@
 import io
 import extra/term_ui as ui
 import extra/tui { Run, Style }
-import ./app { App, Page, Prompt }
+import ./app { App, Page }
 import ./details
+import ./entry { Entry }
 import ./help_view
 import ./ladder { Ladder }
 import ./marks { Count, Cutoffs }
@@ -93,7 +94,7 @@ fn questions_page(edit app: App) {
   app.selected_question = selected
   if ui.is_pressed(:char('k')) { app.move_selection(-1) }
   if ui.is_pressed(:char('j')) { app.move_selection(1) }
-  if ui.is_pressed(:enter, help: "answer") { app.answer_question() }
+  if ui.is_pressed(:enter, help: "answer") { app.ask_for_answer() }
 }
 
 fn table_page(app: App) {
@@ -110,9 +111,10 @@ fn table_page(app: App) {
   }
 }
 
-fn prompt_line(edit app: App, prompt: Prompt) {
+fn prompt_line(edit app: App, prompt: Entry) {
   (title, placeholder): (Text, Text) = match prompt {
-    :new_speaker => ("New speaker's code:", "{app.next_code()} (use a code, not a name)")
+    :new_speaker =>
+      ("New speaker's code:", "{entry.next_code(app.ladder.study)} (use a code, not a name)")
     :new_form => ("New form:", "")
     :count(speaker, form) => ("{cell_name(speaker, form)}, uses/chances:", "as in 3/10")
     :added_count(speaker, form) => {
@@ -126,7 +128,7 @@ fn prompt_line(edit app: App, prompt: Prompt) {
     :remove_form(column) => return confirm_removal(edit app, app.ladder.study.forms[column])
   }
 
-  if answer_field(title, placeholder, edit app.input) { app.submit() }
+  if answer_field(title, placeholder, edit app.input) { app.submit_entry() }
   if ui.is_pressed(:escape) { app.close_prompt() }
 }
 
@@ -155,7 +157,7 @@ fn confirm_removal(edit app: App, name: Str) {
     "Remove “{tui.truncate(name, 30)}” and its counts? y removes, Esc keeps",
     style: notice_style,
   )
-  if ui.is_pressed(:char('y')) { app.submit() }
+  if ui.is_pressed(:char('y')) { app.submit_entry() }
   if ui.is_pressed(:escape) or ui.is_pressed(:char('n')) { app.close_prompt() }
 }
 

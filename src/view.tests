@@ -163,7 +163,7 @@ test "u goes back 1,000 changes, and no further" {
   var app = app_of(["1"])
   for chances in 1..=1002 {
     app.ask(:count("S1", "a"), "0/{chances}")
-    app.submit()
+    app.submit_entry()
   }
 
   for chances in reverse 2..1002 {
