@@ -19,9 +19,12 @@ pub table Page | title: Str {
   help         | "Help"
 }
 
-// How far a spreadsheet has come on its way into the study. A preview holds the counts that it
-// shows, so the file isn't read again.
-pub type Intake = asking_for_name | previewing(Frozen<Preview>)
+// What the line at the bottom of the screen is waiting for.
+pub type Prompt =
+  | entry(Entry)
+  | sheet_name
+  // A preview holds the counts that it shows, so the file isn't read again.
+  | preview(Frozen<Preview>)
 
 pub type App {
   // The whole App is copied at each key, so what's large is Frozen.
@@ -37,8 +40,8 @@ pub type App {
   // What the other kind of shuffle had come to when it was last on show.
   other_comparison: Comparison? = none,
   pub readonly cursor: Cell = Cell {},
-  pub readonly prompt: Entry? = none,
-  pub readonly intake: Intake? = none,
+  pub readonly prompt: Prompt? = none,
+  // What's been typed at the prompt.
   pub input: Text = "",
   // What came of the last key, such as why an answer was refused.
   pub notice: Text = "",
@@ -56,7 +59,7 @@ pub type App {
   claim if @other_comparison is some(other) { other.is_for(@ladder.study, @shuffle_kind.other()) }
 
   // Nor is a preview, so what it says is true of the study that its counts would go into.
-  claim if @intake is some(:previewing(preview)) { preview.value.is_for(@ladder.study) }
+  claim if @prompt is some(:preview(preview)) { preview.value.is_for(@ladder.study) }
 
   // My choice of shuffles stays until I switch, whatever is changed or undone.
   claim every method except [switch_shuffles] { @shuffle_kind == old @shuffle_kind }
@@ -112,7 +115,7 @@ pub fn App.move_selection(edit self, rows: Int) {
 pub fn App.ask_for_answer(edit self) {
   // The answer will be added, and to the cell that the question is about.
   claim if @questions().get(@selected_question) is some(question) {
-    @prompt is some(:added_count(speaker, form))
+    @prompt is some(:entry(:added_count(speaker, form)))
       and speaker == @ladder.study.speakers[question.row]
       and form == @ladder.study.forms[question.column]
       and @input.is_empty()
@@ -163,8 +166,8 @@ pub fn App.switch_shuffles(edit self) {
   swap(edit @comparison, edit @other_comparison)
 }
 
-pub fn App.ask(edit self, take prompt: Entry, take input: Text = "") {
-  (@prompt, @input) = (prompt, input)
+pub fn App.ask(edit self, take entry: Entry, take input: Text = "") {
+  (@prompt, @input) = (:entry(entry), input)
 }
 
 pub fn App.close_prompt(edit self) { (@prompt, @input) = (none, "") }
@@ -190,13 +193,13 @@ pub fn App.ask_for_cutoffs(edit self) {
 
 // Makes the edit that the prompt asked about. One that's refused stays open, to be corrected.
 pub fn App.submit_entry(edit self) {
-  claim if old @prompt is some(entry) and @prompt is none {
+  claim if old @prompt is some(:entry(entry)) and @prompt is none {
     entry.is_applied(old @input, old @ladder.study, @ladder.study)
   } else {
     identical(@ladder.study, old @ladder.study)
   }
 
-  entry = @prompt else return
+  some(:entry(entry)) = copy @prompt else return
   edited = entry.applied_to(@ladder.study, @input) catch e {
     @notice = match e {
       typed.Mistake(mistake) => mistake.message
@@ -229,30 +232,28 @@ fn App.follow_up(edit self, entry: Entry) {
   }
 }
 
-pub fn App.ask_for_sheet(edit self) { (@intake, @input) = (:asking_for_name, "") }
+pub fn App.ask_for_sheet(edit self) { (@prompt, @input) = (:sheet_name, "") }
 
 pub fn App.preview_sheet(edit self, take sheet: Sheet) {
   claim succeeds == preview.is_within_limits(old sheet, old @ladder.study)
   claim identical(@ladder.study, old @ladder.study)
   claim if succeeds {
-    @intake is some(:previewing(shown)) and identical(shown.sheet, old sheet)
+    @prompt is some(:preview(shown)) and identical(shown.sheet, old sheet)
   } else {
     identical(self, old self)
   }
 
-  (@intake, @input) = (:previewing(Frozen.of(Preview.of(sheet, @ladder.study))), "")
+  (@prompt, @input) = (:preview(Frozen.of(Preview.of(sheet, @ladder.study))), "")
 }
 
-pub fn App.close_sheet(edit self) { (@intake, @input) = (none, "") }
-
 pub fn App.preview(self) -> Frozen<Preview>? {
-  if @intake is some(:previewing(preview)) { preview } else { none }
+  if @prompt is some(:preview(preview)) { preview } else { none }
 }
 
 // Adds the counts on show to the study's. If that's refused, they stay on show.
 pub fn App.add_sheet(edit self) {
   // **Whole or not at all,** and just what was shown.
-  claim if old @intake is some(:previewing(shown))
+  claim if old @prompt is some(:preview(shown))
       and study.has_room_for(old @ladder.study, shown.sheet.cells) {
     study.are_counts_added(old @ladder.study, @ladder.study, shown.sheet.cells)
   } else {
@@ -274,7 +275,7 @@ pub fn App.add_sheet(edit self) {
 
 // Replaces the study's counts with those on show, in just the cells that have one.
 pub fn App.replace_with_sheet(edit self) {
-  claim if old @intake is some(:previewing(shown)) {
+  claim if old @prompt is some(:preview(shown)) {
     study.are_counts_set(old @ladder.study, @ladder.study, shown.sheet.cells)
   } else {
     identical(@ladder.study, old @ladder.study)
@@ -298,7 +299,7 @@ spec fn is_not_made_huge(before: Study, after: Study) -> Bool {
 fn App.finish_sheet(edit self, take edited: Study, report: Str) {
   before = @revision
   @change_to(edited)
-  @close_sheet()
+  @close_prompt()
   @notice = if @revision == before {
     "The file's counts changed nothing."
   } else {
@@ -437,7 +438,8 @@ pub fn App.retrace(edit self, direction: Direction) {
 fn App.set_study(edit self, take study: Study) {
   @ladder = Frozen.of(Ladder.of(study))
   @revision += 1
-  (@comparison, @other_comparison, @intake) = (none, none, none)
+  (@comparison, @other_comparison) = (none, none)
+  @close_prompt()
   (@listing, @selected_question) = (listing_for(@page, @ladder, @max_quick_work), 0)
   @move_cursor(0, 0)  // The table may have shrunk.
 }

@@ -48,10 +48,15 @@ pub fn show(edit app: App) {
   })
 
   ui.label(app.notice, style: notice_style)
-  if app.prompt is some(prompt) { return prompt_line(edit app, prompt) }
-  if app.intake is some(:asking_for_name) { return ask_for_sheet(edit app) }
-  if app.intake is some(:previewing(_)) { return confirm_sheet(edit app) }
+  match app.prompt {
+    some(:entry(entry)) => entry_prompt(edit app, entry)
+    some(:sheet_name) => sheet_name_prompt(edit app)
+    some(:preview(_)) => confirm_sheet(edit app)
+    none => page_keys(edit app)
+  }
+}
 
+fn page_keys(edit app: App) {
   if app.page == :ladder {
     cursor_keys(edit app)
     entry_keys(edit app)
@@ -111,8 +116,8 @@ fn table_page(app: App) {
   }
 }
 
-fn prompt_line(edit app: App, prompt: Entry) {
-  (title, placeholder): (Text, Text) = match prompt {
+fn entry_prompt(edit app: App, asked: Entry) {
+  (title, placeholder): (Text, Text) = match asked {
     :new_speaker =>
       ("New speaker's code:", "{entry.next_code(app.ladder.study)} (use a code, not a name)")
     :new_form => ("New form:", "")
@@ -128,12 +133,12 @@ fn prompt_line(edit app: App, prompt: Entry) {
     :remove_form(column) => return confirm_removal(edit app, app.ladder.study.forms[column])
   }
 
-  if answer_field(title, placeholder, edit app.input) { app.submit_entry() }
+  if input_field(title, placeholder, edit app.input) { app.submit_entry() }
   if ui.is_pressed(:escape) { app.close_prompt() }
 }
 
 // Returns true when Enter is pressed.
-fn answer_field(title: Str, placeholder: Str, edit input: Text) -> Bool {
+fn input_field(title: Str, placeholder: Str, edit input: Text) -> Bool {
   var is_entered = false
 
   // The title goes above the answer, if it would leave too little room beside it.
@@ -161,8 +166,8 @@ fn confirm_removal(edit app: App, name: Str) {
   if ui.is_pressed(:escape) or ui.is_pressed(:char('n')) { app.close_prompt() }
 }
 
-fn ask_for_sheet(edit app: App) {
-  if answer_field("Read counts from:", "as in tokens.csv", edit app.input) {
+fn sheet_name_prompt(edit app: App) {
+  if input_field("Read counts from:", "as in tokens.csv", edit app.input) {
     app.preview_sheet(sheet_files.read(app.input)) catch e {
       app.notice = match e {
         sheet_files.BadName(_) => "Type the name of a .csv file in the working folder."
@@ -174,7 +179,7 @@ fn ask_for_sheet(edit app: App) {
     }
   }
 
-  if ui.is_pressed(:escape) { app.close_sheet() }
+  if ui.is_pressed(:escape) { app.close_prompt() }
 }
 
 fn confirm_sheet(edit app: App) {
@@ -184,7 +189,7 @@ fn confirm_sheet(edit app: App) {
   )
   if ui.is_pressed(:char('a')) { app.add_sheet() }
   if ui.is_pressed(:char('r')) { app.replace_with_sheet() }
-  if ui.is_pressed(:escape) { app.close_sheet() }
+  if ui.is_pressed(:escape) { app.close_prompt() }
 }
 
 fn entry_keys(edit app: App) {
