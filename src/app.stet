@@ -2,13 +2,13 @@
 // do to it is in the parts. There are no ports here.
 import ./entry { Entry }
 import ./history { Direction, History }
-import ./job { Job, Shuffling }
+import ./job { Job }
 import ./ladder { Cell, Ladder }
 import ./marks { Count }
 import ./preview { Preview }
 import ./questions { Listing, Question }
 import ./sheet { Sheet }
-import ./shuffles { Comparison, Kind }
+import ./shuffles { Shuffling }
 import ./study { Name, Study, is_rearranged }
 import ./typed
 import ./wording
@@ -35,13 +35,13 @@ pub type App {
   // Goes up with each change to the study, so that it's plain when there's something to save.
   pub readonly revision: Int = 0,
   pub readonly page: Page = :ladder,
-  pub readonly shuffle_kind: Kind = :by_form,
-  // These two are only worked out while their pages are open.
-  pub readonly comparison: Comparison? = none,
+  // The shuffles of the kind on show, and those of the other kind, as far as they've got.
+  pub readonly shuffling: Shuffling,
+  other_shuffling: Shuffling,
   pub readonly listing: Listing? = none,
+  // Goes up whenever the open page's job is replaced, so that work on the last one can stop.
+  pub readonly job_number: Int = 0,
   pub selected_question: Size = 0,
-  // What the other kind of shuffle had come to when it was last on show.
-  other_comparison: Comparison? = none,
   pub readonly cursor: Cell = Cell {},
   pub readonly prompt: Prompt? = none,
   // What's been typed at the prompt.
@@ -57,15 +57,15 @@ pub type App {
   claim (@listing is not none) == (@page == :questions)
   claim if @listing is some(listing) { listing.ladder == @ladder }
 
-  // Shuffles are never left over from other counts or cutoffs, or from the other kind.
-  claim if @comparison is some(comparison) { comparison.is_for(@ladder.study, @shuffle_kind) }
-  claim if @other_comparison is some(other) { other.is_for(@ladder.study, @shuffle_kind.other()) }
+  // Shuffles are never left over from another study, and there's one lot of each kind.
+  claim @shuffling.ladder == @ladder and @other_shuffling.ladder == @ladder
+  claim @shuffling.kind != @other_shuffling.kind
 
-  // Nor is a preview, so what it says is true of the study that its counts would go into.
+  // What a preview says is true of the study that its counts would go into.
   claim if @prompt is some(:preview(preview)) { preview.value.is_for(@ladder.study) }
 
   // My choice of shuffles stays until I switch, whatever is changed or undone.
-  claim every method except [switch_shuffles] { @shuffle_kind == old @shuffle_kind }
+  claim every method except [switch_shuffles] { @shuffling.kind == old @shuffling.kind }
 
   // **Every change is flagged for saving and can be undone,** whichever method makes it.
   claim every method except [retrace, set_study] {
@@ -77,7 +77,13 @@ pub type App {
   }
 
 pub fn App.new(take study: Study, max_quick_work: Int = questions.default_max_quick_work) -> App {
-  App { ladder: Frozen.of(Ladder.of(study)), max_quick_work }
+  ladder = Frozen.of(Ladder.of(study))
+  App {
+    ladder,
+    shuffling: Shuffling.new(ladder, :by_form),
+    other_shuffling: Shuffling.new(ladder, :by_speaker),
+    max_quick_work,
+  }
 }
 
 // Returns the code of the speaker that the cursor is on, or none if there are no speakers.
@@ -138,10 +144,12 @@ pub fn App.retrace(edit self, direction: Direction) {
 
 // Puts another study in place, and drops all that was worked out from the last one.
 fn App.set_study(edit self, take study: Study) {
+  @close_prompt()
   @ladder = Frozen.of(Ladder.of(study))
   @revision += 1
-  (@comparison, @other_comparison) = (none, none)
-  @close_prompt()
+  @shuffling = Shuffling.new(@ladder, @shuffling.kind)
+  @other_shuffling = Shuffling.new(@ladder, @other_shuffling.kind)
   (@listing, @selected_question) = (listing_for(@page, @ladder, @max_quick_work), 0)
+  @job_number += 1
   @move_cursor(0, 0)  // The table may have shrunk.
 }

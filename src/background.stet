@@ -3,21 +3,18 @@
 import cores
 import tasks
 import extra/term_ui as ui
-import ./app { App, Page }
+import ./app { App }
 import ./job { Job }
-import ./shuffles { Kind }
 
 const progress_interval = 50ms
 
 const job_replaced = tasks.Notify.new()
 
-// A job goes on for as long as these stay the same.
-data Topic { revision: Int, page: Page, kind: Kind }
-
 pub shared port Jobs = Desk { want, is_replaced, take_wanted, report, take_progress }
 
 pub type Desk {
-  topic: Topic? = none,
+  // The App's number for the last job that it wanted.
+  job_number: Int = 0,
   // The job that's to take the place of the one in hand, if `has_replacement`.
   wanted: Job? = none,
   has_replacement: Bool = false,
@@ -26,9 +23,9 @@ pub type Desk {
 
 pub fn Desk.new() -> Desk { Desk {} }
 
-fn Desk.want(edit self, topic: Topic, take wanted: Job?) {
-  if @topic == topic { return }
-  self = Desk { topic, wanted, has_replacement: true }
+fn Desk.want(edit self, job_number: Int, take wanted: Job?) {
+  if @job_number == job_number { return }
+  self = Desk { job_number, wanted, has_replacement: true }
   job_replaced.wake_all()
 }
 
@@ -49,7 +46,7 @@ fn Desk.take_progress(edit self) -> Job? { @progress.take() }
 pub fn follow(edit app: App) {
   wanted = app.job()
   is_waiting = wanted is not none
-  Jobs.want(Topic { revision: app.revision, page: app.page, kind: app.shuffle_kind }, wanted)
+  Jobs.want(app.job_number, wanted)
   if is_waiting and ui.every("progress", progress_interval) {
     if Jobs.take_progress() is some(progress) { app.accept(progress) }
   }

@@ -77,9 +77,11 @@ pub fn Listing.new(take ladder: Frozen<Ladder>, max_quick_work: Int) -> Listing 
   forms = i128(forms_to_check(ladder.value))
   is_quick = ladder.rows.size * forms * (forms + work_per_question) <= max_quick_work
   var listing = Listing { ladder }
-  while is_quick and listing.ranked is none { listing.advance() }
+  while is_quick and not listing.is_finished() { listing.advance() }
   listing
 }
+
+pub fn Listing.is_finished(self) -> Bool { @ranked is not none }
 
 // How many forms have been checked, while the list isn't finished.
 pub fn Listing.checked_forms(self) -> Size { @by_form.size }

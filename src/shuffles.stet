@@ -1,5 +1,6 @@
 // Asks how well the table would fit by chance.
 import random
+import ./ladder { Ladder }
 import ./marks { Mark }
 import ./ordering
 import ./study { Name, Study }
@@ -14,8 +15,24 @@ const seed = 1
 // the speakers agreed on no order.
 pub type Kind = by_form | by_speaker
 
-pub fn Kind.other(self) -> Kind {
-  if self == :by_form { :by_speaker } else { :by_form }
+// One kind of shuffles for one ladder, which are worked out a few at a time.
+pub type Shuffling {
+  pub readonly ladder: Frozen<Ladder>,
+  pub readonly kind: Kind,
+  // This is none before the first step, since even starting one takes a search.
+  pub readonly comparison: Comparison? = none,
+}
+  claim if @comparison is some(comparison) { comparison.is_for(@ladder.study, @kind) }
+
+pub fn Shuffling.new(take ladder: Frozen<Ladder>, kind: Kind) -> Shuffling {
+  Shuffling { ladder, kind }
+}
+
+pub fn Shuffling.is_finished(self) -> Bool { @comparison?.is_finished() else false }
+
+pub fn Shuffling.advance(edit self) {
+  if @comparison is none { @comparison = Comparison.new(@ladder.study, @kind) }
+  if edit @comparison is some(comparison) { comparison.advance() }
 }
 
 pub type Comparison {
@@ -122,7 +139,12 @@ fn searched_exceptions(grid: [List<Mark>]) -> Int {
 
 pub fn Comparison.is_finished(self) -> Bool { @shuffled.size >= shuffle_count }
 
-// Adds about as many shuffles as take a fiftieth of a second, and at least one.
+// A shuffle's work is speakers × forms × forms, and this much takes about a fiftieth of a second.
+// No key waits for a step, but the page only learns of shuffles when one ends, and leaving the page
+// loses the step in hand. Much shorter steps would spend their time on being handed over.
+const work_per_step = 300_000
+
+// Adds one step's shuffles, which is at least one.
 pub fn Comparison.advance(edit self) {
   claim (old @shuffled).is_prefix_of(@shuffled) and @grid.value == old @grid.value
   claim @kind == old @kind
@@ -130,7 +152,7 @@ pub fn Comparison.advance(edit self) {
 
   forms = @grid.value.first()?.size else 0
   work = 1 + @grid.value.size * forms * forms
-  for _ in 0..min(max(300_000 / work, 1), shuffle_count - @shuffled.size) {
+  for _ in 0..min(max(work_per_step / work, 1), shuffle_count - @shuffled.size) {
     trial = next_trial(@grid.value, @kind, @rng)
     @shuffled.push(trial.exceptions)
     @rng = trial.rng

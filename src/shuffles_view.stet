@@ -1,8 +1,7 @@
 // The page that compares the fit with shuffled tables.
 import extra/term_ui as ui
 import extra/tui { Frame, Run, Style }
-import ./ladder { Ladder }
-import ./shuffles { Comparison, Kind, shuffle_count }
+import ./shuffles { Comparison, Kind, Shuffling, shuffle_count }
 import ./study { Study }
 import ./wording
 
@@ -15,10 +14,10 @@ const axis_rows = 3
 const eighths: [Str; 9] = [" ", "▁", "▂", "▃", "▄", "▅", "▆", "▇", "█"]
 const own_style = Style { color: :yellow, bold: true }
 
-// `started` is none until the first shuffles of this kind have been dealt.
-pub fn show(kind: Kind, started: Comparison?, ladder: Ladder) {
-  ui.styled_text(heading(kind))
-  comparison = started else return ui.spacer()
+pub fn show(shuffling: Shuffling) {
+  ui.styled_text(heading(shuffling.kind))
+  comparison = shuffling.comparison else return ui.spacer()
+  ladder = shuffling.ladder.value
   displayed = ladder.exceptions()
 
   // On a low screen the histogram gives up its room first, then the details, and never the verdict.

@@ -83,12 +83,12 @@ fn title_line(current: Page) {
 fn shuffles_page(edit app: App) {
   if ui.is_pressed(:char('o'), help: "other kind") { app.switch_shuffles() }
   ui.separator()
-  shuffles_view.show(app.shuffle_kind, app.comparison, app.ladder.value)
+  shuffles_view.show(app.shuffling)
 }
 
 fn questions_page(edit app: App) {
   ui.separator()
-  if app.listing is some(listing) and listing.ranked is none {
+  if app.listing is some(listing) and not listing.is_finished() {
     return questions_view.show_progress(listing.checked_forms(), app.ladder.study.forms.size)
   }
 

@@ -323,7 +323,7 @@ test "an order that beats the search is judged as the search's" {
   var app = app_that_beats_the_search()
   _ = press(edit app, "\t")
   screen = finish_job(edit app)
-  comparison = app.comparison else panic("the shuffles have run")
+  comparison = app.shuffling.comparison else panic("the shuffles have run")
   as_good = comparison.shuffled.count(exceptions => exceptions <= comparison.real)
   expect screen.contains("This order has {app.ladder.value.exceptions()} exceptions.")
   expect screen.contains("It's counted as {comparison.real},")
@@ -528,7 +528,7 @@ test "from 80 by 12 up, the verdict is in view, with the caution that the presen
     for rows in 12..18 {
       var session = ui.Session.new((80 + rng.below(2) * rng.below(40), rows))
       screen = unwrapped(render(edit session, edit app).text())
-      expect screen.contains("Shuffles {app.shuffle_kind.name.replace("_", " ")}.")
+      expect screen.contains("Shuffles {app.shuffling.kind.name.replace("_", " ")}.")
       expect screen.contains(verdict)
       expect if caution is some(text) {
         screen.contains(text)
@@ -563,13 +563,13 @@ test "shuffles that come back after a change or a switch aren't shown" {
   late = app.job()?.advanced() else panic("there are shuffles to do")
   _ = press(edit app, each("o", "\x1b0/9\r\t"))
   app.accept(late)
-  expect app.comparison is none
+  expect app.shuffling.comparison is none
 }
 
 test "o does nothing on the other pages" {
   var app = app_of(["1?", "x0"])
   before = press(edit app, each("", "\t\t", "?"))
-  expect press(edit app, "o") == before and app.shuffle_kind == :by_form
+  expect press(edit app, "o") == before and app.shuffling.kind == :by_form
 }
 
 test "each kind ends with the same results, whenever and however often o is pressed" {
@@ -582,8 +582,8 @@ test "each kind ends with the same results, whenever and however often o is pres
     if rng.chance(0.5) { session.send_keys("o", uses_alt: false) }
     _ = render(edit session, edit app)
     do_one_step(edit app)
-    shown = app.comparison else continue
-    var undisturbed = Comparison.new(study, app.shuffle_kind)
+    shown = app.shuffling.comparison else continue
+    var undisturbed = Comparison.new(study, app.shuffling.kind)
     while undisturbed.shuffled.size < shown.shuffled.size { undisturbed.advance() }
     expect shown.shuffled == undisturbed.shuffled
   }

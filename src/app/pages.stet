@@ -4,6 +4,7 @@ part of app
 pub fn App.open(edit self, page: Page) {
   @page = page
   (@listing, @selected_question) = (listing_for(page, @ladder, @max_quick_work), 0)
+  @job_number += 1
 }
 
 fn listing_for(page: Page, ladder: Frozen<Ladder>, max_quick_work: Int) -> Listing? {
@@ -15,7 +16,7 @@ pub fn App.open_next_page(edit self) { @open(Page.all[(Int(@page) + 1) % Page.al
 // Returns the work that the open page is waiting for, if there's any left.
 pub fn App.job(self) -> Job? {
   started: Job = match @page {
-    :shuffles => :shuffles(Shuffling.new(@ladder, @shuffle_kind, @comparison))
+    :shuffles => :shuffles(@shuffling)
     :questions => :questions(try @listing)
     :ladder | :help => return none
   }
@@ -26,9 +27,8 @@ pub fn App.job(self) -> Job? {
 // Takes what a job has come to, unless it's for another study, page or kind of shuffle.
 pub fn App.accept(edit self, progress: Job) {
   match progress {
-    :shuffles(shuffling) => if shuffling.kind == @shuffle_kind and shuffling.ladder == @ladder {
-      proof shuffles.equal_studies_share_shuffles(shuffling.ladder.study, @ladder.study)
-      @comparison = shuffling.comparison
+    :shuffles(shuffling) => if shuffling.kind == @shuffling.kind and shuffling.ladder == @ladder {
+      @shuffling = shuffling
     }
     :questions(listing) => if @page == :questions and listing.ladder == @ladder {
       @listing = listing
@@ -39,15 +39,26 @@ pub fn App.accept(edit self, progress: Job) {
 // Each kind has its own random numbers, so it goes on later from just where it was.
 pub fn App.switch_shuffles(edit self) {
   // **Switching** changes nothing else, so there's nothing to save or to undo.
-  claim @shuffle_kind != old @shuffle_kind and identical(self, App {
+  claim @shuffling.kind != old @shuffling.kind and identical(self, App {
     ..old self,
-    shuffle_kind: @shuffle_kind,
-    comparison: old @other_comparison,
-    other_comparison: old @comparison,
+    shuffling: old @other_shuffling,
+    other_shuffling: old @shuffling,
+    job_number: @job_number,
   })
 
-  @shuffle_kind = @shuffle_kind.other()
-  swap(edit @comparison, edit @other_comparison)
+  swap(edit @shuffling, edit @other_shuffling)
+  @job_number += 1
+}
+
+// **The shuffles are for the present counts and cutoffs,** and each lot is of its own kind.
+pub proof fn shuffles_are_up_to_date(app: App) {
+  claim every shuffling in [app.shuffling, app.other_shuffling] {
+    if shuffling.comparison is some(dealt) { dealt.is_for(app.ladder.study, shuffling.kind) }
+  }
+
+  // Their ladders equal the App's, but may keep their counts in another order.
+  shuffles.equal_studies_share_shuffles(app.shuffling.ladder.study, app.ladder.study)
+  shuffles.equal_studies_share_shuffles(app.other_shuffling.ladder.study, app.ladder.study)
 }
 
 // There are none on show until their list is finished.
