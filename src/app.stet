@@ -50,8 +50,6 @@ pub type App {
   pub notice: Text = "",
   pub shows_counts: Bool = false,
   history: History = History.new(),
-  // Tests lower this, so that a small study's questions come in steps too.
-  max_quick_work: Int,
 }
   // **The questions on show** are those for the present study, in the displayed order.
   claim (@listing is not none) == (@page == :questions)
@@ -76,13 +74,12 @@ pub type App {
     }
   }
 
-pub fn App.new(take study: Study, max_quick_work: Int = questions.default_max_quick_work) -> App {
+pub fn App.new(take study: Study) -> App {
   ladder = Frozen.of(Ladder.of(study))
   App {
     ladder,
     shuffling: Shuffling.new(ladder, :by_form),
     other_shuffling: Shuffling.new(ladder, :by_speaker),
-    max_quick_work,
   }
 }
 
@@ -149,7 +146,7 @@ fn App.set_study(edit self, take study: Study) {
   @revision += 1
   @shuffling = Shuffling.new(@ladder, @shuffling.kind)
   @other_shuffling = Shuffling.new(@ladder, @other_shuffling.kind)
-  (@listing, @selected_question) = (listing_for(@page, @ladder, @max_quick_work), 0)
+  (@listing, @selected_question) = (listing_for(@page, @ladder), 0)
   @job_number += 1
   @move_cursor(0, 0)  // The table may have shrunk.
 }

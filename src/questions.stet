@@ -68,17 +68,17 @@ pub type Listing {
 const work_per_question = 50
 
 // This much work takes about a third of a second.
-pub const default_max_quick_work = 30_000_000
+const max_quick_work = 30_000_000
 
-// The list is finished at once if that's little enough work, so that answers can be typed ahead.
-pub fn Listing.new(take ladder: Frozen<Ladder>, max_quick_work: Int) -> Listing {
-  claim identical(result.ladder, old ladder)
+pub fn Listing.new(take ladder: Frozen<Ladder>) -> Listing { Listing { ladder } }
 
-  forms = i128(forms_to_check(ladder.value))
-  is_quick = ladder.rows.size * forms * (forms + work_per_question) <= max_quick_work
-  var listing = Listing { ladder }
-  while is_quick and not listing.is_finished() { listing.advance() }
-  listing
+// Finishes the list at once if that's little enough work, so that answers can be typed ahead.
+pub fn Listing.finish_if_quick(edit self) {
+  claim identical(@ladder, old @ladder)
+
+  forms = i128(forms_to_check(@ladder.value))
+  is_quick = @ladder.rows.size * forms * (forms + work_per_question) <= max_quick_work
+  while is_quick and not @is_finished() { @advance() }
 }
 
 pub fn Listing.is_finished(self) -> Bool { @ranked is not none }

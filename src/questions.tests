@@ -3,7 +3,8 @@ import ./helpers { grid_of, ladder_grid, study_of, study_with, unfinished_study 
 import ./marks { Count, Cutoffs }
 
 fn ranked(ladder: Ladder) -> List<Question> {
-  listing = Listing.new(Frozen.of(ladder), default_max_quick_work)
+  var listing = Listing.new(Frozen.of(ladder))
+  listing.finish_if_quick()
   listing.ranked?.value else panic("a small table's list comes at once")
 }
 

@@ -7,8 +7,9 @@ import ./helpers {
 import ./job { Job }
 import ./marks { Count, Mark }
 import ./ordering
+import ./questions { Listing }
 import ./shuffles { Comparison }
-import ./study { Study }
+import ./study { CellCounts, Study }
 
 // Types the keys, and returns the text on a screen of 80 by 24.
 fn press(edit app: App, keys: Str) -> Text {
@@ -730,9 +731,14 @@ test "the highlighted question stays the one that's being answered" {
   expect app.selected_question == 0
 }
 
+// Puts the list back to its first step, as if the study were too large for it to come at once.
+fn start_list_over(edit app: App) { app.accept(:questions(Listing.new(app.ladder))) }
+
 test "a list that comes in steps shows how far it has got, and Enter answers nothing meanwhile" {
-  var app = App.new(partly_asked_study(), max_quick_work: 0)
-  expect press(edit app, "\t\t").contains("Checked 0 of 3 forms")
+  var app = App.new(partly_asked_study())
+  app.open(:questions)
+  start_list_over(edit app)
+  expect press(edit app, "").contains("Checked 0 of 3 forms")
   for checked in 1..=3 {
     do_one_step(edit app)
     expect press(edit app, "j\r3/4\r").contains("Checked {checked} of 3 forms")
@@ -740,7 +746,24 @@ test "a list that comes in steps shows how far it has got, and Enter answers not
   }
 
   expect listed(finish_job(edit app))[0] == "S3 b 1 chance absent 1"
-  expect press(edit app, "\r0/1\r").contains("Checked 0 of 3 forms")
+}
+
+// 30 × 976 × 1,026 is just over 30 million.
+test "a large study's list comes in steps, and starts again after an answer" {
+  set_time_limit(120s)
+  var study = Study.new(), cells = CellCounts()
+  for row in 0..30 {
+    for column in 0..976 {
+      cells[("S{row}", "f{column}")] = Count { uses: 0, chances: 10 }
+    }
+  }
+
+  study.set_counts(cells)
+  for speaker in ["S0", "S1", "S2"] { study.set_count(speaker, "f0", none) }
+  var app = App.new(study)
+  expect press(edit app, "\t\t").contains("Checked 0 of 976 forms")
+  expect listed(finish_job(edit app)).size == 3
+  expect press(edit app, "\r0/5\r").contains("Checked 0 of 976 forms")
   expect listed(finish_job(edit app)).size == 2
 }
 
@@ -748,8 +771,9 @@ test "whenever progress comes back, the list on show is the one that a new start
   seed: u32,
 ) {
   var rng = random.new(seed)
-  var app = App.new(unfinished_study(edit rng), max_quick_work: 0), late = List<Job>()
+  var app = App.new(unfinished_study(edit rng)), late = List<Job>()
   app.open(:questions)
+  start_list_over(edit app)
   for _ in 0..12 {
     if app.job() is some(job) {
       var progress = copy job
@@ -761,7 +785,9 @@ test "whenever progress comes back, the list on show is the one that a new start
     }
 
     keys = ["", "", "", "\r1/2\r", "u", "U", "r", "\x1b5/5\r\t\t", "\x1b>\t\t"][rng.below(9)]
+    job_number = app.job_number
     _ = press(edit app, keys)
+    if app.job_number != job_number { start_list_over(edit app) }
     if rng.choice(late) is some(progress) { app.accept(progress) }
     screen = press(edit app, "\x00")
     if screen.contains("Checked") { continue }

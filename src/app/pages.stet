@@ -3,12 +3,15 @@ part of app
 
 pub fn App.open(edit self, page: Page) {
   @page = page
-  (@listing, @selected_question) = (listing_for(page, @ladder, @max_quick_work), 0)
+  (@listing, @selected_question) = (listing_for(page, @ladder), 0)
   @job_number += 1
 }
 
-fn listing_for(page: Page, ladder: Frozen<Ladder>, max_quick_work: Int) -> Listing? {
-  if page == :questions { Listing.new(ladder, max_quick_work) } else { none }
+fn listing_for(page: Page, ladder: Frozen<Ladder>) -> Listing? {
+  if page != :questions { return none }
+  var listing = Listing.new(ladder)
+  listing.finish_if_quick()
+  listing
 }
 
 pub fn App.open_next_page(edit self) { @open(Page.all[(Int(@page) + 1) % Page.all.size]) }
