@@ -40,13 +40,11 @@ pub type Listing {
   claim @by_form.size <= forms_to_check(@ladder.value)
   claim every column, asked in @by_form {
     asked.value == about_form(@ladder.value, column)
-      and covers_form(@ladder.value, column, asked.value)
+      and covers(asked.value, @ladder.value, column, column + 1)
   }
 
-  // **Only what's unknown** is asked, and all of it, once.
   claim if @ranked is some(questions) {
-    lists_the_unknown(@ladder.value, questions.value)
-      and questions.value.all_distinct(question => (question.row, question.column))
+    covers(questions.value, @ladder.value, 0, @ladder.study.forms.size)
   }
 
   // Each question is just as it's worked out for this ladder.
@@ -54,15 +52,55 @@ pub type Listing {
     every question in questions.value { about_form(@ladder.value, question.column).has(question) }
   }
 
-  // Nobody is sent to get chances that they already have, or too few to settle the cell.
-  claim if @ranked is some(questions) {
-    every question in questions.value { needs_the_rest(@ladder.study, question) }
-  }
+// **Only what's unknown** is asked, and all of it, once, in the columns from `first` up to `end`.
+spec fn covers(questions: [Question], ladder: Ladder, first: Int, end: Int) -> Bool {
+  (every question in questions {
+    first <= question.column < end and is_sound(ladder, question)
+  })
+    and questions.all_distinct(question => (question.row, question.column))
+    and every row, placed in ladder.rows {
+      every column, mark in placed.marks {
+        if mark == :unknown and first <= column < end { asks_about(questions, row, column) }
+      }
+    }
+}
 
-  // **No empty promise.** A rival's answer is one that those chances could give.
-  claim if @ranked is some(questions) {
-    every question in questions.value { promises_the_possible(@ladder.study, question) }
-  }
+pub spec fn asks_about(questions: [Question], row: Int, column: Int) -> Bool {
+  any question in questions { question.row == row and question.column == column }
+}
+
+spec fn is_sound(ladder: Ladder, question: Question) -> Bool {
+  is_unknown(ladder, question)
+    and needs_the_rest(ladder.study, question)
+    and promises_the_possible(ladder.study, question)
+}
+
+spec fn is_unknown(ladder: Ladder, question: Question) -> Bool {
+  question.row < ladder.rows.size
+    and question.column < ladder.rows[question.row].marks.size
+    and ladder.rows[question.row].marks[question.column] == :unknown
+}
+
+// Nobody is sent to get chances that they already have, or too few to settle the cell.
+spec fn needs_the_rest(study: Study, question: Question) -> Bool {
+  question.row < study.speakers.size
+    and question.column < study.forms.size
+    and question.chances_needed >= 1
+    and question.chances_needed
+        + (study.count(study.speakers[question.row], study.forms[question.column])?.chances else 0)
+      == study.cutoffs.min_chances
+}
+
+// **No empty promise.** A rival's answer is one that those chances could give.
+spec fn promises_the_possible(study: Study, question: Question) -> Bool {
+  rival = question.rival else return true
+  question.row < study.speakers.size
+    and question.column < study.forms.size
+    and study.cutoffs.is_possible(
+      study.count_so_far(study.speakers[question.row], study.forms[question.column]),
+      rival.answer,
+    )
+}
 
 // A cell takes a sweep along its row, and its question as long as a sweep of this many forms.
 const work_per_question = 50
@@ -109,6 +147,14 @@ pub fn Listing.advance(edit self) {
       question.chances_needed,
     )
   )
+
+  // An unknown cell's question is among its form's, and so it's in the whole list.
+  prove every row, placed in @ladder.rows {
+    every column, mark in placed.marks {
+      if mark == :unknown { asks_about(@by_form[column].value, row, column) }
+    }
+  }
+
   (@ranked, @by_form) = (Frozen.of(questions), [])
 }
 
@@ -139,7 +185,7 @@ fn forms_to_check(ladder: Ladder) -> Size { ladder.rows.first()?.marks.size else
 // Returns a question for each unknown cell of one form, from the top.
 fn about_form(ladder: Ladder, column: Size) -> List<Question> {
   require column < forms_to_check(ladder)
-  claim covers_form(ladder, column, result)
+  claim covers(result, ladder, column, column + 1)
 
   study = ladder.study
   grid = ladder.grid()
@@ -148,12 +194,7 @@ fn about_form(ladder: Ladder, column: Size) -> List<Question> {
   var questions = List<Question>(), gaps = Gaps.without(order, column)
   for row, placed in ladder.rows {
     invariant every question in questions { question.column == column and question.row < row }
-    invariant every question in questions {
-      is_unknown(ladder, question)
-        and needs_the_rest(study, question)
-        and promises_the_possible(study, question)
-    }
-
+    invariant every question in questions { is_sound(ladder, question) }
     invariant questions.all_distinct(question => (question.row, question.column))
     invariant every done in 0..row {
       ladder.rows[done].marks[column] != :unknown or asks_about(questions, done, column)
@@ -173,55 +214,6 @@ fn about_form(ladder: Ladder, column: Size) -> List<Question> {
   }
 
   questions
-}
-
-spec fn covers_form(ladder: Ladder, column: Size, questions: [Question]) -> Bool {
-  (every question in questions {
-    question.column == column
-      and is_unknown(ladder, question)
-      and needs_the_rest(ladder.study, question)
-      and promises_the_possible(ladder.study, question)
-  })
-    and questions.all_distinct(question => (question.row, question.column))
-    and every row, placed in ladder.rows {
-      placed.marks.get(column) != :unknown or asks_about(questions, row, column)
-    }
-}
-
-pub spec fn lists_the_unknown(ladder: Ladder, questions: [Question]) -> Bool {
-  (every question in questions { is_unknown(ladder, question) })
-    and every row, placed in ladder.rows {
-      every column, mark in placed.marks { mark != :unknown or asks_about(questions, row, column) }
-    }
-}
-
-pub spec fn asks_about(questions: [Question], row: Int, column: Int) -> Bool {
-  any question in questions { question.row == row and question.column == column }
-}
-
-spec fn needs_the_rest(study: Study, question: Question) -> Bool {
-  question.row < study.speakers.size
-    and question.column < study.forms.size
-    and question.chances_needed >= 1
-    and question.chances_needed
-        + (study.count(study.speakers[question.row], study.forms[question.column])?.chances else 0)
-      == study.cutoffs.min_chances
-}
-
-spec fn promises_the_possible(study: Study, question: Question) -> Bool {
-  rival = question.rival else return true
-  question.row < study.speakers.size
-    and question.column < study.forms.size
-    and study.cutoffs.is_possible(
-      study.count_so_far(study.speakers[question.row], study.forms[question.column]),
-      rival.answer,
-    )
-}
-
-spec fn is_unknown(ladder: Ladder, question: Question) -> Bool {
-  question.row < ladder.rows.size
-    and question.column < ladder.rows[question.row].marks.size
-    and ladder.rows[question.row].marks[question.column] == :unknown
 }
 
 // The speaker may move to another step to fit the answer.
