@@ -4,7 +4,7 @@ import server/scenarios { HostProcess, becomes_true, read_file, write_file }
 import ./helpers { saved, screen, start }
 import ./main
 import ./marks { Count }
-import ./study_file
+import ./study_json
 
 const example: Str = embed "../examples/city.json"
 
@@ -48,10 +48,10 @@ test "if someone else adds a blank line, the study is printed and the copy is na
     app.type_text("q")
     expect app.wait_for_exit(5s) == 1
 
-    var entered = study_file.decode(example)
+    var entered = study_json.decode(example)
     entered.set_count("S1", "be like", Count { uses: 3, chances: 7 })
-    expect study_file.decode(app.stdout().cut_text("\x1b[?1049l").1 else "") == entered
-    expect study_file.decode(read_file("unsaved-1.json") else "") == entered
+    expect study_json.decode(app.stdout().cut_text("\x1b[?1049l").1 else "") == entered
+    expect study_json.decode(read_file("unsaved-1.json") else "") == entered
 
     [copied, refused] = app.stderr().lines() else panic("it has two lines: {app.stderr()}")
     expect copied == "whosays: kept a copy in unsaved-1.json"

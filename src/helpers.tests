@@ -4,7 +4,7 @@ import extra/tui
 import server/scenarios { HostProcess, becomes_true, read_file, start_command }
 import ./marks { Count, Cutoffs, Mark }
 import ./study { Study }
-import ./study_file
+import ./study_json
 
 pub fn row_of(text: Str) -> List<Mark> {
   text.char_list().map(symbol => match symbol {
@@ -142,5 +142,5 @@ pub fn start() -> HostProcess {
 }
 
 pub fn saved() -> Study {
-  study_file.decode(read_file("study.json") else panic("there's no file"))
+  study_json.decode(read_file("study.json") else panic("there's no file"))
 }

@@ -17,6 +17,7 @@ import ./saver { Handover, Saves }
 import ./sheet_files
 import ./study_file { StudyFile, UnsavedCopy }
 import ./view
+import ./study_json
 
 // Looks for the order in which speakers adopt speech forms. The study is kept in FILE, which is
 // created if it's missing.
@@ -122,7 +123,7 @@ fn main() -> u8 {
 
     // A disk may be too full for the copy, so the study is printed too.
     failure = Saves.failure() else return exit_code
-    Console.print(study_file.encode(app.ladder.study).trim_end())
+    Console.print(study_json.encode(app.ladder.study).trim_end())
     Log.line("whosays: {failure.copied}")
     io.report(1, "whosays: can't save the study, so it's printed above: {failure.reason}")
   }

@@ -7,10 +7,10 @@ import ./helpers { partly_asked_study, saved, screen, start, study_of, tokens_cs
 import ./main
 import ./marks { Count }
 import ./study { Study }
-import ./study_file
+import ./study_json
 
 fn saved_forms() -> Text {
-  study_file.decode(read_file("study.json") else return "").forms.join(" ")
+  study_json.decode(read_file("study.json") else return "").forms.join(" ")
 }
 
 test "a change is saved within a second, and outlasts a kill" with scenarios {
@@ -50,7 +50,7 @@ test "each kind of change is saved within a third of a second, and so is its und
     with scenarios {
   scenarios.run(main.main, autostart: false, () => {
     before = study_of(["01", "0x", "11"])
-    write_file("study.json", study_file.encode(before))
+    write_file("study.json", study_json.encode(before))
     app = start()
     app.type_text(
       each(
@@ -80,7 +80,7 @@ test "a stray u says what it did, and U brings back each change to the file" wit
   scenarios.run(main.main, autostart: false, () => {
     var before = study_of(["01", "11"])
     before.set_count("S1", "a", Count { uses: 0, chances: 19 })
-    write_file("study.json", study_file.encode(before))
+    write_file("study.json", study_json.encode(before))
     app = start()
     undid = "Undid the last change. U brings it back."
     steps: List<(Str, Str, Count)> = [
@@ -102,11 +102,11 @@ test "a stray u says what it did, and U brings back each change to the file" wit
 
 test "the file gets the sum of a question's answer and the count before it" with scenarios {
   scenarios.run(main.main, autostart: false, () => {
-    write_file("study.json", study_file.encode(partly_asked_study()))
+    write_file("study.json", study_json.encode(partly_asked_study()))
     app = start()
     app.type_text("\t\t\r0/1\r")
     _ = tasks.sleep(1s)
-    saved = study_file.decode(read_file("study.json") else "")
+    saved = study_json.decode(read_file("study.json") else "")
     expect saved.count("S3", "b") == Count { uses: 0, chances: 5 }
   })
 }
@@ -129,7 +129,7 @@ test "the warning stays while the disk is full, and goes once a retry has saved"
 
 test "the warning shows while questions are answered in half of a screen" with scenarios {
   scenarios.run(main.main, autostart: false, () => {
-    write_file("study.json", study_file.encode(study_of(["1?0", "?10", "10?"])))
+    write_file("study.json", study_json.encode(study_of(["1?0", "?10", "10?"])))
     app = start()
     main_host().edit_disk(disk => disk.free_bytes = 0)
     app.resize(80, 11)
@@ -160,7 +160,7 @@ test "a small screen takes its room from the page, and not from the warning or t
   scenarios.run(main.main, autostart: false, () => {
     var study = study_of(["0?0", "?10", "10?"])
     study.rename_form(0, "man as a first-person pronoun")
-    write_file("study.json", study_file.encode(study))
+    write_file("study.json", study_json.encode(study))
     write_file("tokens.csv", tokens_csv)
     app = start()
     main_host().edit_disk(disk => disk.free_bytes = 0)
@@ -190,7 +190,7 @@ test "a file that's edited by hand meanwhile is left alone, however often the sa
 
     // What's printed once the program has left the full screen can be opened as a study.
     printed = app.stdout().cut_text("\x1b[?1049l").1 else ""
-    expect study_file.decode(printed).forms == ["innit", "be like"]
+    expect study_json.decode(printed).forms == ["innit", "be like"]
   })
 }
 
@@ -219,7 +219,7 @@ fn copies() -> List<Study> {
   main_host().edit_disk(
     disk => for name, bytes in disk.files {
       if not name.ends_with("study.json") and name.ends_with(".json") {
-        studies.push(study_file.decode(bytes) catch _ { panic("{name} isn't a study") })
+        studies.push(study_json.decode(bytes) catch _ { panic("{name} isn't a study") })
       }
     }
   )
@@ -245,7 +245,7 @@ test "while the disk has room, each run's work ends up in a file, and no file is
     is_removed = each(false, true)
     ending = each("q", "\x03", "term", "hup")
     for form in ["first", "second"] {
-      write_file("study.json", study_file.encode(study_of([])))
+      write_file("study.json", study_json.encode(study_of([])))
       app = start()
       if is_removed {
         main_host().edit_disk(disk => disk.files.retain((name, _) => name != "study.json"))
@@ -275,9 +275,9 @@ test "whatever others do, my work is in the file or in one copy, even if the pro
   set_time_limit(120s)
   scenarios.run(main.main, autostart: false, () => {
     var rng = random.new(each(0..30))
-    earlier = study_file.encode(study_of(["1"]))
+    earlier = study_json.encode(study_of(["1"]))
     write_file("unsaved-1.json", earlier)
-    var last_saved = study_file.encode(study_of([])), forms = List<Text>()
+    var last_saved = study_json.encode(study_of([])), forms = List<Text>()
     write_file("study.json", last_saved)
     app = start()
     for step in 0..6 {
@@ -323,14 +323,14 @@ test "another run's copy is left alone, even if it had just the same work" with 
 
 test "a copy that someone has edited is neither replaced nor removed" with scenarios {
   scenarios.run(main.main, autostart: false, () => {
-    write_file("study.json", study_file.encode(study_of([])))
+    write_file("study.json", study_json.encode(study_of([])))
     app = start()
     write_file("study.json", "a colleague's notes")
     app.type_text("finnit\r")
     _ = tasks.sleep(1s)
     write_file("unsaved-1.json", "my notes")
     _ = tasks.sleep(each(0ms, 1s))
-    write_file("study.json", study_file.encode(study_of([])))
+    write_file("study.json", study_json.encode(study_of([])))
     app.type_text("q")
     expect app.wait_for_exit(5s) == 0 and saved_forms() == "innit"
     expect read_file("unsaved-1.json") == "my notes" and read_file("unsaved-2.json") is none
@@ -339,7 +339,7 @@ test "a copy that someone has edited is neither replaced nor removed" with scena
 
 test "a study that has the copy's own name isn't removed as a copy" with scenarios {
   scenarios.run(main.main, autostart: false, () => {
-    write_file("unsaved-1.json", study_file.encode(study_of([])))
+    write_file("unsaved-1.json", study_json.encode(study_of([])))
     app = scenarios.start_command("unsaved-1.json", has_terminal: true)
     _ = tasks.sleep(1s)
     main_host().edit_disk(disk => disk.files.retain((name, _) => name != "unsaved-1.json"))

@@ -5,10 +5,10 @@ import ./helpers { first_study, saved, screen, start, study_of, tallies_csv, tok
 import ./main
 import ./marks { Count }
 import ./study { Study }
-import ./study_file
+import ./study_json
 
 fn start_with(study: Study) -> HostProcess {
-  write_file("study.json", study_file.encode(study))
+  write_file("study.json", study_json.encode(study))
   start()
 }
 

@@ -1,20 +1,8 @@
-// Keeps a study in a JSON file.
+// Keeps a study in a file, and never replaces or removes what someone else has written there.
 import file_changes { Snapshot }
 import io
-import json { Json }
-import ./marks { Cutoffs }
-import ./study { Counts, Name, Study }
-
-data SavedStudy { cutoffs: Cutoffs = Cutoffs {}, forms: List<Name>, speakers: List<SavedSpeaker> }
-data SavedSpeaker { code: Name, counts: Counts }
-
-SavedStudy is Json { is_saved = true }
-
-pub data UnlistedForm { form: Text }
-
-UnlistedForm is Shown {
-  fn text(self) -> LogLine { "{@form} has counts, but isn't in forms" }
-}
+import ./study { Study }
+import ./study_json
 
 pub type StudyFile {
   // What the file held when this program last read or wrote it.
@@ -31,7 +19,7 @@ spec fn StudyFile.is_own(self, snapshot: Snapshot) -> Bool {
 // A missing file is an empty study. It isn't created until there's something to save.
 pub fn open(path: Path) -> (StudyFile, Study) {
   contents = file_changes.snapshot(path)
-  study = if contents.bytes is some(bytes) { decode(bytes) } else { Study.new() }
+  study = if contents.bytes is some(bytes) { study_json.decode(bytes) } else { Study.new() }
   (StudyFile { contents: Frozen.of(contents) }, study)
 }
 
@@ -43,19 +31,20 @@ pub fn StudyFile.save(edit self, path: Path, study: Study) {
   // Nor does someone else's work come to count as its own, for a later save to replace.
   claim every snapshot: Snapshot {
     if @is_own(snapshot) {
-      (old self).is_own(snapshot) or snapshot.bytes is some(own) and own == encode(study).bytes
+      (old self).is_own(snapshot)
+        or snapshot.bytes is some(own) and own == study_json.encode(study).bytes
     }
   }
 
   claim if succeeds {
     last Snapshot.replace_if_unchanged(_, _, contents) returned _
-      and contents == encode(study).bytes
+      and contents == study_json.encode(study).bytes
   }
 
   found = file_changes.snapshot(path)
   if @unconfirmed is some(tried) and found.bytes == tried.bytes { @contents = tried }
 
-  bytes = encode(study).into_bytes()
+  bytes = study_json.encode(study).into_bytes()
   written = Frozen.of(Snapshot { bytes })
   @unconfirmed = written
 
@@ -118,35 +107,4 @@ pub fn UnsavedCopy.discard(edit self, saved_at: Path) {
   // A study that was itself opened from unsaved-1.json, and then deleted, has its copy there.
   if not io.is_same_file(path, saved_at) { kept.file.contents.value.remove_if_unchanged(path) }
   @kept = none
-}
-
-pub fn encode(study: Study) -> Text {
-  speakers = study.speakers.map(code => {
-    var counts = Counts()
-    for form in study.forms {
-      if study.count(code, form) is some(count) { counts[form] = count }
-    }
-
-    SavedSpeaker { code, counts }
-  })
-
-  json.pretty(json.encode(SavedStudy { cutoffs: study.cutoffs, forms: study.forms, speakers }))
-    + "\n"
-}
-
-// A file may have been written by hand, so what it holds is entered as if it were typed.
-pub fn decode(bytes: [u8]) -> Study {
-  saved = json.decode_saved<SavedStudy>(bytes)
-  var study = Study.new()
-  study.cutoffs = saved.cutoffs
-  for form in saved.forms { study.add_form(form) }
-  for speaker in saved.speakers {
-    study.add_speaker(speaker.code)
-    for form, count in speaker.counts {
-      if not study.forms.has(form) { fail UnlistedForm { form } }
-      study.set_count(speaker.code, form, count)
-    }
-  }
-
-  study
 }
