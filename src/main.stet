@@ -15,7 +15,8 @@ import ./app { App }
 import ./background { Desk, Jobs }
 import ./saver { Handover, Saves }
 import ./sheet_files
-import ./study_file { StudyFile, UnsavedCopy }
+import ./study_file { StudyFile }
+import ./unsaved_copy { UnsavedCopy }
 import ./view
 import ./study_json
 

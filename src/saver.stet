@@ -5,7 +5,8 @@
 // left until then. If a save fails, the copy is made at once.
 import tasks
 import ./ladder { Ladder }
-import ./study_file { StudyFile, UnsavedCopy }
+import ./study_file { StudyFile }
+import ./unsaved_copy { UnsavedCopy }
 
 // An interview can't be repeated, so work goes on after a failure, and the save is tried again.
 const retry_interval = 250ms

@@ -11,7 +11,7 @@ pub type StudyFile {
   unconfirmed: Frozen<Snapshot>? = none,
 }
 
-spec fn StudyFile.is_own(self, snapshot: Snapshot) -> Bool {
+pub spec fn StudyFile.is_own(self, snapshot: Snapshot) -> Bool {
   snapshot.bytes == @contents.bytes
     or (@unconfirmed is some(tried) and snapshot.bytes == tried.bytes)
 }
@@ -21,6 +21,12 @@ pub fn open(path: Path) -> (StudyFile, Study) {
   contents = file_changes.snapshot(path)
   study = if contents.bytes is some(bytes) { study_json.decode(bytes) } else { Study.new() }
   (StudyFile { contents: Frozen.of(contents) }, study)
+}
+
+// Returns a file for its first save to create, or none if the name is taken.
+pub fn open_new(path: Path) -> StudyFile? {
+  contents = file_changes.snapshot(path)
+  if contents.bytes is none { StudyFile { contents: Frozen.of(contents) } } else { none }
 }
 
 // Fails with `changed` if someone else has written the file, and leaves their work there.
@@ -55,56 +61,10 @@ pub fn StudyFile.save(edit self, path: Path, study: Study) {
   (@contents, @unconfirmed) = (written, none)
 }
 
-// This run's one copy, in the working folder, of a study that can't be saved.
-pub type UnsavedCopy { kept: CopyFile? = none }
-
-type CopyFile { name: Text, file: StudyFile, written: Study? = none }
-
-pub fn UnsavedCopy.new() -> UnsavedCopy { UnsavedCopy {} }
-
-// Brings the copy up to date, or makes it under the first free name, and returns its name.
-pub fn UnsavedCopy.keep(edit self, study: Study) -> Text {
-  var number = 0
-  loop {
-    if @update(study) is some(name) { return name }
-    number += 1
-    name: Text = "unsaved-{number}.json"
-
-    // A save that failed could take another run's copy for its own, if they had the same study.
-    if file_changes.snapshot("./{name}").bytes is none {
-      @kept = CopyFile { name, file: StudyFile { contents: Frozen.of(Snapshot { bytes: none }) } }
-    }
-  }
+// Returns false if someone has changed or removed the file since it was last read or saved.
+pub fn StudyFile.is_unchanged(self, path: Path) -> Bool {
+  file_changes.snapshot(path).bytes == @contents.bytes
 }
 
-// Returns none if this run has no copy, or someone else has changed or removed it.
-fn UnsavedCopy.update(edit self, study: Study) -> Text? {
-  edit kept = @kept else return none
-  path: Path = "./{kept.name}"
-  if kept.written == study and file_changes.snapshot(path).bytes == kept.file.contents.bytes {
-    return kept.name
-  }
-
-  kept.file.save(path, study) catch io.Error { reason: :changed, .. } {
-    @kept = none
-    return none
-  }
-
-  kept.written = study
-  kept.name
-}
-
-// Removes the copy, now that the study has been saved at `saved_at`.
-pub fn UnsavedCopy.discard(edit self, saved_at: Path) {
-  // It only removes what this run wrote.
-  claim before Snapshot.remove_if_unchanged(expected, _) {
-    old @kept is some(kept) and kept.file.is_own(expected)
-  }
-
-  kept = @kept else return
-  path: Path = "./{kept.name}"
-
-  // A study that was itself opened from unsaved-1.json, and then deleted, has its copy there.
-  if not io.is_same_file(path, saved_at) { kept.file.contents.value.remove_if_unchanged(path) }
-  @kept = none
-}
+// Fails with `changed` if someone else has written the file, and leaves their work there.
+pub fn StudyFile.remove(self, path: Path) { @contents.value.remove_if_unchanged(path) }
