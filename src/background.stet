@@ -10,9 +10,10 @@ const progress_interval = 50ms
 
 const job_replaced = tasks.Notify.new()
 
-pub shared port Jobs = Desk { want, is_replaced, take_wanted, report, take_progress }
+// What the view and the task that does the work share.
+pub shared port Jobs = JobsState { want, is_replaced, take_wanted, report, take_progress }
 
-pub type Desk {
+pub type JobsState {
   // The App's number for the last job that it wanted.
   job_number: Int = 0,
   // The job that's to take the place of the one in hand, if `has_replacement`.
@@ -21,26 +22,26 @@ pub type Desk {
   progress: Job? = none,
 }
 
-pub fn Desk.new() -> Desk { Desk {} }
+pub fn JobsState.new() -> JobsState { JobsState {} }
 
-fn Desk.want(edit self, job_number: Int, take wanted: Job?) {
+fn JobsState.want(edit self, job_number: Int, take wanted: Job?) {
   if @job_number == job_number { return }
-  self = Desk { job_number, wanted, has_replacement: true }
+  self = JobsState { job_number, wanted, has_replacement: true }
   job_replaced.wake_all()
 }
 
-fn Desk.is_replaced(self) -> Bool { @has_replacement }
+fn JobsState.is_replaced(self) -> Bool { @has_replacement }
 
-fn Desk.take_wanted(edit self) -> Job? {
+fn JobsState.take_wanted(edit self) -> Job? {
   @has_replacement = false
   @wanted.take()
 }
 
-fn Desk.report(edit self, take progress: Job) {
+fn JobsState.report(edit self, take progress: Job) {
   if not @has_replacement { @progress = progress }
 }
 
-fn Desk.take_progress(edit self) -> Job? { @progress.take() }
+fn JobsState.take_progress(edit self) -> Job? { @progress.take() }
 
 // The view calls this in every pass, to hand over the App's job and bring back its progress.
 pub fn follow(edit app: App) {

@@ -10,10 +10,10 @@ import screen_io { ScreenIo }
 import tasks
 import terminal
 import extra/term_ui as ui
-import extra/tui { Style }
 import ./app { App }
-import ./background { Desk, Jobs }
-import ./saver { Handover, Saves }
+import ./background { Jobs, JobsState }
+import ./saver { Saves, SavesState }
+import ./saver_view
 import ./sheet_files
 import ./study_file { StudyFile }
 import ./unsaved_copy { UnsavedCopy }
@@ -46,32 +46,17 @@ claim never uses file_changes.Snapshot.remove_if_unchanged except [UnsavedCopy.d
 
 locked port SavingThread = cores.Crew<StudyFile>
 
-fn autosave(app: App) {
-  Saves.offer(app.revision, app.ladder)
-
-  // Ctrl-Z goes on to suspend the program, and the saver with it.
-  ui.intercept_keys(event => {
-    if event is :key(:char('z'), :ctrl) { saver.flush() }
-    false
-  })
-
-  if Saves.failure() is some(failure) {
-    warning =
-      "Not saved: {failure.reason}. If that lasts, the study is printed when you quit, and copied "
-        + "to unsaved-N.json if the disk allows."
-    ui.text(warning, style: Style { color: :red, bold: true })
-  }
-}
-
 // Runs the view until it ends, and then lets the saver finish.
 fn run_view(take opened: App, screen: terminal.Screen) -> (App, ui.Ending) {
   var app = opened
   options = ui.Options { uses_mouse: false, uses_alt: false, redraw_on: saver.attempt_ended }
-  ending = with ScreenIo = screen.io(), Jobs = Desk.new() {
+  ending = with ScreenIo = screen.io(), Jobs = JobsState.new() {
     tasks.cancel_when(
       () => ui.run(edit app, options, (edit draft, edit provider) => with ui.View = edit provider {
         view.show(edit draft)
-        autosave(draft)
+        Saves.offer(draft.revision, draft.ladder)
+        saver_view.flush_before_suspending()
+        saver_view.show_warning()
         background.follow(edit draft)
       }),
       () => background.run(),
@@ -114,7 +99,7 @@ fn main() -> u8 {
   }
 
   var app = App.new(study)
-  with Saves = Handover.new(app.ladder) {
+  with Saves = SavesState.new(app.ladder) {
     exit_code: u8 = match run_on_screen(edit app, file, path) {
       :quit => 0
       :interrupted => 130  // as a shell reports Ctrl-C

@@ -5,6 +5,7 @@
 // left until then. If a save fails, the copy is made at once.
 import tasks
 import ./ladder { Ladder }
+import ./study { Study }
 import ./study_file { StudyFile }
 import ./unsaved_copy { UnsavedCopy }
 
@@ -14,13 +15,15 @@ const retry_interval = 250ms
 const work_added = tasks.Notify.new()
 pub const attempt_ended = tasks.Notify.new()
 
-pub locked port Saves = Handover { offer, retry, close, has_work, begin, end, is_idle, failure }
+// What the screen's thread and the saver's share.
+pub locked port Saves = SavesState { offer, retry, close, has_work, begin, end, is_idle, failure }
 
 // Why a save failed, and what became of the copy.
 pub data Failure { reason: LogLine, copied: LogLine }
 
-pub type Handover {
-  // The latest study, and its App's revision.
+pub type SavesState {
+  // The latest study, and its App's revision. It comes inside its Ladder because that's what the
+  // App keeps Frozen, so an offer shares it between the threads and copies nothing.
   ladder: Frozen<Ladder>,
   revision: Int = 0,
   is_due: Bool = false,
@@ -36,10 +39,10 @@ pub type Handover {
   // Only the end of a save can clear the warning.
   claim every method except [end] { @last_failure == old @last_failure }
 
-pub fn Handover.new(take ladder: Frozen<Ladder>) -> Handover { Handover { ladder } }
+pub fn SavesState.new(take ladder: Frozen<Ladder>) -> SavesState { SavesState { ladder } }
 
 // Does nothing if this revision was the last to be offered.
-pub fn Handover.offer(edit self, revision: Int, take ladder: Frozen<Ladder>) {
+pub fn SavesState.offer(edit self, revision: Int, take ladder: Frozen<Ladder>) {
   claim if revision != old @revision { @is_due and identical(@ladder, old ladder) }
 
   if revision == @revision { return }
@@ -47,23 +50,23 @@ pub fn Handover.offer(edit self, revision: Int, take ladder: Frozen<Ladder>) {
   work_added.wake_all()
 }
 
-fn Handover.retry(edit self) {
+fn SavesState.retry(edit self) {
   if @last_failure is none { return }
   @is_due = true
   work_added.wake_all()
 }
 
 // The saver ends once it has saved what's left, or made a last attempt.
-pub fn Handover.close(edit self) {
+pub fn SavesState.close(edit self) {
   @retry()
   @is_closed = true
   work_added.wake_all()
 }
 
-fn Handover.has_work(self) -> Bool { @is_due or @is_closed }
+fn SavesState.has_work(self) -> Bool { @is_due or @is_closed }
 
 // Returns the study to save, or none if none is due.
-fn Handover.begin(edit self) -> Frozen<Ladder>? {
+fn SavesState.begin(edit self) -> Frozen<Ladder>? {
   claim (result is not none) == old @is_due
   claim if result is some(ladder) { @is_saving and identical(ladder, @ladder) }
 
@@ -72,22 +75,22 @@ fn Handover.begin(edit self) -> Frozen<Ladder>? {
   @ladder
 }
 
-fn Handover.end(edit self, take failure: Failure?) {
+fn SavesState.end(edit self, take failure: Failure?) {
   claim @last_failure == old failure
 
   (@is_saving, @last_failure) = (false, failure)
   attempt_ended.wake_all()
 }
 
-fn Handover.is_idle(self) -> Bool { not @is_due and not @is_saving }
+fn SavesState.is_idle(self) -> Bool { not @is_due and not @is_saving }
 
 // Returns none unless the last save failed.
-pub fn Handover.failure(self) -> Failure? { @last_failure }
+pub fn SavesState.failure(self) -> Failure? { @last_failure }
 
 // Saves each study that's offered, until `Saves.close`. Those that come during a save make one.
 pub fn run(take opened: StudyFile, path: Path) {
   claim before save(_, _, _, saving) {
-    last Saves.begin returned some(begun) and identical(begun.value, saving)
+    last Saves.begin returned some(begun) and identical(begun.study, saving)
   }
 
   var file = opened, unsaved = UnsavedCopy.new()
@@ -95,23 +98,23 @@ pub fn run(take opened: StudyFile, path: Path) {
     timeout = if Saves.failure() is none { forever } else { retry_interval }
     if not work_added.wait_until(timeout, () => Saves.has_work()) { Saves.retry() }
     ladder = Saves.begin() else return
-    save(edit file, edit unsaved, path, ladder.value)
+    save(edit file, edit unsaved, path, ladder.study)
   }
 }
 
-fn save(edit file: StudyFile, edit unsaved: UnsavedCopy, path: Path, ladder: Ladder) {
+fn save(edit file: StudyFile, edit unsaved: UnsavedCopy, path: Path, study: Study) {
   // **Saved, or not called saved.** Only a write of this study can clear the warning.
   claim before Saves.end(failure) {
     failure is not none
-      or (last StudyFile.save(study: written) returned _ and identical(written, ladder.study))
+      or (last StudyFile.save(study: written) returned _ and identical(written, study))
   }
 
   // **The file or its copy.** The copy is only given up for a study that's been saved.
   claim before Saves.end(failure) { failure is none or UnsavedCopy.keep called }
   claim before UnsavedCopy.discard(_, _) { last StudyFile.save returned _ }
 
-  file.save(path, ladder.study) catch e {
-    copied: LogLine = "kept a copy in {unsaved.keep(ladder.study)}" catch refusal {
+  file.save(path, study) catch e {
+    copied: LogLine = "kept a copy in {unsaved.keep(study)}" catch refusal {
       "can't keep a copy: {refusal}"
     }
 
