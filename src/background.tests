@@ -1,10 +1,10 @@
 // These tests run the real main on a simulated machine.
 import random
 import tasks
-import server/scenarios { HostProcess, becomes_true, write_file }
-import ./helpers { ladder_grid, screen, start, study_with }
+import server/scenarios { HostProcess, becomes_true }
+import ./helpers/machine { screen, start, start_with }
+import ./helpers/studies { ladder_grid, study_with }
 import ./main
-import ./study_json
 
 // The result is the same however the work was interrupted, so a new start can check it.
 fn expect_same_as_a_new_start(app: HostProcess, keys: Str, finished: Str) {
@@ -22,8 +22,7 @@ test "the shuffles finish, for the present study and kind, whatever keys come me
   scenarios.run(main.main, autostart: false, () => {
     var rng = random.new(each(0..10))
     study = study_with(ladder_grid(edit rng, 20, 6, noise: 0.5, unknown: 0.1))
-    write_file("study.json", study_json.encode(study))
-    app = start()
+    app = start_with(study)
     app.type_text("\t")
     for _ in 0..6 {
       _ = tasks.sleep(Duration.from_ms(rng.below(80)))
@@ -42,8 +41,7 @@ test "a list that's too slow to come at once is finished, for the present study"
     var rng = random.new(1)
     var study = study_with(ladder_grid(edit rng, 30, 6, noise: 0.2, unknown: 0.2))
     for form in 0..1000 { study.add_form("form{form}") }
-    write_file("study.json", study_json.encode(study))
-    app = start()
+    app = start_with(study)
     app.type_text("\t\t")
     expect becomes_true(1s, () => app.terminal_output().contains("Checked 0 of 1,006 forms"))
     app.type_text("\x1b5/10\r\t\t")

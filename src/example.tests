@@ -1,7 +1,8 @@
 // The README's example, in the real main on a simulated machine.
 import tasks
 import server/scenarios { HostProcess, becomes_true, read_file, write_file }
-import ./helpers { saved, screen, start }
+import ./helpers/machine { printed, saved, screen, start }
+import ./helpers/session { unwrapped }
 import ./main
 import ./marks { Count }
 import ./study_json
@@ -12,7 +13,7 @@ const example: Str = embed "../examples/city.json"
 fn press_until(app: HostProcess, keys: Str, wanted: Str) -> Text {
   app.type_text(keys)
   expect becomes_true(60s, () => screen(app).contains(wanted))
-  screen(app).words().list().join(" ")
+  unwrapped(screen(app))
 }
 
 test "the example has a staircase that beats both kinds of shuffle, and a first question"
@@ -50,7 +51,7 @@ test "if someone else adds a blank line, the study is printed and the copy is na
 
     var entered = study_json.decode(example)
     entered.set_count("S1", "be like", Count { uses: 3, chances: 7 })
-    expect study_json.decode(app.stdout().cut_text("\x1b[?1049l").1 else "") == entered
+    expect printed(app) == entered
     expect study_json.decode(read_file("unsaved-1.json") else "") == entered
 
     [copied, refused] = app.stderr().lines() else panic("it has two lines: {app.stderr()}")

@@ -1,5 +1,5 @@
 import random
-import ./helpers { ladder_grid, study_with }
+import ./helpers/studies { ladder_grid, study_with }
 
 // What NOTES.md says about two speakers who follow each other. `was_above` settles a full tie.
 fn may_precede(upper: Row, lower: Row, was_above: Bool) -> Bool {

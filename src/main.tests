@@ -50,11 +50,6 @@ test "a file that isn't a study is left alone" {
   expect Log.lines.any(line => line.contains("can't open the study"))
 }
 
-fn saved_forms() -> List<Text> {
-  (_, study) = study_file.open("study.json")
-  study.forms.map(form => "{form}")
-}
-
 test "looking at a study doesn't create its file" {
   run_as_written()
   Stdin.after(1s, "vjq")
@@ -67,7 +62,7 @@ test "the last change is saved, however the program is ended" {
   Stdin.after(2s, "fbe like\r" + each("q", "\x03", ""))
   Signals.after(2100ms, :term)
   _ = main()
-  expect saved_forms() == ["innit", "be like"]
+  expect study_file.open("study.json").1.forms == ["innit", "be like"]
 }
 
 test "a study that can't be saved says so, and is printed at the end" {

@@ -1,5 +1,5 @@
 import random
-import ./helpers { grid_of, ladder_grid, row_of }
+import ./helpers/studies { grid_of, ladder_grid, row_of }
 
 test "the cost of each move matches placing every speaker afresh" (rows: List<[Mark; 5]>) {
   grid = grid_of(rows)

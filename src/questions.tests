@@ -1,5 +1,5 @@
 import random
-import ./helpers { grid_of, ladder_grid, study_of, study_with, unfinished_study }
+import ./helpers/studies { grid_of, ladder_grid, study_of, study_with, unfinished_study }
 import ./marks { Count, Cutoffs }
 
 fn ranked(ladder: Ladder) -> List<Question> {

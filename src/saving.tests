@@ -3,15 +3,13 @@ import random
 import tasks
 import unix { SignalKind }
 import server/scenarios { main_host, read_file, write_file }
-import ./helpers { partly_asked_study, saved, screen, start, study_of, tokens_csv }
+import ./helpers/machine { printed, saved, saved_forms, screen, start, start_with }
+import ./helpers/session { unwrapped }
+import ./helpers/studies { partly_asked_study, study_of, tokens_csv }
 import ./main
 import ./marks { Count }
 import ./study { Study }
 import ./study_json
-
-fn saved_forms() -> Text {
-  study_json.decode(read_file("study.json") else return "").forms.join(" ")
-}
 
 test "a change is saved within a second, and outlasts a kill" with scenarios {
   scenarios.run(main.main, autostart: false, () => {
@@ -50,8 +48,7 @@ test "each kind of change is saved within a third of a second, and so is its und
     with scenarios {
   scenarios.run(main.main, autostart: false, () => {
     before = study_of(["01", "0x", "11"])
-    write_file("study.json", study_json.encode(before))
-    app = start()
+    app = start_with(before)
     app.type_text(
       each(
         "3/9\r",
@@ -80,8 +77,7 @@ test "a stray u says what it did, and U brings back each change to the file" wit
   scenarios.run(main.main, autostart: false, () => {
     var before = study_of(["01", "11"])
     before.set_count("S1", "a", Count { uses: 0, chances: 19 })
-    write_file("study.json", study_json.encode(before))
-    app = start()
+    app = start_with(before)
     undid = "Undid the last change. U brings it back."
     steps: List<(Str, Str, Count)> = [
       ("3/7\rh4/8\r?u", undid, Count { uses: 3, chances: 7 }),
@@ -102,12 +98,10 @@ test "a stray u says what it did, and U brings back each change to the file" wit
 
 test "the file gets the sum of a question's answer and the count before it" with scenarios {
   scenarios.run(main.main, autostart: false, () => {
-    write_file("study.json", study_json.encode(partly_asked_study()))
-    app = start()
+    app = start_with(partly_asked_study())
     app.type_text("\t\t\r0/1\r")
     _ = tasks.sleep(1s)
-    saved = study_json.decode(read_file("study.json") else "")
-    expect saved.count("S3", "b") == Count { uses: 0, chances: 5 }
+    expect saved().count("S3", "b") == Count { uses: 0, chances: 5 }
   })
 }
 
@@ -129,8 +123,7 @@ test "the warning stays while the disk is full, and goes once a retry has saved"
 
 test "the warning shows while questions are answered in half of a screen" with scenarios {
   scenarios.run(main.main, autostart: false, () => {
-    write_file("study.json", study_json.encode(study_of(["1?0", "?10", "10?"])))
-    app = start()
+    app = start_with(study_of(["1?0", "?10", "10?"]))
     main_host().edit_disk(disk => disk.free_bytes = 0)
     app.resize(80, 11)
     app.type_text("\t\t\r3/9\r")
@@ -160,16 +153,15 @@ test "a small screen takes its room from the page, and not from the warning or t
   scenarios.run(main.main, autostart: false, () => {
     var study = study_of(["0?0", "?10", "10?"])
     study.rename_form(0, "man as a first-person pronoun")
-    write_file("study.json", study_json.encode(study))
     write_file("tokens.csv", tokens_csv)
-    app = start()
+    app = start_with(study)
     main_host().edit_disk(disk => disk.free_bytes = 0)
     (columns, rows) = (each(40, 56, 80), each(10, 12, 24))
     (keys, wanted) = each(bottom_lines)
     app.resize(columns, rows)
     app.type_text("3/9\rh{keys}")
     _ = tasks.sleep(400ms)
-    shown = screen(app, columns, rows).words().list().join(" ")
+    shown = unwrapped(screen(app, columns, rows))
     expect shown.contains(wanted)
     expect shown.contains("Not saved") and shown.ends_with("if the disk allows.")
   })
@@ -187,10 +179,7 @@ test "a file that's edited by hand meanwhile is left alone, however often the sa
     expect screen(app).contains("Not saved")
     app.type_text("q")
     expect app.wait_for_exit(5s) == 1 and read_file("study.json") == "a colleague's notes"
-
-    // What's printed once the program has left the full screen can be opened as a study.
-    printed = app.stdout().cut_text("\x1b[?1049l").1 else ""
-    expect study_json.decode(printed).forms == ["innit", "be like"]
+    expect printed(app).forms == ["innit", "be like"]
   })
 }
 
@@ -245,8 +234,7 @@ test "while the disk has room, each run's work ends up in a file, and no file is
     is_removed = each(false, true)
     ending = each("q", "\x03", "term", "hup")
     for form in ["first", "second"] {
-      write_file("study.json", study_json.encode(study_of([])))
-      app = start()
+      app = start_with(study_of([]))
       if is_removed {
         main_host().edit_disk(disk => disk.files.retain((name, _) => name != "study.json"))
       } else {
@@ -323,8 +311,7 @@ test "another run's copy is left alone, even if it had just the same work" with 
 
 test "a copy that someone has edited is neither replaced nor removed" with scenarios {
   scenarios.run(main.main, autostart: false, () => {
-    write_file("study.json", study_json.encode(study_of([])))
-    app = start()
+    app = start_with(study_of([]))
     write_file("study.json", "a colleague's notes")
     app.type_text("finnit\r")
     _ = tasks.sleep(1s)

@@ -4,11 +4,11 @@ import random
 import extra/term_ui as ui
 import extra/tui { Frame, Style }
 import ./app { App }
+import ./helpers/session { render, unwrapped }
 import ./marks { Count, Cutoffs, Mark }
 import ./study { Study }
 import ./table_csv
 import ./table_view { exception_style, shade }
-import ./view
 
 // The model
 
@@ -151,7 +151,7 @@ fn expect_table(frame: Frame, app: App) {
   body = lines[top + 1..bottom]
   rows = positions(body.map(words => words[0].text), study.speakers.map(code => "{code}"))
   expect rows.has(app.cursor.row) and columns.has(app.cursor.column)
-  text = frame.text().words().list().join(" ")
+  text = unwrapped(frame.text())
   range = "{rows[0] + 1}–{rows[0] + rows.size} of {study.speakers.size}"
   expect text.contains(range) == (rows.size < study.speakers.size)
 
@@ -234,7 +234,7 @@ test "after any keys, at any size, the screen and the written table show what th
   for _ in 0..12 {
     session.resize((40 + rng.below(60), 18 + rng.below(12)))
     session.send_keys(commands[rng.below(commands.size)], uses_alt: false)
-    frame = session.render((edit provider) => with ui.View = edit provider { view.show(edit app) })
+    frame = render(edit session, edit app)
     if app.speaker() is not none and app.form() is not none { expect_table(frame, app) }
     expect_written_table(app)
   }

@@ -1,5 +1,5 @@
 import random
-import ./helpers { tallies_csv, tokens_csv }
+import ./helpers/studies { tallies_csv, tokens_csv }
 
 fn cells_of(text: Str) -> List<Text> {
   parse(text).cells.map((cell, count) => "{cell.0}|{cell.1}|{count.uses}/{count.chances}")

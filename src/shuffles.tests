@@ -1,4 +1,4 @@
-import ./helpers { grid_of, ladder_grid, study_of, study_with, unfinished_study }
+import ./helpers/studies { grid_of, ladder_grid, study_of, study_with, unfinished_study }
 
 fn finished(study: Study, kind: Kind) -> Comparison {
   var comparison = Comparison.new(study, kind)

@@ -1,22 +1,18 @@
 // These tests press i and e in the real main, on a simulated machine.
 import tasks
 import server/scenarios { HostProcess, main_host, read_file, write_file }
-import ./helpers { first_study, saved, screen, start, study_of, tallies_csv, tokens_csv }
+import ./helpers/machine { saved, screen, start, start_with }
+import ./helpers/session { unwrapped }
+import ./helpers/studies { study_before_import, study_of, tallies_csv, tokens_csv }
 import ./main
 import ./marks { Count }
 import ./study { Study }
-import ./study_json
-
-fn start_with(study: Study) -> HostProcess {
-  write_file("study.json", study_json.encode(study))
-  start()
-}
 
 // Types the keys, waits for any save, and returns the screen's text on one line.
 fn press(app: HostProcess, keys: Str) -> Text {
   app.type_text(keys)
   _ = tasks.sleep(400ms)
-  screen(app).words().list().join(" ")
+  unwrapped(screen(app))
 }
 
 // Reading
@@ -35,20 +31,20 @@ fn counts_of(study: Study) -> List<Text> {
 test "i shows what a file has, Esc changes nothing, a adds it and u takes it back" with scenarios {
   scenarios.run(main.main, autostart: false, () => {
     write_file("tokens.csv", tokens_csv)
-    app = start_with(first_study())
+    app = start_with(study_before_import())
     before = press(app, "")
     shown = press(app, "itokens.csv\r")
     expect shown.contains("5 chances in 3 cells, of which 1 already has a count.")
     expect shown.contains("2 uncoded rows were skipped.")
     expect shown.contains("New speaker: S3 New form: “-ing” a adds")
-    expect press(app, "\x1b") == before and saved() == first_study()
+    expect press(app, "\x1b") == before and saved() == study_before_import()
 
     expect press(app, "itokens.csv\ra").contains("Added 5 chances to 3 cells.")
     expect counts_of(saved()) == ["a b -ing", "S1 10/10 0/6 -", "S2 2/2 1/1 -", "S3 - - 1/2"]
     expect press(app, "\t\t").cut_text("Its lead").1?.cut_text("─").0.count(" chance") == 7
     expect press(app, "\x1bu")
       == before.replace("enter count", "Undid the last change. U brings it back. enter count")
-    expect saved() == first_study()
+    expect saved() == study_before_import()
     expect read_file("tokens.csv") == tokens_csv
   })
 }
@@ -57,14 +53,14 @@ test "r replaces the counts of the file's cells, and doing it again changes noth
     with scenarios {
   scenarios.run(main.main, autostart: false, () => {
     write_file("tokens.csv", tokens_csv)
-    app = start_with(first_study())
+    app = start_with(study_before_import())
     for report in ["Replaced the counts of 3 cells", "changed nothing"] {
       expect press(app, "itokens.csv\rr").contains(report)
       expect counts_of(saved()) == ["a b -ing", "S1 10/10 0/2 -", "S2 2/2 1/1 -", "S3 - - 1/2"]
     }
 
     _ = press(app, "u")
-    expect saved() == first_study()
+    expect saved() == study_before_import()
   })
 }
 
@@ -98,14 +94,14 @@ test "a file that's refused leaves the prompt open with the reason, and the stud
     )
     write_file("t.csv", contents)
     write_file("/tokens.csv", tokens_csv)
-    app = start_with(first_study())
+    app = start_with(study_before_import())
     shown = press(app, "i{name}\r")
     expect shown.contains(reason) and shown.contains("Read counts from: {name}")
-    expect saved() == first_study()
+    expect saved() == study_before_import()
 
     write_file("t.csv", tokens_csv)
     expect press(app, "\x15t.csv\r").contains("5 chances in 3 cells")
-    expect press(app, "\x1bit\x1b").contains("q quit") and saved() == first_study()
+    expect press(app, "\x1bit\x1b").contains("q quit") and saved() == study_before_import()
   })
 }
 
@@ -121,10 +117,10 @@ test "a file may take the study up to 10,000 speakers or 1,000 forms, and no fur
     fitting = "speaker,form,used\nS2,b,1\nuncoded,uncoded,NA\n{rows}{row.replace("#", "0")}"
     write_file("fits.csv", fitting)
     write_file("over.csv", fitting + row.replace("#", "last"))
-    app = start_with(first_study())
+    app = start_with(study_before_import())
     shown = press(app, "iover.csv\r")
     expect shown.contains(reason) and shown.contains("Read counts from: over.csv")
-    expect press(app, "\x1bu").contains("nothing to undo") and saved() == first_study()
+    expect press(app, "\x1bu").contains("nothing to undo") and saved() == study_before_import()
 
     expect press(app, "ifits.csv\r").contains("{room.with_commas()} new")
     expect press(app, each("a", "r")).contains(full)
@@ -137,9 +133,10 @@ test "a file may take the study up to 10,000 speakers or 1,000 forms, and no fur
 test "a is refused whole if a sum is too large to keep, and r still works" with scenarios {
   scenarios.run(main.main, autostart: false, () => {
     write_file("t.csv", "speaker,form,uses,chances\nS9,a,1,5\nS1,a,0,9223372036854775807\n")
-    app = start_with(first_study())
+    app = start_with(study_before_import())
     expect press(app, "it.csv\r").contains("9,223,372,036,854,775,812 chances in 2 cells")
-    expect press(app, "a").contains("too large to keep (S1, “a”)") and saved() == first_study()
+    expect press(app, "a").contains("too large to keep (S1, “a”)")
+      and saved() == study_before_import()
     _ = press(app, "r")
     expect counts_of(saved()) == ["a b", "S1 0/9223372036854775807 0/4", "S2 2/2 -", "S9 1/5 -"]
   })
@@ -148,7 +145,7 @@ test "a is refused whole if a sum is too large to keep, and r still works" with 
 test "I get what I was shown, and the rest of the study stays as I arranged it" with scenarios {
   scenarios.run(main.main, autostart: false, () => {
     write_file("tokens.csv", tokens_csv)
-    var study = first_study()
+    var study = study_before_import()
     study.order_speakers([1, 0])
     study.order_forms([1, 0])
     study.cutoffs.min_chances = 2
@@ -200,7 +197,7 @@ test "a file that breaks both limits is refused for its speakers" with scenarios
 
 test "i and e only work on the Table page" with scenarios {
   scenarios.run(main.main, autostart: false, () => {
-    app = start_with(first_study())
+    app = start_with(study_before_import())
     expect not press(app, each("\t", "\t\t", "?") + "ei").contains("Read counts from")
     expect read_file("table-1.csv") is none
   })

@@ -1,4 +1,4 @@
-import ./helpers { row_of }
+import ./helpers/studies { row_of }
 
 // Returns the settled forms, the forms reached and the exceptions.
 fn placed(text: Str) -> (Int, Int, Int) {

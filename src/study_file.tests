@@ -1,5 +1,5 @@
 import system { FakeDisk }
-import ./helpers { study_of }
+import ./helpers/studies { study_of }
 
 test "whatever the disk does, the file is whole, and the next save works"
     with Fs, Disk, FileInfo, FileControl = FakeDisk.new() {

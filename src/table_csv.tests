@@ -1,4 +1,4 @@
-import ./helpers { study_of }
+import ./helpers/studies { study_of }
 
 test "accents, commas and quotes in names survive" {
   var study = study_of(["1"])

@@ -1,4 +1,4 @@
-import ./helpers { study_of }
+import ./helpers/studies { study_of }
 import ./marks { Count }
 
 fn drawn(study: Study, size: (Int, Int)) -> List<Text> {

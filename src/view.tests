@@ -1,7 +1,8 @@
 // A Session runs the view with no terminal.
 import random
 import system { FakeDisk }
-import ./helpers {
+import ./helpers/session { app_of, do_one_step, finish_job, press, render, unwrapped }
+import ./helpers/studies {
   grid_of, ladder_grid, partly_asked_study, study_of, study_with, unfinished_study,
 }
 import ./job { Job }
@@ -10,22 +11,6 @@ import ./ordering
 import ./questions { Listing }
 import ./shuffles { Comparison }
 import ./study { CellCounts, Study }
-
-// Types the keys, and returns the text on a screen of 80 by 24.
-fn press(edit app: App, keys: Str) -> Text {
-  var session = ui.Session.new((80, 24))
-  session.send_keys(keys, uses_alt: false)
-  render(edit session, edit app).text()
-}
-
-fn render(edit session: ui.Session, edit app: App) -> tui.Frame {
-  session.render((edit provider) => with ui.View = edit provider { show(edit app) })
-}
-
-// The screen's text on one line, so that a sentence can be found wherever it wraps.
-fn unwrapped(screen: Str) -> Text { screen.words().list().join(" ") }
-
-fn app_of(rows: [Str]) -> App { App.new(study_of(rows)) }
 
 test "the fit counts only the known cells" {
   var app = app_of(["101", "1??"])
@@ -280,17 +265,6 @@ test "r never adds exceptions, and leaves no move that would remove one" (rows: 
   expect app.ladder.value.exceptions() <= before
   grid = app.ladder.value.grid()
   expect ordering.improve(grid, ordering.as_given(grid)) == ordering.as_given(grid)
-}
-
-// Stands in for the task that works in the background.
-fn do_one_step(edit app: App) {
-  if app.job() is some(job) { app.accept(job.advanced()) }
-}
-
-// Returns the screen once the shuffles or the list of questions have finished.
-fn finish_job(edit app: App) -> Text {
-  while app.job() is not none { do_one_step(edit app) }
-  press(edit app, "")
 }
 
 test "the shuffles judge the displayed order, and say when there's a better one" {

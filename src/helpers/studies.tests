@@ -1,11 +1,9 @@
-// Lets a test write marks as text: 1 is used, x is variable, 0 is absent and ? is unknown.
+// The marks, studies and spreadsheets that tests start from.
 import random
-import extra/tui
-import server/scenarios { HostProcess, becomes_true, read_file, start_command }
-import ./marks { Count, Cutoffs, Mark }
-import ./study { Study }
-import ./study_json
+import ../marks { Count, Cutoffs, Mark }
+import ../study { Study }
 
+// Lets a test write marks as text: 1 is used, x is variable, 0 is absent and ? is unknown.
 pub fn row_of(text: Str) -> List<Mark> {
   text.char_list().map(symbol => match symbol {
     '1' => Mark.used
@@ -102,7 +100,7 @@ pub fn unfinished_study(edit rng: random.Rng) -> Study {
 }
 
 // The study that `tokens_csv` is brought into.
-pub fn first_study() -> Study {
+pub fn study_before_import() -> Study {
   var study = study_of(["1?", "??"])
   study.set_count("S1", "b", Count { uses: 0, chances: 4 })
   study.set_count("S2", "a", Count { uses: 2, chances: 2 })
@@ -126,21 +124,3 @@ pub const tallies_csv = "\u{feff}speaker;form;uses;chances;;\r\n"
   + "S1;été, là;6;10;;\r\n"
   + ";;;;;\r\n"
   + "S2;été, là;0;0;;\r\n"
-
-// For tests that run the real main on a simulated machine.
-
-pub fn screen(app: HostProcess, columns: Size = 80, rows: Size = 24) -> Text {
-  var pane = tui.Pane.new(columns, rows, 0)
-  _ = pane.push(app.terminal_output().bytes)
-  pane.frame(0).text()
-}
-
-pub fn start() -> HostProcess {
-  app = start_command("study.json", has_terminal: true)
-  expect becomes_true(1s, () => screen(app).contains("Who Says It"))
-  app
-}
-
-pub fn saved() -> Study {
-  study_json.decode(read_file("study.json") else panic("there's no file"))
-}
