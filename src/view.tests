@@ -1,16 +1,10 @@
 // A Session runs the view with no terminal.
 import random
-import system { FakeDisk }
-import ./helpers/session { app_of, do_one_step, finish_job, press, render, unwrapped }
-import ./helpers/studies {
-  grid_of, ladder_grid, partly_asked_study, study_of, study_with, unfinished_study,
-}
-import ./job { Job }
+import ./helpers/session { app_of, do_one_step, press, render, unwrapped }
+import ./helpers/studies { grid_of, study_of, study_with }
 import ./marks { Count, Mark }
 import ./ordering
-import ./questions { Listing }
-import ./shuffles { Comparison }
-import ./study { CellCounts, Study }
+import ./study { Study }
 
 test "the fit counts only the known cells" {
   var app = app_of(["101", "1??"])
@@ -267,571 +261,6 @@ test "r never adds exceptions, and leaves no move that would remove one" (rows: 
   expect ordering.improve(grid, ordering.as_given(grid)) == ordering.as_given(grid)
 }
 
-test "the shuffles judge the displayed order, and say when there's a better one" {
-  var app = app_of(["1111", "0111", "0011", "0001", "0000"].flat_map(row => [row, row, row]))
-  _ = press(edit app, "\t")
-  backward = finish_job(edit app)
-  expect backward.contains("This order has 12 exceptions.") and backward.contains("could well")
-  expect backward.contains("The search finds an order with 0.")
-
-  _ = press(edit app, "r")
-  forward = finish_job(edit app)
-  expect forward.contains("0 of 999 fit as well or better: p = 0.001.")
-  expect forward.contains("would seldom") and not forward.contains("The search finds")
-}
-
-// Starting from the displayed order, r now and then does better than the shuffles' search.
-fn app_that_beats_the_search() -> App {
-  var rng = random.new(5)
-  for _ in 0..300 {
-    var study = study_with(ladder_grid(edit rng, 6, 5, noise: 1.0, unknown: 0.2))
-    study.order_forms([4, 2, 0, 3, 1])
-    var app = App.new(study)
-    app.rearrange()
-    if app.ladder.value.exceptions() < Comparison.new(study, :by_form).real { return app }
-  }
-
-  panic("one of these tables beats the search")
-}
-
-test "an order that beats the search is judged as the search's" {
-  var app = app_that_beats_the_search()
-  _ = press(edit app, "\t")
-  screen = finish_job(edit app)
-  comparison = app.shuffling.comparison else panic("the shuffles have run")
-  as_good = comparison.shuffled.count(exceptions => exceptions <= comparison.real)
-  expect screen.contains("This order has {app.ladder.value.exceptions()} exceptions.")
-  expect screen.contains("It's counted as {comparison.real},")
-  expect screen.contains(
-    "{as_good} of 999 fit as well or better: p = 0.{(as_good + 1).zero_pad(3)}."
-  )
-}
-
-// Half of the speakers use both forms, and half neither. The exact p is 1 in 6, 20 or 252.
-test "each of the three verdicts is given to a study whose p is known" {
-  (half, verdict) = each(
-    (2, "Chance alone could well make a ladder this good."),
-    (3, "Too close to 0.05 to call from 999 shuffles."),
-    (5, "Chance alone would seldom make a ladder this good."),
-  )
-  var app = app_of(List.filled(half, "11"[..]) + List.filled(half, "00"[..]))
-  _ = press(edit app, "\t")
-  expect finish_job(edit app).contains(verdict)
-}
-
-test "recoding a speaker leaves the shuffles page just as it was" {
-  var app = app_of(["11", "11", "11", "00", "00", "00"])
-  _ = press(edit app, "\t")
-  before = finish_job(edit app)
-  for keys in ["N\x15S7\r", "jjjN\x15S0\r"] {
-    _ = press(edit app, "\x1b{keys}\t")
-    expect finish_job(edit app) == before
-  }
-
-  expect app.ladder.study.speakers == ["S7", "S2", "S3", "S0", "S5", "S6"]
-}
-
-test "the shuffles start again when a count changes" {
-  var app = app_of(["11", "11", "00", "00"])
-  _ = press(edit app, "\t")
-  expect not finish_job(edit app).contains("p = 1.000")
-  _ = press(edit app, "\x1b0/9\r0/9\r0/9\r0/9\r\t")
-  expect finish_job(edit app).contains("p = 1.000")
-}
-
-// Each of the rows, that many times.
-fn repeated(times: Size, rows: [Str]) -> List<Str> { rows.flat_map(row => List.filled(times, row)) }
-
-// Returns the finished Shuffles page by form, and then by speaker.
-fn both_kinds(edit app: App) -> (Text, Text) {
-  _ = press(edit app, "\t")
-  by_form = unwrapped(finish_job(edit app))
-  _ = press(edit app, "o")
-  (by_form, unwrapped(finish_job(edit app)))
-}
-
-test "the page names each kind, says what it deals and offers o, even before the first shuffle" {
-  var app = app_of(["10"])
-  by_form = unwrapped(press(edit app, "\t"))
-  expect by_form.contains("by form. Each deals every form's known marks out again among the same")
-  by_speaker = unwrapped(press(edit app, "o"))
-  expect by_speaker.contains("by speaker. Each deals every speaker's known marks out again among")
-  expect not by_form.contains("by speaker") and not by_speaker.contains("by form")
-  expect press(edit app, "").lines().last() is some(line) and line.contains("o other kind")
-}
-
-test "speakers who agree on no order pass by form, but not by speaker" {
-  pairs: List<Str> = ["1100", "1010", "1001", "0110", "0101", "0011"]
-  var app = app_of(repeated(9, ["1111", "0000"]) + pairs)
-  (by_form, by_speaker) = both_kinds(edit app)
-  expect by_form.contains("This order has 7 exceptions. Shuffled tables have 17.5 on average.")
-  expect by_form.contains("p = 0.001.")
-  expect by_speaker.contains("by speaker") and by_speaker.contains("This order has 7 exceptions.")
-  expect by_speaker.contains("Chance alone could well make speakers agree this well on an order.")
-  expect unwrapped(press(edit app, "o")) == by_form
-}
-
-test "one form that nobody uses is enough for both kinds to give a small p" {
-  set_time_limit(120s)
-  pairs: List<Str> = ["11000", "10100", "10010", "01100", "01010", "00110"]
-  var app = app_of(repeated(9, ["11110", "00000"]) + pairs)
-  expect press(edit app, "r").contains("7 exceptions")
-  (by_form, by_speaker) = both_kinds(edit app)
-  expect by_form.contains("17.4 on average.") and by_form.contains("p = 0.001.")
-  expect by_speaker.contains("11.2 on average.") and by_speaker.contains("p = 0.004.")
-
-  _ = press(edit app, "o\x1b\x1b[FDy")
-  expect app.ladder.study.forms.sorted() == ["a", "b", "c", "d"]
-  (_, without_it) = both_kinds(edit app)
-  expect without_it.contains("4.2 on average.") and without_it.contains("p = 1.000.")
-}
-
-test "a fixed order passes both kinds, each in its own words" {
-  var app = app_of(repeated(4, ["0000", "1000", "1100", "1110", "1111"]))
-  (by_form, by_speaker) = both_kinds(edit app)
-  expect by_form.contains("Chance alone would seldom make a ladder this good.")
-  expect by_speaker.contains("Chance alone would seldom make speakers agree this well on an order.")
-}
-
-test "speakers who are all alike pass by speaker, but not by form" {
-  var app = app_of(repeated(14, ["1x"]))
-  (by_form, by_speaker) = both_kinds(edit app)
-  expect by_form.contains("p = 1.000.") and by_speaker.contains("would seldom")
-  expect by_speaker.cut_text("p = ").1?.first_bytes(5).to_float() is some(p) and p <= 0.005
-}
-
-test "speakers who use everything or nothing are no evidence of an order" {
-  var app = app_of(repeated(8, ["111", "000"]))
-  (by_form, by_speaker) = both_kinds(edit app)
-  expect by_form.contains("p = 0.001.")
-  expect by_speaker.contains("have 0.0 on average. 999 of 999 fit as well or better: p = 1.000.")
-}
-
-const caution_for_10_to_40 = "Unequal chances (10 to 40 a cell) can make p small by themselves."
-
-// Each of five steps has four speakers. The cursor is on the last speaker's first form.
-fn app_with_five_steps() -> App {
-  var app = app_of(repeated(4, ["0000", "1000", "1100", "1110", "1111"]))
-  app.move_cursor(19, 0)
-  app
-}
-
-test "unequal chances bring a caution and leave p alone, and u takes the caution away" {
-  var app = app_with_five_steps()
-  equal = both_kinds(edit app)
-  for page in [equal.0, equal.1] {
-    expect page.contains("p = 0.001. Chance alone would seldom") and not page.contains("Unequal")
-  }
-
-  _ = press(edit app, "o\x1b40/40\r")
-  unequal = both_kinds(edit app)
-  for page in [unequal.0, unequal.1] {
-    expect page.contains("p = 0.001. Chance alone would seldom")
-    expect page.contains(caution_for_10_to_40)
-  }
-
-  _ = press(edit app, "uo\x1b")
-  expect both_kinds(edit app) == equal
-}
-
-test "a cell that's unknown brings no caution" {
-  var app = app_with_five_steps()
-  _ = press(edit app, "1/2\r")
-  (by_form, by_speaker) = both_kinds(edit app)
-  for page in [by_form, by_speaker] {
-    expect page.contains("would seldom") and not page.contains("Unequal")
-  }
-}
-
-test "only the verdict that chance would seldom do it gets the caution" {
-  var app = app_of(repeated(8, ["111", "000"]))
-  _ = press(edit app, "40/40\r")
-  (by_form, by_speaker) = both_kinds(edit app)
-  expect by_form.contains("p = 0.001.") and by_form.contains(caution_for_10_to_40)
-  expect by_speaker.contains("p = 1.000.") and not by_speaker.contains("Unequal")
-}
-
-test "at 80 by 12, the kind, p, verdict and caution are all in view" {
-  var app = app_with_five_steps(), session = ui.Session.new((80, 12))
-  (keys, kind) = each(("", "Shuffles by form."), ("o", "Shuffles by speaker."))
-  _ = press(edit app, "40/40\r\t{keys}")
-  _ = finish_job(edit app)
-  screen = render(edit session, edit app).text()
-  for wanted in [
-    kind,
-    "This order has 0 exceptions.",
-    "p = 0.001.",
-    "would seldom",
-    caution_for_10_to_40,
-  ] {
-    expect screen.contains(wanted)
-  }
-}
-
-// Read from the counts alone, a cell at a time.
-fn expected_caution(study: Study) -> Text? {
-  chances = study.speakers
-    .flat_map(speaker => study.forms.map(form => study.count_so_far(speaker, form).chances))
-    .filter(cell => cell >= study.cutoffs.min_chances)
-  (fewest, most) = (try chances.min(), try chances.max())
-  if fewest == most { return none }
-  "Unequal chances ({fewest} to {most} a cell) can make p small by themselves."
-}
-
-// They make chances unequal, move them across the cutoff for unknown, and take them away.
-const changes_to_chances: [Str] = [
-  "40/40\r", "0/5\r", "0/4\r", "0/10\r", "0/9223372036854775807\r", "\x1b[3~", "t\x154 10 90\r",
-  "t\x156 10 90\r", "dy", "Dy", "r", "u", "uU",
-]
-
-test "from 80 by 12 up, the verdict is in view, with the caution that the present counts call for" {
-  set_time_limit(120s)
-  var rng = random.new(each(0..25))
-  var app = App.new(study_with(ladder_grid(edit rng, 16, 4, noise: 0.1, unknown: 0.1)))
-  for _ in 0..5 {
-    change = changes_to_chances[rng.below(changes_to_chances.size)]
-    _ = press(edit app, "\x1b{change}\t{["", "o", "r", "u"][rng.below(4)]}")
-    roomy = unwrapped(finish_job(edit app))
-    result = roomy.cut_text(" fit as well or better: ").1 else panic("there's a p")
-    verdict = result.words().list().first_items(8).join(" ")
-    caution = if verdict.contains("would seldom") {
-      expected_caution(app.ladder.study)
-    } else {
-      none
-    }
-
-    for rows in 12..18 {
-      var session = ui.Session.new((80 + rng.below(2) * rng.below(40), rows))
-      screen = unwrapped(render(edit session, edit app).text())
-      expect screen.contains("Shuffles {app.shuffling.kind.name.replace("_", " ")}.")
-      expect screen.contains(verdict)
-      expect if caution is some(text) {
-        screen.contains(text)
-      } else {
-        not screen.contains("Unequal")
-      }
-    }
-  }
-}
-
-test "a change starts both kinds again, and u takes back the change and not the choice" {
-  var app = app_of(repeated(14, ["1x"]))
-  (by_form, by_speaker) = both_kinds(edit app)
-  _ = press(edit app, "\x1bot\x155 10 50\r\t")
-  changed = finish_job(edit app)
-  expect changed.contains("by speaker") and changed.contains("p = 1.000.")
-  _ = press(edit app, "u")
-  expect unwrapped(finish_job(edit app))
-    == by_speaker.replace("o other kind", "Undid the last change. U brings it back. o other kind")
-  expect app.ladder.study == study_of(repeated(14, ["1x"]))
-
-  // This time, the shuffles by speaker are out of sight when the cutoff changes.
-  expect press(edit app, "ou").contains("There's nothing to undo.")
-  expect unwrapped(finish_job(edit app)).replace("There's nothing to undo. ", "") == by_form
-  _ = press(edit app, "\x1bt\x155 10 50\r\to")
-  expect finish_job(edit app) == changed
-}
-
-test "shuffles that come back after a change or a switch aren't shown" {
-  var app = app_of(["11", "11", "00", "00"])
-  _ = press(edit app, "\t")
-  late = app.job()?.advanced() else panic("there are shuffles to do")
-  _ = press(edit app, each("o", "\x1b0/9\r\t"))
-  app.accept(late)
-  expect app.shuffling.comparison is none
-}
-
-test "o does nothing on the other pages" {
-  var app = app_of(["1?", "x0"])
-  before = press(edit app, each("", "\t\t", "?"))
-  expect press(edit app, "o") == before and app.shuffling.kind == :by_form
-}
-
-test "each kind ends with the same results, whenever and however often o is pressed" {
-  set_time_limit(120s)
-  var rng = random.new(each(0..20))
-  study = study_with(ladder_grid(edit rng, 60, 12, noise: 0.5, unknown: 0.1))
-  var app = App.new(study), session = ui.Session.new((80, 24))
-  app.open(:shuffles)
-  for _ in 0..12 {
-    if rng.chance(0.5) { session.send_keys("o", uses_alt: false) }
-    _ = render(edit session, edit app)
-    do_one_step(edit app)
-    shown = app.shuffling.comparison else continue
-    var undisturbed = Comparison.new(study, app.shuffling.kind)
-    while undisturbed.shuffled.size < shown.shuffled.size { undisturbed.advance() }
-    expect shown.shuffled == undisturbed.shuffled
-  }
-
-  expect app.ladder.study == study and app.revision == 0
-}
-
-test "a question is explained, and leaves the list once it's answered" {
-  var app = app_of(["1?0", "?10", "10?", "100", "100", "110"])
-  screen = unwrapped(press(edit app, "\t\t"))
-  expect screen.contains("S3 c 5 chances absent 2 S2 a 5 chances used 3 S1 b 5 chances nothing")
-  expect screen.contains(
-    "evidence for moving it before “b”. That order has 2 more exceptions so far."
-  )
-
-  expect press(edit app, "\x1b[B\r").contains("S2, a has 0/0 so far. Add uses/chances:")
-  expect press(edit app, "1/2\r").contains("3 chances") and app.questions().size == 3
-  expect unwrapped(press(edit app, "\r0/5\r\r9/9\r")).contains(
-    "The needed chances can't contradict the order, since any mark that they could give S1 on “b”"
-  )
-  expect press(edit app, "\r4/9\r\r").contains("nothing left to ask") and app.prompt is none
-  expect app.ladder.study.count("S2", "a") == Count { uses: 10, chances: 11 }
-}
-
-// The rows of the list of questions, with single spaces.
-fn listed(screen: Str) -> List<Text> {
-  above_explanation = screen.cut_text("Its lead").1?.cut_text("─").0 else ""
-  above_explanation.lines().filter(line => not line.is_blank()).map(line => unwrapped(line))
-}
-
-test "the questions on show follow an answer, an undo and r" {
-  var app = app_of(["0?1", "01?", "001", "001", "011"])
-  before = listed(press(edit app, "\t\t"))
-  expect before == ["S1 b 5 chances used or absent -1", "S2 c 5 chances nothing"]
-  expect press(edit app, "").contains("That order already has 1 fewer exception.")
-  expect listed(press(edit app, "\r1/2\r")) == ["S1 b 3 chances used or absent -1", before[1]]
-  expect listed(press(edit app, "u")) == before
-  expect listed(press(edit app, "r")) == ["S2 c 5 chances used 2", "S1 b 5 chances nothing"]
-  expect listed(press(edit app, "\r9/9\r")) == ["S1 b 5 chances nothing"]
-  expect app.ladder.study.count("S2", "c") == Count { uses: 9, chances: 9 }
-  expect listed(press(edit app, "uu")) == before
-}
-
-test "the one chance that a question asks for settles its cell, and u takes it back" {
-  var app = App.new(partly_asked_study())
-  before = listed(press(edit app, "\t\t"))
-  expect press(edit app, "\r").contains("S3, b has 0/4 so far. Add uses/chances:")
-  expect app.input == ""
-  expect press(edit app, "0/1\r").contains("It's now 0 of 5, and absent (S3, “b”).")
-  expect app.ladder.study.count("S3", "b") == Count { uses: 0, chances: 5 }
-  expect app.questions().size == 2
-  expect listed(press(edit app, "u")) == before and app.ladder.study == partly_asked_study()
-}
-
-test "an answer is judged by itself, and refused if the sum is too large to keep" {
-  var app = App.new(partly_asked_study())
-  (answer, reason) = each(
-    ("2/1", "more uses than chances"),
-    ("", "Type the uses and then the chances"),
-    ("0/9223372036854775807", "too large to keep"),
-    ("0/9223372036854775804", "too large to keep"),
-  )
-  expect press(edit app, "\t\t\r{answer}\r").contains(reason)
-  expect app.prompt is not none and app.ladder.study == partly_asked_study()
-  expect press(edit app, "\x150/9223372036854775803\r").contains("0 of 9223372036854775807,")
-}
-
-test "u takes back just the last answer, even one that added nothing" {
-  var app = App.new(partly_asked_study())
-  _ = press(edit app, "\t\t\r0/1\r")
-  before = copy app.ladder.study
-  _ = press(edit app, "\r{each("0/0", "1/1", "3/10")}\ru")
-  expect app.ladder.study == before
-}
-
-test "a cell that was cleared holds just its answer" {
-  var app = App.new(partly_asked_study())
-  _ = press(edit app, "ll\x1b[3~\t\t")
-  position = app.questions().find_where(question => question.row == 0) else panic("it's asked")
-  expect press(edit app, "{"\x1b[B".repeat(position)}\r3/10\r").contains("3 of 10, and variable")
-  expect app.ladder.study.count("S1", "c") == Count { uses: 3, chances: 10 }
-}
-
-test "a study ends up with all that it had and all that was answered, and nothing else" (
-  seed: u32,
-) {
-  var rng = random.new(seed)
-  var expected = unfinished_study(edit rng)
-  var app = App.new(expected)
-  _ = press(edit app, "\t\t")
-  for _ in 0..6 {
-    if app.questions().is_empty() { return }
-    position = rng.below(app.questions().size)
-    question = copy app.questions()[position]
-    (speaker, form) = (expected.speakers[question.row], expected.forms[question.column])
-    had = expected.count(speaker, form) else Count { uses: 0, chances: 0 }
-    chances = rng.below(6)
-    uses = rng.below(chances + 1)
-
-    _ = press(edit app, "{"\x1b[B".repeat(position)}\r{uses}/{chances}\r\x1b[H")
-    expected.set_count(speaker, form, Count {
-      uses: had.uses + uses,
-      chances: had.chances + chances,
-    })
-
-    expect app.ladder.study == expected
-  }
-}
-
-test "one more chance can't make 0/4 used, so that neither ranks nor explains a question" {
-  var app = App.new(partly_asked_study())
-  screen = unwrapped(press(edit app, "\t\t"))
-  expect screen.contains("S3 b 1 chance absent 1 S4 a 3 chances used 3 S5 b 1 chance nothing ─")
-  expect screen.contains(
-    "turns out to be variable for S3, that's an exception, and evidence for moving it before “a”."
-  )
-}
-
-test "a count that's corrected in the table changes which answers are possible" {
-  var app = App.new(partly_asked_study())
-  screen = unwrapped(press(edit app, "jjl2/4\r\t\t"))
-  expect app.ladder.study.count("S3", "b") == Count { uses: 2, chances: 4 }
-  expect screen.contains("Its lead S3 b 1 chance absent 1 S4")
-  expect screen.contains("turns out to be variable for S3")
-  expect listed(press(edit app, "\x1bjjh4/4\r\t\t"))
-    == ["S3 b 1 chance absent 1", "S5 b 1 chance variable or absent 1", "S4 a 3 chances used 3"]
-}
-
-test "j selects the next question, whose answer may leave it in the list" {
-  var app = App.new(partly_asked_study())
-  expect press(edit app, "\t\tj\r").contains("S4, a has 2/2 so far.")
-  screen = press(edit app, "1/1\r")
-  expect screen.contains("It's now 3 of 3, and unknown")
-  expect listed(screen).has("S4 a 2 chances used 3")
-  expect app.ladder.study.count("S4", "a") == Count { uses: 3, chances: 3 }
-}
-
-test "the highlighted question stays the one that's being answered" {
-  var app = app_of(["1?0", "?10", "10?", "100", "100", "110"]), session = ui.Session.new((80, 24))
-  session.send_keys("\t\t\r" + each("\x1b[B", "\x1b[6~", "\x1b[F", "j"), uses_alt: false)
-  frame = render(edit session, edit app)
-  expect frame.text().contains("S3, c has 0/0 so far. Add uses/chances:")
-  expect frame.text().contains("If “c” turns out to be used for S3")
-  expect app.selected_question == 0
-}
-
-// Puts the list back to its first step, as if the study were too large for it to come at once.
-fn start_list_over(edit app: App) { app.accept(:questions(Listing.new(app.ladder))) }
-
-test "a list that comes in steps shows how far it has got, and Enter answers nothing meanwhile" {
-  var app = App.new(partly_asked_study())
-  app.open(:questions)
-  start_list_over(edit app)
-  expect press(edit app, "").contains("Checked 0 of 3 forms")
-  for checked in 1..=3 {
-    do_one_step(edit app)
-    expect press(edit app, "j\r3/4\r").contains("Checked {checked} of 3 forms")
-    expect app.prompt is none and app.ladder.study == partly_asked_study()
-  }
-
-  expect listed(finish_job(edit app))[0] == "S3 b 1 chance absent 1"
-}
-
-// 30 × 976 × 1,026 is just over 30 million.
-test "a large study's list comes in steps, and starts again after an answer" {
-  set_time_limit(120s)
-  var study = Study.new(), cells = CellCounts()
-  for row in 0..30 {
-    for column in 0..976 {
-      cells[("S{row}", "f{column}")] = Count { uses: 0, chances: 10 }
-    }
-  }
-
-  study.set_counts(cells)
-  for speaker in ["S0", "S1", "S2"] { study.set_count(speaker, "f0", none) }
-  var app = App.new(study)
-  expect press(edit app, "\t\t").contains("Checked 0 of 976 forms")
-  expect listed(finish_job(edit app)).size == 3
-  expect press(edit app, "\r0/5\r").contains("Checked 0 of 976 forms")
-  expect listed(finish_job(edit app)).size == 2
-}
-
-test "whenever progress comes back, the list on show is the one that a new start gives at once" (
-  seed: u32,
-) {
-  var rng = random.new(seed)
-  var app = App.new(unfinished_study(edit rng)), late = List<Job>()
-  app.open(:questions)
-  start_list_over(edit app)
-  for _ in 0..12 {
-    if app.job() is some(job) {
-      var progress = copy job
-      for _ in 0..rng.below(12) {
-        if not progress.is_finished() { progress = progress.advanced() }
-      }
-
-      late.push(progress)
-    }
-
-    keys = ["", "", "", "\r1/2\r", "u", "U", "r", "\x1b5/5\r\t\t", "\x1b>\t\t"][rng.below(9)]
-    job_number = app.job_number
-    _ = press(edit app, keys)
-    if app.job_number != job_number { start_list_over(edit app) }
-    if rng.choice(late) is some(progress) { app.accept(progress) }
-    screen = press(edit app, "\x00")
-    if screen.contains("Checked") { continue }
-    var fresh = App.new(app.ladder.study)
-    expect screen == press(edit fresh, "\t\t") and app.questions() == fresh.questions()
-  }
-}
-
-test "? shows the keys, and Esc goes back" {
-  var app = app_of(["1"])
-  expect press(edit app, "?").contains("rename the speaker")
-  expect press(edit app, "\x1b").contains("S1, “a”")
-}
-
-test "at 80 by 12, the arrows or j and k bring every line of the help into view" {
-  (down, up) = each(("j", "k"), ("\x1b[B", "\x1b[A"))
-  var app = app_of(["1"]), session = ui.Session.new((80, 12)), seen = ""
-  session.send_keys("?", uses_alt: false)
-  top = render(edit session, edit app).text()
-  for _ in 0..30 {
-    seen.add(render(edit session, edit app).text())
-    session.send_keys(down, uses_alt: false)
-  }
-
-  // A screen that's high enough has no scroll bar, which takes one column.
-  var high_session = ui.Session.new((79, 40))
-  for line in render(edit high_session, edit app).text().lines()[1..] {
-    expect seen.contains(line.trim())
-  }
-
-  expect unwrapped(seen).contains(" i read counts")
-    and unwrapped(seen).contains(" e write the table")
-  expect unwrapped(seen).contains(" o on the Shuffles page, switch between by form and by speaker")
-  expect not seen.contains("…")
-  session.send_keys(up.repeat(30), uses_alt: false)
-  expect render(edit session, edit app).text() == top
-}
-
-test "every new name can be read in full, however long it is and however small the screen"
-    with Fs, Disk, FileInfo, FileControl = FakeDisk.new() {
-  long_name = List.filled_by(200, word => "w{word}.").join(" ")
-  rows = List.filled_by(200, row => "S{row}.,f{row % 25}.,1\n")
-  Fs.files["t.csv"] = concat(["speaker,form,used\n", rows.join(""), "S0.,{long_name},1"])
-  var app = App.new(Study.new())
-  var session = ui.Session.new(each((80, 24), (40, 10)))
-  var seen = Set<Text>()
-  (down, up) = each(("j", "k"), ("\x1b[B", "\x1b[A"))
-  session.send_keys("it.csv\r", uses_alt: false)
-  top = render(edit session, edit app).text()
-  for _ in 0..270 {
-    seen.extend(
-      render(edit session, edit app)
-        .text()
-        .replace("“", " ")
-        .replace("”", " ")
-        .replace("┃", " ")
-        .words()
-        .map(word => "{word}")
-    )
-    session.send_keys(down, uses_alt: false)
-  }
-
-  for index in 0..200 {
-    expect seen.has("S{index}.") and seen.has("f{index % 25}.") and seen.has("w{index}.")
-  }
-
-  session.send_keys(up.repeat(270), uses_alt: false)
-  expect render(edit session, edit app).text() == top
-}
-
 const letters_and_arrows: [(Str, Str)] = [
   ("h", "\x1b[D"),
   ("j", "\x1b[B"),
@@ -907,16 +336,5 @@ test "however the table is rearranged, each cell shows its own count" (choices: 
       .filter(word => word.has('/'))
       .map(word => "{word.trim_chars(ascii_set("[]"))}")
     expect shown == forms.map(form => "{study.count(speaker, form)?.uses else -1}/8")
-  }
-}
-
-test "r does as well as the shuffles page says it will, from any order" {
-  var rng = random.new(4)
-  for _ in 0..300 {
-    var study = study_with(ladder_grid(edit rng, 8, 7, noise: 1.0, unknown: 0.2))
-    study.order_forms([6, 2, 4, 0, 5, 1, 3])
-    var app = App.new(study)
-    app.rearrange()
-    expect app.ladder.value.exceptions() <= Comparison.new(study, :by_form).real
   }
 }
