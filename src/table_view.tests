@@ -1,3 +1,5 @@
+// The Table page. screen.tests compares it with a slow model.
+import ./helpers/session { app_of, press }
 import ./helpers/studies { study_of }
 import ./marks { Count }
 
@@ -65,4 +67,48 @@ test "at any width, all that's drawn is whole or ends in an ellipsis" {
   study.rename_form(0, "innit")
   whole = drawn_words(study, 400)
   for word in drawn_words(study, each(0..60)) { expect whole.has(word) or word.ends_with("…") }
+}
+
+test "the fit counts only the known cells" {
+  var app = app_of(["101", "1??"])
+  expect press(edit app, "")
+    .contains("2 speakers, 3 forms. 1 exception in 4 known cells: a fit of 75.0%.")
+}
+
+test "the cell under the cursor is explained, and the cursor stops at the edges" {
+  var study = study_of(["101", "x??"])
+  study.set_count("S2", "b", Count { uses: 0, chances: 2 })
+  var app = App.new(study)
+  expect press(edit app, "kh").contains("S1, “a”: 10 of 10 (100.0%), used.")
+  expect press(edit app, "").contains("Step 1 of 3, with 1 exception. It ties with step 3.")
+  expect press(edit app, "lllll").contains("used where absent is expected.")
+  expect press(edit app, "jjj").contains("S2, “c”: not asked.")
+  expect press(edit app, "\x1b[D").contains("S2, “b”: 0 of 2, too few chances to tell.")
+}
+
+test "a percentage is rounded down, and the legend and the questions count chances alike" {
+  var study = study_of(["?"])
+  study.set_count("S1", "a", Count { uses: 21, chances: 209 })
+  var app = App.new(study)
+  expect press(edit app, "").contains("21 of 209 (10.0%), variable.")
+  expect press(edit app, "t\x151000 10 90\r").contains("under 1,000 chances")
+  expect press(edit app, "\t\t").contains("791 chances")
+  expect press(edit app, "\x1bt\x151 10 90\r").contains("under 1 chance ")
+}
+
+test "v shows the counts, and never cuts one short" {
+  var study = study_of(["101"])
+  study.set_count("S1", "a", Count { uses: 123_456_789, chances: 123_456_790 })
+  var app = App.new(study)
+  expect not press(edit app, "").contains("123456789/123456790")
+  expect press(edit app, "v").contains("123456789/123456790")
+  expect press(edit app, "ll").contains("[10/10]")
+}
+
+test "a large table scrolls to the cursor" {
+  var app = app_of(List.filled(40, "11111111110000000000"[..]))
+  expect press(edit app, "").contains("›") and not press(edit app, "").contains("S40 ")
+  screen = press(edit app, "\x1b[F" + "\x1b[6~".repeat(4))
+  expect screen.contains("S40 ") and screen.contains("–40 of 40") and screen.contains("S40, “t”")
+  expect screen.contains("‹") and not screen.contains("›")
 }
