@@ -2,6 +2,7 @@
 import random
 import tasks
 import server/scenarios { HostProcess, becomes_true }
+import ./helpers/keyboard { escape }
 import ./helpers/machine { screen, start, start_with }
 import ./helpers/studies { ladder_grid, study_with }
 import ./main
@@ -26,7 +27,7 @@ test "the shuffles finish, for the present study and kind, whatever keys come me
     app.type_text("\t")
     for _ in 0..6 {
       _ = tasks.sleep(Duration.from_ms(rng.below(80)))
-      app.type_text(["oo", "r", "u", "U", "\x1b0/9\r\t", "\t\t\t\t"][rng.below(6)])
+      app.type_text(["oo", "r", "u", "U", "{escape}0/9\r\t", "\t\t\t\t"][rng.below(6)])
     }
 
     app.type_text("o")
@@ -44,7 +45,7 @@ test "a list that's too slow to come at once is finished, for the present study"
     app = start_with(study)
     app.type_text("\t\t")
     expect becomes_true(1s, () => app.terminal_output().contains("Checked 0 of 1,006 forms"))
-    app.type_text("\x1b5/10\r\t\t")
+    app.type_text("{escape}5/10\r\t\t")
     _ = tasks.sleep(100ms)
     expect_same_as_a_new_start(app, "\t\t", "Its lead")
   })

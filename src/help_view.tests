@@ -1,14 +1,15 @@
 // The Help page.
+import ./helpers/keyboard { down_arrow, escape, up_arrow }
 import ./helpers/session { app_of, press, render, unwrapped }
 
 test "? shows the keys, and Esc goes back" {
   var app = app_of(["1"])
   expect press(edit app, "?").contains("rename the speaker")
-  expect press(edit app, "\x1b").contains("S1, “a”")
+  expect press(edit app, escape).contains("S1, “a”")
 }
 
 test "at 80 by 12, the arrows or j and k bring every line of the help into view" {
-  (down, up) = each(("j", "k"), ("\x1b[B", "\x1b[A"))
+  (down, up) = each(("j", "k"), (down_arrow, up_arrow))
   var app = app_of(["1"]), session = ui.Session.new((80, 12)), seen = ""
   session.send_keys("?", uses_alt: false)
   top = render(edit session, edit app).text()

@@ -1,6 +1,7 @@
 // Undoing changes with u, and bringing them back with U.
 import random
 import ./app { App, Page }
+import ./helpers/keyboard { delete_key, erase_line, escape }
 import ./helpers/session { app_of, press, unwrapped }
 import ./helpers/studies { study_of }
 import ./marks { Count }
@@ -38,13 +39,29 @@ test "U returns to the change's cell, and is just a letter at a prompt" {
   var app = app_of(["10", "x?"])
   expect press(edit app, "l3/7\rujhU").contains("S1, “b”: 3 of 7")
   expect press(edit app, "unU").contains("code: U") and app.ladder.study == study_of(["10", "x?"])
-  expect unwrapped(press(edit app, "\x1b?")).contains("u U undo a change, or bring back")
+  expect unwrapped(press(edit app, "{escape}?")).contains("u U undo a change, or bring back")
 }
 
 // The last four are entries that change nothing, or that are refused.
 const entries: [Str] = [
-  "3/7\r", "0/1\r", "\x1b[3~", "n\r", "fz\r\x1b", "N2\r\x1b", "F2\r\x1b", "dy", "Dy", "r", "s", ">",
-  "t\x151 0 50\r", "\t\t\r0/0\r\x1b\x1b", "\r\r\x1b", "t\r", "N\r\x1b", "9/1\r\x1b",
+  "3/7\r",
+  "0/1\r",
+  delete_key,
+  "n\r",
+  "fz\r{escape}",
+  "N2\r{escape}",
+  "F2\r{escape}",
+  "dy",
+  "Dy",
+  "r",
+  "s",
+  ">",
+  "t{erase_line}1 0 50\r",
+  "\t\t\r0/0\r{escape}{escape}",
+  "\r\r{escape}",
+  "t\r",
+  "N\r{escape}",
+  "9/1\r{escape}",
 ]
 
 // The model is every version of the study in a line, and a position on that line.
@@ -55,7 +72,7 @@ test "on every page, u and U go back and forth through the changes, and say so" 
   for _ in 0..25 {
     if rng.chance(0.4) {
       revision = app.revision
-      _ = press(edit app, "\x1b{entries[rng.below(entries.size)]}\x1b")
+      _ = press(edit app, "{escape}{entries[rng.below(entries.size)]}{escape}")
       if app.revision == revision { continue }
       position += 1
       versions = versions[..position] + [app.ladder.study]
@@ -68,7 +85,7 @@ test "on every page, u and U go back and forth through the changes, and say so" 
       ("U", position + 1, "Brought the change back.", "There's nothing to bring back.")
     }
 
-    screen = press(edit app, "\x1b{"\t".repeat(rng.below(Page.all.size))}{key}")
+    screen = press(edit app, "{escape}{"\t".repeat(rng.below(Page.all.size))}{key}")
     is_possible = 0 <= wanted < versions.size
     if is_possible { position = wanted }
     expect screen.contains(if is_possible { done } else { refused })

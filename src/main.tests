@@ -2,6 +2,7 @@
 import sockets { FakeSignals }
 import system { FakeDisk, FakeEnv, FakeLog, FakeStdin, FakeStdout }
 import unix { FakeTerminal }
+import ./helpers/keyboard { ctrl_c }
 
 with Env = FakeEnv { vars: Map(), arguments: ["study.json"] },
   Fs, Disk = FakeDisk.new(),
@@ -27,7 +28,7 @@ test "the study is shown until q, and the terminal is put back" {
 
 test "Ctrl-C isn't a success" {
   run_as_written()
-  Stdin.after(1s, "\x03")
+  Stdin.after(1s, ctrl_c)
   expect main() == 130
 }
 
@@ -59,7 +60,7 @@ test "looking at a study doesn't create its file" {
 test "the last change is saved, however the program is ended" {
   run_as_written()
   Stdin.after(1s, "finnit\r")
-  Stdin.after(2s, "fbe like\r" + each("q", "\x03", ""))
+  Stdin.after(2s, "fbe like\r" + each("q", ctrl_c, ""))
   Signals.after(2100ms, :term)
   _ = main()
   expect study_file.open("study.json").1.forms == ["innit", "be like"]

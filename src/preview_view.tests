@@ -1,6 +1,7 @@
 // The preview of a spreadsheet. spreadsheets.tests takes whole files through i.
 import system { FakeDisk }
 import ./app { App }
+import ./helpers/keyboard { down_arrow, up_arrow }
 import ./helpers/session { render }
 import ./study { Study }
 
@@ -12,7 +13,7 @@ test "every new name can be read in full, however long it is and however small t
   var app = App.new(Study.new())
   var session = ui.Session.new(each((80, 24), (40, 10)))
   var seen = Set<Text>()
-  (down, up) = each(("j", "k"), ("\x1b[B", "\x1b[A"))
+  (down, up) = each(("j", "k"), (down_arrow, up_arrow))
   session.send_keys("it.csv\r", uses_alt: false)
   top = render(edit session, edit app).text()
   for _ in 0..270 {

@@ -1,6 +1,9 @@
 // The Questions page.
 import random
 import ./app { App }
+import ./helpers/keyboard {
+  delete_key, down_arrow, end_key, erase_line, escape, home_key, idle_key, page_down,
+}
 import ./helpers/session { app_of, do_one_step, finish_job, press, render, unwrapped }
 import ./helpers/studies { partly_asked_study, unfinished_study }
 import ./job { Job }
@@ -16,7 +19,7 @@ test "a question is explained, and leaves the list once it's answered" {
     "evidence for moving it before “b”. That order has 2 more exceptions so far."
   )
 
-  expect press(edit app, "\x1b[B\r").contains("S2, a has 0/0 so far. Add uses/chances:")
+  expect press(edit app, "{down_arrow}\r").contains("S2, a has 0/0 so far. Add uses/chances:")
   expect press(edit app, "1/2\r").contains("3 chances") and app.questions().size == 3
   expect unwrapped(press(edit app, "\r0/5\r\r9/9\r")).contains(
     "The needed chances can't contradict the order, since any mark that they could give S1 on “b”"
@@ -65,7 +68,8 @@ test "an answer is judged by itself, and refused if the sum is too large to keep
   )
   expect press(edit app, "\t\t\r{answer}\r").contains(reason)
   expect app.prompt is not none and app.ladder.study == partly_asked_study()
-  expect press(edit app, "\x150/9223372036854775803\r").contains("0 of 9223372036854775807,")
+  expect press(edit app, "{erase_line}0/9223372036854775803\r")
+    .contains("0 of 9223372036854775807,")
 }
 
 test "u takes back just the last answer, even one that added nothing" {
@@ -78,9 +82,9 @@ test "u takes back just the last answer, even one that added nothing" {
 
 test "a cell that was cleared holds just its answer" {
   var app = App.new(partly_asked_study())
-  _ = press(edit app, "ll\x1b[3~\t\t")
+  _ = press(edit app, "ll{delete_key}\t\t")
   position = app.questions().find_where(question => question.row == 0) else panic("it's asked")
-  expect press(edit app, "{"\x1b[B".repeat(position)}\r3/10\r").contains("3 of 10, and variable")
+  expect press(edit app, "{down_arrow.repeat(position)}\r3/10\r").contains("3 of 10, and variable")
   expect app.ladder.study.count("S1", "c") == Count { uses: 3, chances: 10 }
 }
 
@@ -100,7 +104,7 @@ test "a study ends up with all that it had and all that was answered, and nothin
     chances = rng.below(6)
     uses = rng.below(chances + 1)
 
-    _ = press(edit app, "{"\x1b[B".repeat(position)}\r{uses}/{chances}\r\x1b[H")
+    _ = press(edit app, "{down_arrow.repeat(position)}\r{uses}/{chances}\r{home_key}")
     expected.set_count(speaker, form, Count {
       uses: had.uses + uses,
       chances: had.chances + chances,
@@ -125,7 +129,7 @@ test "a count that's corrected in the table changes which answers are possible" 
   expect app.ladder.study.count("S3", "b") == Count { uses: 2, chances: 4 }
   expect screen.contains("Its lead S3 b 1 chance absent 1 S4")
   expect screen.contains("turns out to be variable for S3")
-  expect listed(press(edit app, "\x1bjjh4/4\r\t\t"))
+  expect listed(press(edit app, "{escape}jjh4/4\r\t\t"))
     == ["S3 b 1 chance absent 1", "S5 b 1 chance variable or absent 1", "S4 a 3 chances used 3"]
 }
 
@@ -140,7 +144,7 @@ test "j selects the next question, whose answer may leave it in the list" {
 
 test "the highlighted question stays the one that's being answered" {
   var app = app_of(["1?0", "?10", "10?", "100", "100", "110"]), session = ui.Session.new((80, 24))
-  session.send_keys("\t\t\r" + each("\x1b[B", "\x1b[6~", "\x1b[F", "j"), uses_alt: false)
+  session.send_keys("\t\t\r" + each(down_arrow, page_down, end_key, "j"), uses_alt: false)
   frame = render(edit session, edit app)
   expect frame.text().contains("S3, c has 0/0 so far. Add uses/chances:")
   expect frame.text().contains("If “c” turns out to be used for S3")
@@ -200,12 +204,13 @@ test "whenever progress comes back, the list on show is the one that a new start
       late.push(progress)
     }
 
-    keys = ["", "", "", "\r1/2\r", "u", "U", "r", "\x1b5/5\r\t\t", "\x1b>\t\t"][rng.below(9)]
+    keys =
+      ["", "", "", "\r1/2\r", "u", "U", "r", "{escape}5/5\r\t\t", "{escape}>\t\t"][rng.below(9)]
     job_number = app.job_number
     _ = press(edit app, keys)
     if app.job_number != job_number { start_list_over(edit app) }
     if rng.choice(late) is some(progress) { app.accept(progress) }
-    screen = press(edit app, "\x00")
+    screen = press(edit app, idle_key)
     if screen.contains("Checked") { continue }
     var fresh = App.new(app.ladder.study)
     expect screen == press(edit fresh, "\t\t") and app.questions() == fresh.questions()

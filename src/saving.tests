@@ -3,6 +3,7 @@ import random
 import tasks
 import unix { SignalKind }
 import server/scenarios { main_host, read_file, write_file }
+import ./helpers/keyboard { ctrl_c, ctrl_z, delete_key, erase_line, escape }
 import ./helpers/machine { printed, saved, saved_forms, screen, start, start_with }
 import ./helpers/session { unwrapped }
 import ./helpers/studies { partly_asked_study, study_of, tokens_csv }
@@ -26,7 +27,7 @@ test "a change is saved before Ctrl-Z suspends the program" with scenarios {
     app = start()
     app.type_text("finnit\r")
     _ = tasks.sleep(100ms)
-    app.type_text("\x1a")
+    app.type_text(ctrl_z)
     _ = tasks.sleep(100ms)
     expect saved_forms() == "innit"
   })
@@ -52,14 +53,14 @@ test "each kind of change is saved within a third of a second, and so is its und
     app.type_text(
       each(
         "3/9\r",
-        "\x1b[3~",
+        delete_key,
         "n\r",
         "fc\r",
         "N0\r",
         "F0\r",
         "dy",
         "Dy",
-        "t\x151 0 50\r",
+        "t{erase_line}1 0 50\r",
         ">",
         "s",
         "r",
@@ -85,7 +86,7 @@ test "a stray u says what it did, and U brings back each change to the file" wit
       ("U", "Brought the change back.", Count { uses: 3, chances: 7 }),
       ("U", "Brought the change back.", Count { uses: 4, chances: 8 }),
       ("U", "There's nothing to bring back.", Count { uses: 4, chances: 8 }),
-      ("\x1bu5/9\rU", "There's nothing to bring back.", Count { uses: 5, chances: 9 }),
+      ("{escape}u5/9\rU", "There's nothing to bring back.", Count { uses: 5, chances: 9 }),
       ("u", undid, Count { uses: 3, chances: 7 }),
     ]
     for (keys, notice, count) in steps {
@@ -140,7 +141,7 @@ const bottom_lines: [(Str, Str)] = [
   ("?", "q quit"),
   ("\t\t\r120/345", "uses/chances: 120/345"),
   ("9/1\r", "more uses than chances."),
-  ("t\x1512 15 85", "Fewest chances, absent up to %, used from %: 12 15 85"),
+  ("t{erase_line}12 15 85", "Fewest chances, absent up to %, used from %: 12 15 85"),
   ("nHackney F 1984", "code: Hackney F 1984"),
   ("itokens.csv\r", "r replaces those of the same cells, Esc changes nothing"),
   ("itokens.txt\r", "Read counts from: tokens.txt"),
@@ -232,7 +233,7 @@ test "while the disk has room, each run's work ends up in a file, and no file is
     with scenarios {
   scenarios.run(main.main, autostart: false, () => {
     is_removed = each(false, true)
-    ending = each("q", "\x03", "term", "hup")
+    ending = each("q", ctrl_c, "term", "hup")
     for form in ["first", "second"] {
       app = start_with(study_of([]))
       if is_removed {

@@ -4,6 +4,7 @@ import random
 import extra/term_ui as ui
 import extra/tui { Frame, Style }
 import ./app { App }
+import ./helpers/keyboard { delete_key, end_key, erase_line, escape, home_key, page_down, page_up }
 import ./helpers/session { render, unwrapped }
 import ./marks { Count, Cutoffs, Mark }
 import ./study { Study }
@@ -220,9 +221,35 @@ fn random_study(edit rng: random.Rng) -> Study {
 }
 
 const commands: [Str] = [
-  "j", "k", "h", "l", "lll", "\x1b[H", "\x1b[F", "\x1b[5~", "\x1b[6~", "v", "r", "s", "<", ">", "u",
-  "t\x151 0 50\r", "t\x155 10 90\r", "t\x159 40 100\r", "0/9\r", "4/9\r", "120/120\r", "0/1\r",
-  "\x1b[3~", "n\r", "fz\r\x1b", "N2\r\x1b", "F\x15y\r\x1b", "dy", "Dy",
+  "j",
+  "k",
+  "h",
+  "l",
+  "lll",
+  home_key,
+  end_key,
+  page_up,
+  page_down,
+  "v",
+  "r",
+  "s",
+  "<",
+  ">",
+  "u",
+  "t{erase_line}1 0 50\r",
+  "t{erase_line}5 10 90\r",
+  "t{erase_line}9 40 100\r",
+  "0/9\r",
+  "4/9\r",
+  "120/120\r",
+  "0/1\r",
+  delete_key,
+  "n\r",
+  "fz\r{escape}",
+  "N2\r{escape}",
+  "F{erase_line}y\r{escape}",
+  "dy",
+  "Dy",
 ]
 
 test "after any keys, at any size, the screen and the written table show what the counts say" (

@@ -1,6 +1,7 @@
 // The Shuffles page.
 import random
 import ./app { App }
+import ./helpers/keyboard { delete_key, end_key, erase_line, escape }
 import ./helpers/session { app_of, do_one_step, finish_job, press, render, unwrapped }
 import ./helpers/studies { ladder_grid, study_of, study_with }
 
@@ -60,8 +61,8 @@ test "recoding a speaker leaves the shuffles page just as it was" {
   var app = app_of(["11", "11", "11", "00", "00", "00"])
   _ = press(edit app, "\t")
   before = finish_job(edit app)
-  for keys in ["N\x15S7\r", "jjjN\x15S0\r"] {
-    _ = press(edit app, "\x1b{keys}\t")
+  for keys in ["N{erase_line}S7\r", "jjjN{erase_line}S0\r"] {
+    _ = press(edit app, "{escape}{keys}\t")
     expect finish_job(edit app) == before
   }
 
@@ -72,7 +73,7 @@ test "the shuffles start again when a count changes" {
   var app = app_of(["11", "11", "00", "00"])
   _ = press(edit app, "\t")
   expect not finish_job(edit app).contains("p = 1.000")
-  _ = press(edit app, "\x1b0/9\r0/9\r0/9\r0/9\r\t")
+  _ = press(edit app, "{escape}0/9\r0/9\r0/9\r0/9\r\t")
   expect finish_job(edit app).contains("p = 1.000")
 }
 
@@ -117,7 +118,7 @@ test "one form that nobody uses is enough for both kinds to give a small p" {
   expect by_form.contains("17.4 on average.") and by_form.contains("p = 0.001.")
   expect by_speaker.contains("11.2 on average.") and by_speaker.contains("p = 0.004.")
 
-  _ = press(edit app, "o\x1b\x1b[FDy")
+  _ = press(edit app, "o{escape}{end_key}Dy")
   expect app.ladder.study.forms.sorted() == ["a", "b", "c", "d"]
   (_, without_it) = both_kinds(edit app)
   expect without_it.contains("4.2 on average.") and without_it.contains("p = 1.000.")
@@ -160,14 +161,14 @@ test "unequal chances bring a caution and leave p alone, and u takes the caution
     expect page.contains("p = 0.001. Chance alone would seldom") and not page.contains("Unequal")
   }
 
-  _ = press(edit app, "o\x1b40/40\r")
+  _ = press(edit app, "o{escape}40/40\r")
   unequal = both_kinds(edit app)
   for page in [unequal.0, unequal.1] {
     expect page.contains("p = 0.001. Chance alone would seldom")
     expect page.contains(caution_for_10_to_40)
   }
 
-  _ = press(edit app, "uo\x1b")
+  _ = press(edit app, "uo{escape}")
   expect both_kinds(edit app) == equal
 }
 
@@ -217,8 +218,19 @@ fn expected_caution(study: Study) -> Text? {
 
 // They make chances unequal, move them across the cutoff for unknown, and take them away.
 const changes_to_chances: [Str] = [
-  "40/40\r", "0/5\r", "0/4\r", "0/10\r", "0/9223372036854775807\r", "\x1b[3~", "t\x154 10 90\r",
-  "t\x156 10 90\r", "dy", "Dy", "r", "u", "uU",
+  "40/40\r",
+  "0/5\r",
+  "0/4\r",
+  "0/10\r",
+  "0/9223372036854775807\r",
+  delete_key,
+  "t{erase_line}4 10 90\r",
+  "t{erase_line}6 10 90\r",
+  "dy",
+  "Dy",
+  "r",
+  "u",
+  "uU",
 ]
 
 test "from 80 by 12 up, the verdict is in view, with the caution that the present counts call for" {
@@ -227,7 +239,7 @@ test "from 80 by 12 up, the verdict is in view, with the caution that the presen
   var app = App.new(study_with(ladder_grid(edit rng, 16, 4, noise: 0.1, unknown: 0.1)))
   for _ in 0..5 {
     change = changes_to_chances[rng.below(changes_to_chances.size)]
-    _ = press(edit app, "\x1b{change}\t{["", "o", "r", "u"][rng.below(4)]}")
+    _ = press(edit app, "{escape}{change}\t{["", "o", "r", "u"][rng.below(4)]}")
     roomy = unwrapped(finish_job(edit app))
     result = roomy.cut_text(" fit as well or better: ").1 else panic("there's a p")
     verdict = result.words().list().first_items(8).join(" ")
@@ -254,7 +266,7 @@ test "from 80 by 12 up, the verdict is in view, with the caution that the presen
 test "a change starts both kinds again, and u takes back the change and not the choice" {
   var app = app_of(repeated(14, ["1x"]))
   (by_form, by_speaker) = both_kinds(edit app)
-  _ = press(edit app, "\x1bot\x155 10 50\r\t")
+  _ = press(edit app, "{escape}ot{erase_line}5 10 50\r\t")
   changed = finish_job(edit app)
   expect changed.contains("by speaker") and changed.contains("p = 1.000.")
   _ = press(edit app, "u")
@@ -265,7 +277,7 @@ test "a change starts both kinds again, and u takes back the change and not the 
   // This time, the shuffles by speaker are out of sight when the cutoff changes.
   expect press(edit app, "ou").contains("There's nothing to undo.")
   expect unwrapped(finish_job(edit app)).replace("There's nothing to undo. ", "") == by_form
-  _ = press(edit app, "\x1bt\x155 10 50\r\to")
+  _ = press(edit app, "{escape}t{erase_line}5 10 50\r\to")
   expect finish_job(edit app) == changed
 }
 
@@ -273,7 +285,7 @@ test "shuffles that come back after a change or a switch aren't shown" {
   var app = app_of(["11", "11", "00", "00"])
   _ = press(edit app, "\t")
   late = app.job()?.advanced() else panic("there are shuffles to do")
-  _ = press(edit app, each("o", "\x1b0/9\r\t"))
+  _ = press(edit app, each("o", "{escape}0/9\r\t"))
   app.accept(late)
   expect app.shuffling.comparison is none
 }

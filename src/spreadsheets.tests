@@ -1,6 +1,7 @@
 // These tests press i and e in the real main, on a simulated machine.
 import tasks
 import server/scenarios { HostProcess, main_host, read_file, write_file }
+import ./helpers/keyboard { erase_line, escape }
 import ./helpers/machine { saved, screen, start, start_with }
 import ./helpers/session { unwrapped }
 import ./helpers/studies { study_before_import, study_of, tallies_csv, tokens_csv }
@@ -37,12 +38,12 @@ test "i shows what a file has, Esc changes nothing, a adds it and u takes it bac
     expect shown.contains("5 chances in 3 cells, of which 1 already has a count.")
     expect shown.contains("2 uncoded rows were skipped.")
     expect shown.contains("New speaker: S3 New form: “-ing” a adds")
-    expect press(app, "\x1b") == before and saved() == study_before_import()
+    expect press(app, escape) == before and saved() == study_before_import()
 
     expect press(app, "itokens.csv\ra").contains("Added 5 chances to 3 cells.")
     expect counts_of(saved()) == ["a b -ing", "S1 10/10 0/6 -", "S2 2/2 1/1 -", "S3 - - 1/2"]
     expect press(app, "\t\t").cut_text("Its lead").1?.cut_text("─").0.count(" chance") == 7
-    expect press(app, "\x1bu")
+    expect press(app, "{escape}u")
       == before.replace("enter count", "Undid the last change. U brings it back. enter count")
     expect saved() == study_before_import()
     expect read_file("tokens.csv") == tokens_csv
@@ -100,8 +101,8 @@ test "a file that's refused leaves the prompt open with the reason, and the stud
     expect saved() == study_before_import()
 
     write_file("t.csv", tokens_csv)
-    expect press(app, "\x15t.csv\r").contains("5 chances in 3 cells")
-    expect press(app, "\x1bit\x1b").contains("q quit") and saved() == study_before_import()
+    expect press(app, "{erase_line}t.csv\r").contains("5 chances in 3 cells")
+    expect press(app, "{escape}it{escape}").contains("q quit") and saved() == study_before_import()
   })
 }
 
@@ -120,7 +121,7 @@ test "a file may take the study up to 10,000 speakers or 1,000 forms, and no fur
     app = start_with(study_before_import())
     shown = press(app, "iover.csv\r")
     expect shown.contains(reason) and shown.contains("Read counts from: over.csv")
-    expect press(app, "\x1bu").contains("nothing to undo") and saved() == study_before_import()
+    expect press(app, "{escape}u").contains("nothing to undo") and saved() == study_before_import()
 
     expect press(app, "ifits.csv\r").contains("{room.with_commas()} new")
     expect press(app, each("a", "r")).contains(full)
@@ -168,7 +169,7 @@ test "U does nothing while a file is on show, and still brings its change back a
     shown = press(app, "it.csv\rauit.csv\r")
     expect shown.contains("12 chances in 2 cells")
     expect press(app, "U") == shown and saved() == study_of(["1"])
-    expect press(app, "\x1bU").contains("Brought the change back.")
+    expect press(app, "{escape}U").contains("Brought the change back.")
     expect counts_of(saved()) == ["a b", "S1 10/15 -", "S2 - 3/7"]
   })
 }
@@ -178,7 +179,7 @@ test "a name in capitals is refused, and none of it is left for the next prompt"
     write_file("T.CSV", follow_up_csv)
     app = start_with(study_of(["1"]))
     expect press(app, "iT.CSV\r").contains("Type the name of a .csv file in the working folder.")
-    _ = press(app, "\x1bn\r")
+    _ = press(app, "{escape}n\r")
     expect saved().speakers == ["S1", "S2"]
   })
 }
@@ -191,7 +192,7 @@ test "a file that breaks both limits is refused for its speakers" with scenarios
     app = start_with(study_of(["1"]))
     expect press(app, "it.csv\r")
       .contains("Refused: the limit is 10,000 speakers, and the study would have 10,001.")
-    expect press(app, "\x1bu").contains("nothing to undo") and saved() == study_of(["1"])
+    expect press(app, "{escape}u").contains("nothing to undo") and saved() == study_of(["1"])
   })
 }
 

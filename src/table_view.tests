@@ -1,4 +1,5 @@
 // The Table page. screen.tests compares it with a slow model.
+import ./helpers/keyboard { end_key, erase_line, escape, left_arrow, page_down }
 import ./helpers/session { app_of, press }
 import ./helpers/studies { study_of }
 import ./marks { Count }
@@ -83,7 +84,7 @@ test "the cell under the cursor is explained, and the cursor stops at the edges"
   expect press(edit app, "").contains("Step 1 of 3, with 1 exception. It ties with step 3.")
   expect press(edit app, "lllll").contains("used where absent is expected.")
   expect press(edit app, "jjj").contains("S2, “c”: not asked.")
-  expect press(edit app, "\x1b[D").contains("S2, “b”: 0 of 2, too few chances to tell.")
+  expect press(edit app, left_arrow).contains("S2, “b”: 0 of 2, too few chances to tell.")
 }
 
 test "a percentage is rounded down, and the legend and the questions count chances alike" {
@@ -91,9 +92,9 @@ test "a percentage is rounded down, and the legend and the questions count chanc
   study.set_count("S1", "a", Count { uses: 21, chances: 209 })
   var app = App.new(study)
   expect press(edit app, "").contains("21 of 209 (10.0%), variable.")
-  expect press(edit app, "t\x151000 10 90\r").contains("under 1,000 chances")
+  expect press(edit app, "t{erase_line}1000 10 90\r").contains("under 1,000 chances")
   expect press(edit app, "\t\t").contains("791 chances")
-  expect press(edit app, "\x1bt\x151 10 90\r").contains("under 1 chance ")
+  expect press(edit app, "{escape}t{erase_line}1 10 90\r").contains("under 1 chance ")
 }
 
 test "v shows the counts, and never cuts one short" {
@@ -108,7 +109,7 @@ test "v shows the counts, and never cuts one short" {
 test "a large table scrolls to the cursor" {
   var app = app_of(List.filled(40, "11111111110000000000"[..]))
   expect press(edit app, "").contains("›") and not press(edit app, "").contains("S40 ")
-  screen = press(edit app, "\x1b[F" + "\x1b[6~".repeat(4))
+  screen = press(edit app, end_key + page_down.repeat(4))
   expect screen.contains("S40 ") and screen.contains("–40 of 40") and screen.contains("S40, “t”")
   expect screen.contains("‹") and not screen.contains("›")
 }

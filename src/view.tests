@@ -1,4 +1,7 @@
 // What holds on every page. Each page's own tests are beside its view.
+import ./helpers/keyboard {
+  delete_key, down_arrow, erase_line, escape, left_arrow, right_arrow, up_arrow,
+}
 import ./helpers/session { app_of, do_one_step, press, render }
 import ./study { Study }
 
@@ -8,10 +11,10 @@ test "a screen of any size can be drawn" (columns: u8, rows: u8) {
 }
 
 const letters_and_arrows: [(Str, Str)] = [
-  ("h", "\x1b[D"),
-  ("j", "\x1b[B"),
-  ("k", "\x1b[A"),
-  ("l", "\x1b[C"),
+  ("h", left_arrow),
+  ("j", down_arrow),
+  ("k", up_arrow),
+  ("l", right_arrow),
 ]
 
 // The screen is too low for the whole of any page, and the moves run into both ends of each.
@@ -32,9 +35,35 @@ test "h, j, k and l do just what the arrows do, on every page" {
 
 // Whole commands, so that a short list of them gets past the prompts.
 const commands: [Str] = [
-  "j", "k", "h", "l", "\x1b[B", "\r", "\x1b", "\t", "?", "v", "r", "s", "<", ">", "u", "U", "n\r",
-  "fz\r", "N2\r", "F2\r", "dy", "Dy", "0/9\r", "4/9\r", "9/9\r", "0/1\r", "\x1b[3~",
-  "t\x151 0 50\r", "o",
+  "j",
+  "k",
+  "h",
+  "l",
+  down_arrow,
+  "\r",
+  escape,
+  "\t",
+  "?",
+  "v",
+  "r",
+  "s",
+  "<",
+  ">",
+  "u",
+  "U",
+  "n\r",
+  "fz\r",
+  "N2\r",
+  "F2\r",
+  "dy",
+  "Dy",
+  "0/9\r",
+  "4/9\r",
+  "9/9\r",
+  "0/1\r",
+  delete_key,
+  "t{erase_line}1 0 50\r",
+  "o",
 ]
 
 test "no keys break the screen or take the cursor off the table" (
