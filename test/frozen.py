@@ -7,7 +7,7 @@ import tempfile
 import time
 
 import studies
-from running import Program
+from running import CTRL_Z, Program
 
 EXAMPLE = os.path.join(os.path.dirname(os.path.abspath(__file__)), "..", "examples", "city.json")
 
@@ -32,7 +32,7 @@ def freeze_and_quit(program):
 
 def freeze_and_suspend(program):
     freeze(program)
-    program.type("\x1a")
+    program.type(CTRL_Z)
     time.sleep(1)
 
 

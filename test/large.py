@@ -1,8 +1,8 @@
 #!/usr/bin/env python3
 """Takes a study of 1,000 speakers and 60 forms through each page of the built program, $PROGRAM."""
-import json
 import random
 
+import studies
 from running import Program
 
 SPEAKERS, FORMS = 1000, 60
@@ -10,19 +10,14 @@ rng = random.Random(1)
 ladder = [f"form {rank}" for rank in range(FORMS)]
 
 
-def counts():
+def row():
     step = rng.randrange(FORMS + 1)
-    return {
-        form: {"uses": 20 * ((rank < step) != (rng.random() < 0.02)), "chances": 20}
-        for rank, form in enumerate(ladder)
-        if rng.random() > 0.1
-    }
+    return {form: 20 * ((rank < step) != (rng.random() < 0.02)) for rank, form in enumerate(ladder) if rng.random() > 0.1}
 
 
-before = {f"S{number}": counts() for number in range(SPEAKERS)}
-with open("large.json", "w") as file:
-    speakers = [{"code": code, "counts": entered} for code, entered in before.items()]
-    json.dump({"forms": rng.sample(ladder, FORMS), "speakers": speakers}, file)
+rows = [row() for _ in range(SPEAKERS)]
+studies.write("large.json", rng.sample(ladder, FORMS), rows, chances=20)
+before = studies.counts_by_speaker("large.json")
 
 with Program("large.json", 120, 40) as program:
     program.press("", "speakers")
@@ -33,7 +28,5 @@ with Program("large.json", 120, 40) as program:
     program.press("j\r3/4\r", "It's")
     program.quit("uq")
 
-with open("large.json") as file:
-    saved = json.load(file)
-assert {speaker["code"]: speaker["counts"] for speaker in saved["speakers"]} == before
-assert saved["forms"] == ladder, saved["forms"]
+assert studies.counts_by_speaker("large.json") == before
+assert studies.read("large.json")["forms"] == ladder

@@ -2,14 +2,13 @@
 """Takes spreadsheets of 200,000 rows through i and e. Each step has two seconds."""
 import collections
 import csv
-import json
 import os
 import random
 import re
 
-from running import Program
+import studies
+from running import ESCAPE, PAGE_DOWN, REDRAW, Program
 
-PAGE_DOWN, REDRAW = "\x1b[6~", "\x0c"
 rng = random.Random(1)
 
 
@@ -41,8 +40,7 @@ def check_saved(study, rows):
         count = expected[speaker].setdefault(form, {"uses": 0, "chances": 0})
         count["uses"] += used
         count["chances"] += 1
-    with open(study) as file:
-        saved = json.load(file)
+    saved = studies.read(study)
     assert saved["forms"] == first_seen(rows, 1)
     assert [(speaker["code"], speaker["counts"]) for speaker in saved["speakers"]] == list(expected.items())
 
@@ -84,7 +82,7 @@ for speakers, forms, limit in [(200_000, 1, "10,000 speakers"), (1, 200_000, "1,
     with Program("refused.json", 80, 24) as program:
         program.press("", "speakers")
         assert limit in program.press("itokens.csv\r", "Refused", 2)
-        program.quit("\x1bq")
+        program.quit(f"{ESCAPE}q")
     assert not os.path.exists("refused.json")
 
 # This table is at both limits at once.

@@ -3,9 +3,7 @@
 import os
 
 import studies
-from running import Program
-
-REDRAW = "\x0c"
+from running import ESCAPE, REDRAW, Program
 
 for target, link in [("t.csv", "l.csv"), ("t.txt", "m.csv")]:
     with open(target, "w") as file:
@@ -17,6 +15,6 @@ with Program("study.json", 80, 24) as program:
     program.press("", "speaker")
     program.press("il.csv\r", "skipped", 5)
     assert "12 chances in 2 cells" in program.press(REDRAW, "skipped", 5)
-    program.press("\x1b", "quit", 5)
+    program.press(ESCAPE, "quit", 5)
     assert "Can't read the file: access is denied." in program.press("im.csv\r", "denied", 5)
-    program.quit("\x1bq")
+    program.quit(f"{ESCAPE}q")

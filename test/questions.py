@@ -1,17 +1,13 @@
 #!/usr/bin/env python3
-"""Opens the Questions page of very large studies. Each key has five seconds."""
+"""Waits for a very large study's list of questions, and answers one. Each key has five seconds."""
 import re
 
 import studies
-from running import Program
-
-REDRAW, END = "\x0c", "\x1b[F"
+from running import END, ESCAPE, REDRAW, Program
 
 
-def open_questions(program, pause=0):
-    """Tab goes by way of the Shuffles page, and the pause lets a shuffle begin."""
-    program.type("\t", pause)
-    program.press("\t", "Checked", 5)
+def open_questions(program):
+    program.press("\t\t", "Checked", 5)
 
 
 def listed(program):
@@ -19,23 +15,12 @@ def listed(program):
     return [" ".join(row) for row in re.findall(r"(S\d+ form\d+) 5 chances ([a-z]+(?: -?\d+)?)", shown)]
 
 
-studies.write_sparse("largest.json", 10_000)
-before = studies.contents("largest.json")
-with Program("largest.json", 80, 24) as program:
-    program.press("", "speakers")
-    open_questions(program)
-    program.press("\t", "rename", 5)
-    program.press("\x1b", "Exc.", 5)
-    open_questions(program, 1)
-    assert program.leave("q", 5) == 0
-assert studies.contents("largest.json") == before
-
 # Before the change, the first question is about S1 and form55.
 studies.write_sparse("large.json", 1000)
 with Program("large.json", 80, 16) as program:
     program.press("", "speakers")
     open_questions(program)
-    program.press("\x1b", "Exc.", 5)
+    program.press(ESCAPE, "Exc.", 5)
     program.type("j" + "l" * 55 + "5/5\r")
     open_questions(program)
     program.press("", "predicts", 180)

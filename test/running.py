@@ -11,6 +11,10 @@ import time
 
 END_OF_FRAME = b"\x1b[?2026l"
 
+# What a terminal sends for the keys that have no character. The last two are Ctrl-U and Ctrl-L.
+ESCAPE, DELETE, END, PAGE_DOWN = "\x1b", "\x1b[3~", "\x1b[F", "\x1b[6~"
+CTRL_C, CTRL_Z, ERASE_LINE, REDRAW = "\x03", "\x1a", "\x15", "\x0c"
+
 
 class Program:
     def __init__(self, study, columns, rows):

@@ -5,21 +5,21 @@ import random
 ENTERED = {"uses": 3, "chances": 7}
 
 
-def write(name, forms, rows):
-    """Each row maps a form to its uses, out of ten chances."""
+def write(name, forms, rows, chances=10):
+    """Each row maps a form to its uses, out of that many chances."""
     speakers = [
-        {"code": f"S{number}", "counts": {form: {"uses": uses, "chances": 10} for form, uses in row.items()}}
+        {"code": f"S{number}", "counts": {form: {"uses": uses, "chances": chances} for form, uses in row.items()}}
         for number, row in enumerate(rows)
     ]
     with open(name, "w") as file:
         file.write(json.dumps({"forms": forms, "speakers": speakers}))
 
 
-def write_noise(name):
-    """Each search of this study takes many seconds."""
+def write_noise(name, forms=1000):
+    """It has 200 speakers. With 1,000 forms, each search takes many seconds."""
     rng = random.Random(1)
-    forms = [f"form{number}" for number in range(1000)]
-    write(name, forms, [{form: rng.choice([0, 5, 10]) for form in forms} for _ in range(200)])
+    names = [f"form{number}" for number in range(forms)]
+    write(name, names, [{form: rng.choice([0, 5, 10]) for form in names} for _ in range(200)])
 
 
 def write_sparse(name, speakers):
@@ -36,6 +36,10 @@ def contents(name):
 
 def read(name):
     return json.loads(contents(name))
+
+
+def counts_by_speaker(name):
+    return {speaker["code"]: speaker["counts"] for speaker in read(name)["speakers"]}
 
 
 def first_cell(name):

@@ -1,25 +1,15 @@
 #!/usr/bin/env python3
 """Presses o while a study of 200 speakers and 25 forms is being shuffled."""
-import json
 import os
-import random
 
-from running import Program
+import studies
+from running import REDRAW, Program
 
-REDRAW = "\x0c"
-rng = random.Random(1)
-forms = [f"form {number}" for number in range(25)]
-speakers = [
-    {"code": f"S{number}", "counts": {form: {"uses": rng.choice([0, 5, 10]), "chances": 10} for form in forms}}
-    for number in range(200)
-]
-with open("switching.json", "w") as file:
-    json.dump({"forms": forms, "speakers": speakers}, file)
+studies.write_noise("switching.json", 25)
 
 
 def study_file():
-    with open("switching.json") as file:
-        return file.read(), os.fstat(file.fileno()).st_mtime_ns
+    return studies.contents("switching.json"), os.stat("switching.json").st_mtime_ns
 
 
 # Only what differs from the last frame is sent, so a whole page takes a redraw.
