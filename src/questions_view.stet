@@ -3,6 +3,7 @@ import extra/term_ui as ui
 import extra/tui { Style }
 import ./questions { Question, Rival }
 import ./study { Study }
+import ./wording
 
 const columns = [
   ui.TableColumn { title: "Speaker", width: :percent(13) },
@@ -57,7 +58,7 @@ fn cell_text(study: Study, question: Question, column: Size) -> Text {
   match column {
     0 => study.speakers[question.row]
     1 => study.forms[question.column]
-    2 => question.chances_needed.with_noun("chance", "chances")
+    2 => wording.chances(question.chances_needed)
     3 if question.rival is none => "nothing"
     3 => question.fitting.map(mark => mark.name).join(" or ")
     else => if question.rival is some(rival) { "{rival.margin}" } else { "" }

@@ -2,7 +2,7 @@
 import csv
 import ./app
 import ./ladder { Cell, Ladder }
-import ./table_view
+import ./table_text
 
 // Without this, a spreadsheet may misread accents.
 const byte_order_mark = "\u{feff}"
@@ -14,37 +14,16 @@ pub fn encode(ladder: Ladder) -> Text {
   writer.write_row(headings + ladder.study.forms.map(form => as_text(form)))
   for index, row in ladder.rows {
     writer.write_cell(as_text(ladder.study.speakers[index]))
-    writer.write_cell(table_view.step_text(row).trim_end())
+    writer.write_cell(table_text.step(row).trim_end())
     writer.write_cell("{row.placement.exceptions}")
     for column in 0..row.marks.size {
-      writer.write_cell(cell_text(ladder, Cell { row: index, column }))
+      writer.write_cell(table_text.cell(ladder, Cell { row: index, column }, :words))
     }
 
     writer.end_row()
   }
 
   byte_order_mark + writer.take_text()
-}
-
-fn cell_text(ladder: Ladder, cell: Cell) -> Text {
-  require cell.row < ladder.rows.size, cell.column < ladder.study.forms.size
-
-  // **As on the screen,** a cell has its own mark, in brackets if it breaks the speaker's step.
-  spec speaker = ladder.study.speakers[cell.row]
-  spec form = ladder.study.forms[cell.column]
-  spec own_mark = ladder.study.mark(speaker, form)
-  spec step = ladder.rows[cell.row].placement.step
-  claim if ladder.study.count(speaker, form) is none {
-    result.is_empty()
-  } else {
-    result == table_view.framed(own_mark.name, table_view.breaks_step(own_mark, cell.column, step))
-  }
-
-  study = ladder.study
-  if study.count(study.speakers[cell.row], study.forms[cell.column]) is none { return "" }
-  row = ladder.rows[cell.row]
-  word = row.marks[cell.column].name
-  if row.is_exception(cell.column) { "[{word}]" } else { word }
 }
 
 // Puts a ' before each sign that could start a formula. A spreadsheet that expects semicolons or

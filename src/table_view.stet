@@ -1,10 +1,11 @@
 // Draws the table of speakers against forms, with the staircase shaded and the exceptions marked.
 import extra/tui { Frame, Run, Style }
 import ./app { App }
-import ./ladder { Cell, Ladder, Row }
-import ./marks { Mark }
-import ./steps { Step }
+import ./ladder { Cell }
+import ./marks { Count, Mark }
 import ./study { Study }
+import ./table_text { Notation }
+import ./wording
 
 const header_rows = 2
 const max_code_width = 16
@@ -17,15 +18,6 @@ const placement_width = 12
 pub const exception_style = Style { color: :numbered(231), background: :numbered(160), bold: true }
 const heading_style = Style { bold: true }
 const cursor_heading_style = Style { bold: true, color: :cyan }
-
-pub table symbol(mark: Mark) -> Str {
-  :used     => "●"
-  :variable => "◐"
-  :absent   => "○"
-  :unknown  => "?"
-}
-
-pub const unasked_symbol = "·"
 
 // The shade of the part of a row where the speaker's step expects this mark.
 pub fn shade(expected: Mark) -> Style {
@@ -77,7 +69,7 @@ fn widest_count(study: Study) -> Size {
     for _, count in counts.value { most_chances = max(most_chances, count.chances) }
   }
 
-  "{most_chances}/{most_chances}".size
+  wording.count(Count { uses: most_chances, chances: most_chances }).size
 }
 
 fn Layout.left_of(self, column: Size) -> Int {
@@ -132,11 +124,12 @@ fn draw_row(edit frame: Frame, app: App, layout: Layout, index: Size) {
   code_style = if index == app.cursor.row { cursor_heading_style } else { Style {} }
   code = tui.truncate(app.ladder.study.speakers[index], layout.code_width)
   put_cut(edit frame, 0, y, code, code_style)
-  placement = step_text(row).pad_start(6) + exceptions_text(row).pad_start(4)
+  placement = table_text.step(row).pad_start(6) + table_text.exceptions(row).pad_start(4)
   put_cut(edit frame, layout.code_width, y, placement, Style {})
 
+  notation: Notation = if app.shows_counts { :counts } else { :symbols }
   Window { first, end } = layout.columns
-  frame.put(layout.left_of(first) - 1, y, edge_text(row, first), Style {})
+  frame.put(layout.left_of(first) - 1, y, table_text.edge(row, first), Style {})
   for column in first..end {
     cell = Cell { row: index, column }
     zone = shade(row.expects(column))
@@ -146,114 +139,12 @@ fn draw_row(edit frame: Frame, app: App, layout: Layout, index: Size) {
     }
 
     x = layout.left_of(column)
-    text = cell_text(app.ladder.value, cell, app.shows_counts)
+    text = table_text.cell(app.ladder.value, cell, notation)
 
     // On a screen too narrow for even one cell, 10/1200 mustn't show as 10/12.
     width = (frame.columns - x).clamp(0, layout.cell_width)
     frame.put(x, y, centered(tui.truncate(text, width), width), style)
-    frame.put(x + layout.cell_width, y, edge_text(row, column + 1), zone)
-  }
-}
-
-// The Step column. A speaker with no known marks isn't shown as being on step 0, which would say
-// that every form is absent.
-pub fn step_text(row: Row) -> Text {
-  proved require steps.is_best(row.marks, row.placement)
-  claim if not has_known_cell(row) {
-    result == "? "
-  } else {
-    result == signed_decimal(row.placement.step.reached) + if is_tied(row) { "~" } else { " " }
-  }
-
-  if row.known_cells() == 0 { return "? " }
-  ties = steps.tied_reaches(row.marks)
-  prove if ties.size > 1 {
-    ties[0] != ties[1] and ties.has(ties[0]) and ties.has(ties[1])
-  }
-
-  "{row.placement.step.reached}{if ties.size > 1 { "~" } else { " " }}"
-}
-
-spec fn has_known_cell(row: Row) -> Bool {
-  any mark in row.marks { mark != :unknown }
-}
-
-// A step that reaches another number of forms has as few exceptions.
-spec fn is_tied(row: Row) -> Bool {
-  any reached in 0..=row.marks.size {
-    reached != row.placement.step.reached
-      and steps.can_reach(row.marks, reached, row.placement.exceptions)
-  }
-}
-
-// The Exc. column.
-fn exceptions_text(row: Row) -> Text {
-  proved require steps.is_best(row.marks, row.placement)
-
-  // It's the number of this row's cells that are in brackets, on the screen or scrolled off it.
-  spec marked = range_list(0, row.marks.size)
-    .count(column => breaks_step(row.marks[column], column, row.placement.step))
-  claim if marked == 0 { result.is_empty() } else { result == signed_decimal(marked) }
-
-  proof steps.marked_cells_are_counted(row.marks, row.placement.step, row.marks.size)
-  if row.placement.exceptions == 0 { "" } else { "{row.placement.exceptions}" }
-}
-
-// What's drawn after the first `forms` columns of a row.
-fn edge_text(row: Row, forms: Size) -> Str {
-  claim result
-    == if has_known_cell(row) and forms == row.placement.step.reached { "┃" } else { " " }
-
-  if forms == row.placement.step.reached and row.known_cells() > 0 { "┃" } else { " " }
-}
-
-fn cell_text(ladder: Ladder, cell: Cell, shows_counts: Bool) -> Text {
-  require cell.row < ladder.rows.size, cell.column < ladder.study.forms.size
-
-  // **The brackets** are around the cells that break the speaker's step, and no others.
-  spec speaker = ladder.study.speakers[cell.row]
-  spec form = ladder.study.forms[cell.column]
-  spec own_mark = ladder.study.mark(speaker, form)
-  spec is_marked = breaks_step(own_mark, cell.column, ladder.rows[cell.row].placement.step)
-  claim result.starts_with("[") == is_marked and result.ends_with("]") == is_marked
-
-  // A cell shows its own mark or its own count.
-  claim match ladder.study.count(speaker, form) {
-    none => result == "·"
-    some(_) if not shows_counts => result == framed(symbol(own_mark), is_marked)
-    some(own) => result == framed(
-      signed_decimal(own.uses)
-        + "/"
-        + signed_decimal(own.chances)
-        + if own_mark == :unknown { "?" } else { "" },
-      is_marked,
-    )
-  }
-
-  study = ladder.study
-  count = study.count(study.speakers[cell.row], study.forms[cell.column]) else return unasked_symbol
-  row = ladder.rows[cell.row]
-  mark = row.marks[cell.column]
-  text: Text = match mark {
-    _ if not shows_counts => symbol(mark)
-    :unknown => "{count.uses}/{count.chances}{symbol(mark)}"
-    else => "{count.uses}/{count.chances}"
-  }
-
-  if row.is_exception(cell.column) { "[{text}]" } else { text }
-}
-
-pub spec fn framed(text: [u8], is_marked: Bool) -> [u8] {
-  if is_marked { "[" + text + "]" } else { text }
-}
-
-// A row should read used, then variable, then absent.
-pub spec fn breaks_step(mark: Mark, column: Int, step: Step) -> Bool {
-  match mark {
-    :unknown => false
-    :used => column >= step.settled
-    :variable => column < step.settled or column >= step.reached
-    :absent => column < step.reached
+    frame.put(x + layout.cell_width, y, table_text.edge(row, column + 1), zone)
   }
 }
 

@@ -7,14 +7,15 @@ import ./details
 import ./entry { Entry }
 import ./help_view
 import ./ladder { Ladder }
-import ./marks { Count, Cutoffs }
+import ./marks { Cutoffs }
 import ./preview { TooMany }
 import ./preview_view
 import ./questions_view
 import ./sheet
 import ./sheet_files
 import ./shuffles_view
-import ./table_view { shade, symbol }
+import ./table_text { symbol, unasked_symbol }
+import ./table_view { shade }
 import ./wording
 
 const notice_style = Style { color: :yellow, bold: true }
@@ -58,6 +59,7 @@ pub fn show(edit app: App) {
 
 fn page_keys(edit app: App) {
   if app.page == :ladder {
+    if ui.is_pressed(:char('v')) { app.shows_counts = not app.shows_counts }
     cursor_keys(edit app)
     entry_keys(edit app)
     ordering_keys(edit app)
@@ -123,8 +125,8 @@ fn entry_prompt(edit app: App, asked: Entry) {
     :new_form => ("New form:", "")
     :count(speaker, form) => ("{cell_name(speaker, form)}, uses/chances:", "as in 3/10")
     :added_count(speaker, form) => {
-      Count { uses, chances } = app.ladder.study.count_so_far(speaker, form)
-      ("{cell_name(speaker, form)} has {uses}/{chances} so far. Add uses/chances:", "as in 3/10")
+      so_far = wording.count(app.ladder.study.count_so_far(speaker, form))
+      ("{cell_name(speaker, form)} has {so_far} so far. Add uses/chances:", "as in 3/10")
     }
     :rename_speaker(_) => ("Speaker's code:", "")
     :rename_form(_) => ("Form's name:", "")
@@ -238,7 +240,6 @@ fn spreadsheet_keys(edit app: App) {
 }
 
 fn cursor_keys(edit app: App) {
-  if ui.is_pressed(:char('v')) { app.shows_counts = not app.shows_counts }
   if ui.is_pressed(:up) or ui.is_pressed(:char('k')) { app.move_cursor(-1, 0) }
   if ui.is_pressed(:down) or ui.is_pressed(:char('j')) { app.move_cursor(1, 0) }
   if ui.is_pressed(:left) or ui.is_pressed(:char('h')) { app.move_cursor(0, -1) }
@@ -262,7 +263,7 @@ fn summary(ladder: Ladder) -> Text {
 }
 
 fn legend(cutoffs: Cutoffs) -> List<Run> {
-  chances = cutoffs.min_chances.with_noun("chance", "chances")
+  chances = wording.chances(cutoffs.min_chances)
   [
     Run { text: " {symbol(:used)} ", style: shade(:used) },
     Run { text: " used, {cutoffs.used_percent}% or more  " },
@@ -270,6 +271,6 @@ fn legend(cutoffs: Cutoffs) -> List<Run> {
     Run { text: " variable   {symbol(:absent)} absent, {cutoffs.absent_percent}% or less  " },
     Run { text: "[ ]", style: table_view.exception_style },
     Run { text: " exception\n {symbol(:unknown)}  under {chances}   " },
-    Run { text: "{table_view.unasked_symbol} not asked   ┃ the speaker's step   ~ tied step" },
+    Run { text: "{unasked_symbol} not asked   ┃ the speaker's step   ~ tied step" },
   ]
 }

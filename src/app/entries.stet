@@ -12,7 +12,7 @@ pub fn App.ask_for_count(edit self, first_digit: Char?) {
   form = @form() else return
   input: Text = match (first_digit, @ladder.study.count(speaker, form)) {
     (some(digit), _) => "{digit}"
-    (none, some(count)) => "{count.uses}/{count.chances}"
+    (none, some(count)) => wording.count(count)
     (none, none) => ""
   }
 
@@ -86,5 +86,5 @@ pub fn App.clear_count(edit self) {
   var edited = copy @ladder.study
   edited.set_count(speaker, form, none)
   @change_to(edited)
-  @notice = "Cleared {count.uses}/{count.chances}. Press u to undo."
+  @notice = "Cleared {wording.count(count)}. Press u to undo."
 }
