@@ -25,7 +25,7 @@ pub spec fn Entry.is_applied(self, input: Text, before: Study, after: Study) -> 
     :count(speaker, form) =>
       typed.count(input) returns count and study.is_count_set(before, after, speaker, form, count)
     :added_count(speaker, form) =>
-      typed.count(input) returns added and study.is_count_added(before, after, speaker, form, added)
+      typed.count(input) returns added and is_count_added(before, after, speaker, form, added)
     :rename_speaker(row) =>
       typed.name(input) returns speaker and study.is_speaker_renamed(before, after, row, speaker)
     :rename_form(column) =>
@@ -71,11 +71,23 @@ pub fn next_code(study: Study) -> Name {
 fn add_count(edit answered: Study, speaker: Name, form: Name, added: Count) {
   // **Nothing is lost.** The cell has all that it had, and exactly what's added.
   claim if succeeds {
-    study.is_count_added(old answered, answered, speaker, form, added)
+    is_count_added(old answered, answered, speaker, form, added)
   } else {
     identical(answered, old answered)
   }
 
   sum = answered.count_so_far(speaker, form).plus(added) else fail typed.Mistake.sum_too_large
   answered.set_count(speaker, form, sum)
+}
+
+spec fn is_count_added(
+  before: Study,
+  after: Study,
+  speaker: Name,
+  form: Name,
+  added: Count,
+) -> Bool {
+  after.count(speaker, form) is some(sum)
+    and marks.is_sum(sum, before.count(speaker, form), added)
+    and study.is_count_set(before, after, speaker, form, sum)
 }

@@ -16,6 +16,12 @@ pub fn Count.plus(self, more: Count) -> Count? {
   Count { uses: @uses + more.uses, chances }
 }
 
+// `had` is none for a cell that wasn't asked.
+pub spec fn is_sum(sum: Count, had: Count?, added: Count) -> Bool {
+  sum.uses == (had?.uses else 0) + added.uses
+    and sum.chances == (had?.chances else 0) + added.chances
+}
+
 pub data Cutoffs is Json { min_chances: Int = 5, absent_percent: Int = 10, used_percent: Int = 90 }
   where min_chances >= 1, "a mark needs at least 1 chance",
     0 <= absent_percent < used_percent <= 100,

@@ -155,7 +155,7 @@ spec fn is_counted(
   count: Count,
 ) -> Bool {
   after.get(cell) is some(sum)
-    and study.is_sum(sum, before.get(cell), count)
+    and marks.is_sum(sum, before.get(cell), count)
     and every other: (Name, Name) { other == cell or after.get(other) == before.get(other) }
 }
 

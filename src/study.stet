@@ -1,14 +1,13 @@
 // What the researcher has entered, and the order in which it's displayed.
 import ./marks { Count, Cutoffs, Mark }
 
+part study/bulk_edits
+
 // A speaker's code, or the name of a form.
 pub type Name = Text where not it.is_blank(), "a name can't be blank"
 
 // One speaker's counts, by form.
 pub type Counts = Map<Name, Count>
-
-// The counts of any number of cells, by speaker and form.
-pub type CellCounts = Map<(Name, Name), Count>
 
 pub type Study {
   pub cutoffs: Cutoffs = Cutoffs {},
@@ -31,8 +30,6 @@ pub data NameTaken { name: Text }
 NameTaken is Shown {
   fn text(self) -> LogLine { "the name {@name} is taken" }
 }
-
-pub data SumTooLarge { speaker: Name, form: Name }
 
 pub fn Study.new() -> Study { Study {} }
 
@@ -75,7 +72,17 @@ spec fn Study.has_known_cell(self, chances: Int) -> Bool {
   }
 }
 
-// Each of these says all that one edit does, so **every other count stays as it was.**
+// Each edit is followed by a spec function that says all that it does, so **every other count stays
+// as it was.**
+
+pub fn Study.add_speaker(edit self, speaker: Name) {
+  claim fails == (old @speakers).has(speaker)
+  claim if succeeds { is_speaker_added(old self, self, speaker) } else { identical(self, old self) }
+
+  if @speakers.has(speaker) { fail NameTaken { name: speaker } }
+  @speakers.push(speaker)
+  @counts[speaker] = Frozen.of(Counts())
+}
 
 pub spec fn is_speaker_added(before: Study, after: Study, added: Name) -> Bool {
   after.speakers == before.speakers + [added]
@@ -85,12 +92,34 @@ pub spec fn is_speaker_added(before: Study, after: Study, added: Name) -> Bool {
     and every form: Name { after.count(added, form) is none }
 }
 
+pub spec fn has_same_counts(before: Study, after: Study) -> Bool {
+  every speaker: Name, form: Name { after.count(speaker, form) == before.count(speaker, form) }
+}
+
+pub fn Study.add_form(edit self, form: Name) {
+  claim fails == (old @forms).has(form)
+  claim if succeeds { is_form_added(old self, self, form) } else { identical(self, old self) }
+
+  if @forms.has(form) { fail NameTaken { name: form } }
+  @forms.push(form)
+}
+
 pub spec fn is_form_added(before: Study, after: Study, added: Name) -> Bool {
   after.speakers == before.speakers
     and after.forms == before.forms + [added]
     and after.cutoffs == before.cutoffs
     and has_same_counts(before, after)
     and every speaker: Name { after.count(speaker, added) is none }
+}
+
+// Replaces one cell's count, or clears it if `count` is none.
+pub fn Study.set_count(edit self, speaker: Name, form: Name, count: Count?) {
+  require @speakers.has(speaker), @forms.has(form)
+  claim is_count_set(old self, self, speaker, form, count)
+
+  @counts.get_or_insert(speaker, Frozen.of(Counts())).edit_value(counts => {
+    if count is some(entered) { counts[form] = entered } else { _ = counts.swap_remove(form) }
+  })
 }
 
 pub spec fn is_count_set(
@@ -110,50 +139,12 @@ pub spec fn is_count_set(
     }
 }
 
-pub spec fn is_count_added(
-  before: Study,
-  after: Study,
-  speaker: Name,
-  form: Name,
-  added: Count,
-) -> Bool {
-  after.count(speaker, form) is some(sum)
-    and sum.uses == (before.count(speaker, form)?.uses else 0) + added.uses
-    and sum.chances == (before.count(speaker, form)?.chances else 0) + added.chances
-    and is_count_set(before, after, speaker, form, sum)
-}
+// Removes the speaker in that row, with their counts.
+pub fn Study.remove_speaker(edit self, row: Size) {
+  require row < @speakers.size
+  claim is_speaker_removed(old self, self, row)
 
-pub spec fn are_counts_set(before: Study, after: Study, cells: CellCounts) -> Bool {
-  has_new_names_last(before, after, cells) and every speaker: Name, form: Name {
-    after.count(speaker, form) == (cells.get((speaker, form)) else before.count(speaker, form))
-  }
-}
-
-pub spec fn are_counts_added(before: Study, after: Study, cells: CellCounts) -> Bool {
-  has_new_names_last(before, after, cells) and every speaker: Name, form: Name {
-    if cells.get((speaker, form)) is some(added) {
-      after.count(speaker, form) is some(sum) and is_sum(sum, before.count(speaker, form), added)
-    } else {
-      after.count(speaker, form) == before.count(speaker, form)
-    }
-  }
-}
-
-pub spec fn is_sum(sum: Count, had: Count?, added: Count) -> Bool {
-  sum.uses == (had?.uses else 0) + added.uses
-    and sum.chances == (had?.chances else 0) + added.chances
-}
-
-pub spec fn has_room_for(study: Study, cells: CellCounts) -> Bool {
-  every (speaker, form), added in cells {
-    (study.count(speaker, form)?.chances else 0) + added.chances <= Int.max_value()
-  }
-}
-
-spec fn has_new_names_last(before: Study, after: Study, cells: CellCounts) -> Bool {
-  after.speakers == before.speakers + before.new_speakers(cells)
-    and after.forms == before.forms + before.new_forms(cells)
-    and after.cutoffs == before.cutoffs
+  @counts.swap_remove(@speakers.remove(row))
 }
 
 pub spec fn is_speaker_removed(before: Study, after: Study, row: Size) -> Bool {
@@ -166,6 +157,14 @@ pub spec fn is_speaker_removed(before: Study, after: Study, row: Size) -> Bool {
     }
 }
 
+pub fn Study.remove_form(edit self, column: Size) {
+  require column < @forms.size
+  claim is_form_removed(old self, self, column)
+
+  form = @forms.remove(column)
+  for _, edit shared in @counts { shared.edit_value(counts => _ = counts.swap_remove(form)) }
+}
+
 pub spec fn is_form_removed(before: Study, after: Study, column: Size) -> Bool {
   column < before.forms.size
     and after.speakers == before.speakers
@@ -174,215 +173,6 @@ pub spec fn is_form_removed(before: Study, after: Study, column: Size) -> Bool {
     and every speaker: Name, form: Name {
       form == before.forms[column] or after.count(speaker, form) == before.count(speaker, form)
     }
-}
-
-pub spec fn is_speaker_renamed(before: Study, after: Study, row: Size, name: Name) -> Bool {
-  row < before.speakers.size
-    and after.speakers == before.speakers.with_item_at(row, name)
-    and after.forms == before.forms
-    and after.cutoffs == before.cutoffs
-    and has_same_cells(before, after)
-}
-
-pub spec fn is_form_renamed(before: Study, after: Study, column: Size, name: Name) -> Bool {
-  column < before.forms.size
-    and after.speakers == before.speakers
-    and after.forms == before.forms.with_item_at(column, name)
-    and after.cutoffs == before.cutoffs
-    and has_same_cells(before, after)
-}
-
-pub spec fn has_same_counts(before: Study, after: Study) -> Bool {
-  every speaker: Name, form: Name { after.count(speaker, form) == before.count(speaker, form) }
-}
-
-// Each position in the table has the same count, whatever its speaker and form are now called.
-spec fn has_same_cells(before: Study, after: Study) -> Bool {
-  after.speakers.size == before.speakers.size
-    and after.forms.size == before.forms.size
-    and every row in 0..before.speakers.size {
-      every column in 0..before.forms.size {
-        after.count(after.speakers[row], after.forms[column])
-          == before.count(before.speakers[row], before.forms[column])
-      }
-    }
-}
-
-pub fn Study.add_speaker(edit self, speaker: Name) {
-  claim fails == (old @speakers).has(speaker)
-  claim if succeeds { is_speaker_added(old self, self, speaker) } else { identical(self, old self) }
-
-  if @speakers.has(speaker) { fail NameTaken { name: speaker } }
-  @speakers.push(speaker)
-  @counts[speaker] = Frozen.of(Counts())
-}
-
-pub fn Study.add_form(edit self, form: Name) {
-  claim fails == (old @forms).has(form)
-  claim if succeeds { is_form_added(old self, self, form) } else { identical(self, old self) }
-
-  if @forms.has(form) { fail NameTaken { name: form } }
-  @forms.push(form)
-}
-
-// Replaces one cell's count, or clears it if `count` is none.
-pub fn Study.set_count(edit self, speaker: Name, form: Name, count: Count?) {
-  require @speakers.has(speaker), @forms.has(form)
-  claim is_count_set(old self, self, speaker, form, count)
-
-  @counts.get_or_insert(speaker, Frozen.of(Counts())).edit_value(counts => {
-    if count is some(entered) { counts[form] = entered } else { _ = counts.swap_remove(form) }
-  })
-}
-
-// Returns the cells' speakers who aren't in the study, in the order in which they first appear.
-pub fn Study.new_speakers(self, cells: CellCounts) -> List<Name> {
-  claim result.all_distinct(speaker => speaker)
-  claim every speaker: Name {
-    result.has(speaker)
-      == (not @speakers.has(speaker) and any cell, _ in cells { cell.0 == speaker })
-  }
-
-  new_names(@speakers, cells.keys().map(cell => cell.0))
-}
-
-pub fn Study.new_forms(self, cells: CellCounts) -> List<Name> {
-  claim result.all_distinct(form => form)
-  claim every form: Name {
-    result.has(form) == (not @forms.has(form) and any cell, _ in cells { cell.1 == form })
-  }
-
-  new_names(@forms, cells.keys().map(cell => cell.1))
-}
-
-fn new_names(known: [Name], names: [Name]) -> List<Name> {
-  claim result.all_distinct(name => name)
-  claim every name: Name {
-    result.has(name) == (names.has(name) and not known.has(name))
-  }
-
-  var seen = Set.of(known), added = List<Name>()
-  for name in names {
-    invariant every other: Name { seen.has(other) == (known.has(other) or added.has(other)) }
-
-    if seen.add(name) { added.push(name) }
-  }
-
-  added
-}
-
-// Replaces the counts of these cells. Any speaker or form that's new goes last.
-pub fn Study.set_counts(edit self, cells: CellCounts) {
-  claim are_counts_set(old self, self, cells)
-
-  // `add_speaker`, `add_form` and `set_count` would search the names again for each cell.
-  @speakers.append(@new_speakers(cells))
-  @forms.append(@new_forms(cells))
-  prove every cell, _ in cells { @speakers.has(cell.0) and @forms.has(cell.1) }
-  put_counts(edit @counts, grouped_by_speaker(cells))
-  prove every speaker: Name, form: Name {
-    if @counts.get(speaker)?.value.get(form) is not none { @forms.has(form) }
-  }
-}
-
-fn grouped_by_speaker(cells: CellCounts) -> Map<Name, Counts> {
-  claim every speaker: Name, form: Name {
-    result.get(speaker)?.get(form) == cells.get((speaker, form))
-  }
-
-  claim every speaker, _ in result {
-    any cell, _ in cells { cell.0 == speaker }
-  }
-
-  var grouped = Map<Name, Counts>()
-  for (speaker, form), count in cells {
-    invariant every code: Name, name: Name {
-      grouped.get(code)?.get(name)
-        == if _rest.has((code, name)) { none } else { cells.get((code, name)) }
-    }
-
-    invariant every code, _ in grouped {
-      any cell, _ in cells { cell.0 == code }
-    }
-
-    grouped.get_or_insert(speaker, Counts()).put(form, count)
-  }
-
-  grouped
-}
-
-// In a key's handler, each `edit_value` copies all of that speaker's counts, so there's just one.
-fn put_counts(edit by_speaker: Map<Name, Frozen<Counts>>, given: Map<Name, Counts>) {
-  claim every speaker: Name {
-    by_speaker.has(speaker) == ((old by_speaker).has(speaker) or given.has(speaker))
-  }
-
-  claim every speaker: Name, form: Name {
-    by_speaker.get(speaker)?.value.get(form)
-      == (given.get(speaker)?.get(form) else (old by_speaker).get(speaker)?.value.get(form))
-  }
-
-  for speaker, more in given {
-    invariant every code: Name {
-      by_speaker.has(code)
-        == ((old by_speaker).has(code) or (given.has(code) and not _rest.has(code)))
-    }
-
-    invariant every code: Name, form: Name {
-      by_speaker.get(code)?.value.get(form)
-        == if _rest.has(code) {
-          (old by_speaker).get(code)?.value.get(form)
-        } else {
-          given.get(code)?.get(form) else (old by_speaker).get(code)?.value.get(form)
-        }
-    }
-
-    by_speaker.get_or_insert(speaker, Frozen.of(Counts()))
-      .edit_value(counts => put_all(edit counts, more))
-  }
-}
-
-fn put_all(edit counts: Counts, more: Counts) {
-  claim every form: Name {
-    counts.get(form) == (more.get(form) else (old counts).get(form))
-  }
-
-  for form, count in more { counts[form] = count }
-}
-
-// Adds to the counts of these cells. If any sum is too large to keep, nothing changes.
-pub fn Study.add_counts(edit self, cells: CellCounts) {
-  claim succeeds == has_room_for(old self, cells)
-  claim if succeeds { are_counts_added(old self, self, cells) } else { identical(self, old self) }
-
-  var sums = copy cells
-  for (speaker, form), edit count in sums {
-    count = @count_so_far(speaker, form).plus(count) else fail SumTooLarge { speaker, form }
-  }
-
-  prove every speaker: Name, form: Name {
-    if cells.get((speaker, form)) is some(added) {
-      sums.get((speaker, form)) is some(sum) and is_sum(sum, @count(speaker, form), added)
-    }
-  }
-
-  @set_counts(sums)
-}
-
-// Removes the speaker in that row, with their counts.
-pub fn Study.remove_speaker(edit self, row: Size) {
-  require row < @speakers.size
-  claim is_speaker_removed(old self, self, row)
-
-  @counts.swap_remove(@speakers.remove(row))
-}
-
-pub fn Study.remove_form(edit self, column: Size) {
-  require column < @forms.size
-  claim is_form_removed(old self, self, column)
-
-  form = @forms.remove(column)
-  for _, edit shared in @counts { shared.edit_value(counts => _ = counts.swap_remove(form)) }
 }
 
 pub fn Study.rename_speaker(edit self, row: Size, speaker: Name) {
@@ -400,6 +190,26 @@ pub fn Study.rename_speaker(edit self, row: Size, speaker: Name) {
   @speakers[row] = speaker
 }
 
+pub spec fn is_speaker_renamed(before: Study, after: Study, row: Size, name: Name) -> Bool {
+  row < before.speakers.size
+    and after.speakers == before.speakers.with_item_at(row, name)
+    and after.forms == before.forms
+    and after.cutoffs == before.cutoffs
+    and has_same_cells(before, after)
+}
+
+// Each position in the table has the same count, whatever its speaker and form are now called.
+spec fn has_same_cells(before: Study, after: Study) -> Bool {
+  after.speakers.size == before.speakers.size
+    and after.forms.size == before.forms.size
+    and every row in 0..before.speakers.size {
+      every column in 0..before.forms.size {
+        after.count(after.speakers[row], after.forms[column])
+          == before.count(before.speakers[row], before.forms[column])
+      }
+    }
+}
+
 pub fn Study.rename_form(edit self, column: Size, form: Name) {
   require column < @forms.size
   claim fails == ((old @forms).has(form) and (old @forms)[column] != form)
@@ -413,6 +223,14 @@ pub fn Study.rename_form(edit self, column: Size, form: Name) {
   if @forms.has(form) { fail NameTaken { name: form } }
   old_form = replace(edit @forms[column], form)
   move_counts(edit @counts, old_form, form)
+}
+
+pub spec fn is_form_renamed(before: Study, after: Study, column: Size, name: Name) -> Bool {
+  column < before.forms.size
+    and after.speakers == before.speakers
+    and after.forms == before.forms.with_item_at(column, name)
+    and after.cutoffs == before.cutoffs
+    and has_same_cells(before, after)
 }
 
 // Moves every speaker's count from one form to another, which has none yet.
