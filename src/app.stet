@@ -65,6 +65,15 @@ pub type App {
   // My choice of shuffles stays until I switch, whatever is changed or undone.
   claim every method except [switch_shuffles] { @shuffling.kind == old @shuffling.kind }
 
+  // Another study, page or kind always gets a new job number, so the background can't miss it.
+  claim every method {
+    @job_number > old @job_number
+      or (@revision == old @revision
+        and @page == old @page
+        and @shuffling.kind == old @shuffling.kind
+        and @job_number == old @job_number)
+  }
+
   // **Every change is flagged for saving and can be undone,** whichever method makes it.
   claim every method except [retrace, set_study] {
     if @revision == old @revision {
