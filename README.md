@@ -95,7 +95,7 @@ These hold for every study. Each proof starts at the action that a key calls, an
 
 - **Marks follow the cutoffs.** A cell is unknown exactly when it has too few chances, and is then never an exception. Any other is absent, variable or used just as the cutoffs say, with no rounding.
 - **Each speaker is on the best step.** No step has fewer exceptions, for the displayed order. A tie goes to the lowest step, and then to the reading that expects the fewest used forms.
-- **The table's text is right.** For the screen and for `e`, a cell has its own mark or count, in brackets exactly when it breaks the speaker's step, and a cell that wasn't asked has neither. Step has `~` exactly when another step ties. On the screen, Exc. counts the row's cells in brackets, including those that have scrolled off, and the bar comes after as many forms as the step has taken up. A speaker with no known cell has `?` and no bar.
+- **The table's text is right.** For the screen and for `e`, a cell has its own mark or count, in brackets exactly when it breaks the speaker's step, and a cell that wasn't asked has neither. Step is the speaker's step, with `~` exactly when another ties. On the screen, Exc. counts the row's cells in brackets, including those that have scrolled off, and the bar comes after as many forms as the step has taken up. A speaker with no known cell has `?` and no bar.
 - **Rearranging loses nothing.** `r`, `s`, `<` and `>` change no count or cutoff, and drop or repeat no speaker or form.
 - **`r` never leaves more exceptions,** and only moves forms if that leaves fewer. That's checked on every call, by counting the exceptions in the order that the search found.
 - **An edit changes only what it's about.** Setting or clearing a count changes that cell alone. An answer adds exactly its uses and chances to its question's cell, and to no other. Adding, renaming or removing a speaker or a form, or setting the cutoffs, leaves every other count as it was. Counts follow a new name, and never come back with an old one. An entry that's refused leaves the study as it was.
